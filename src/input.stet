@@ -1,0 +1,101 @@
+// Reads the council's CSV files, and says where any mistake in them is.
+import csv
+import ./network { Block, Junction, Kind, Meters, Network, Seconds }
+
+pub data BadInput { message: Text }
+
+// Names are printed, so they mustn't hold anything that a terminal would act on.
+type Name = Text
+  where not it.is_empty(), "can't be blank", is_printable(it), "can't hold a control character"
+
+type Answer = yes | no
+
+data JunctionRow { name: Name, delay_seconds: u32 }
+JunctionRow is csv.Csv
+
+data StreetRow {
+  street: Name,
+  from: Name,
+  to: Name,
+  kind: Kind,
+  meters: Meters,
+  seconds: Seconds,
+  homes: u32,
+  one_way: Answer,
+}
+
+StreetRow is csv.Csv
+
+data Place { file: Str, line: Int }
+
+fn Place.mistake(self, message: Str) -> BadInput {
+  BadInput { message: "{@file}: {message}, on line {@line}" }
+}
+
+fn is_printable(text: Str) -> Bool { not text.char_list().any(c => c.is_unsafe_to_print()) }
+
+fn read_rows<Row: csv.Csv + Owned>(file: Str, text: Str) -> List<(Place, Row)> {
+  decode_rows<Row>(file, text) catch e { fail BadInput { message: "{file}: {e}" } }
+}
+
+data MissingColumn { name: Text }
+
+MissingColumn is Shown {
+  fn text(self) -> Text { "the first line has no column called {@name}" }
+}
+
+fn decode_rows<Row: csv.Csv + Owned>(file: Str, text: Str) -> List<(Place, Row)> {
+  var rows = List<(Place, Row)>(), reader = csv.named_reader(text, ',')
+
+  // Otherwise a file of one row and no header would be taken for an empty one.
+  for name in csv.column_names<Row>() {
+    if not reader.names.any(found => found.trim() == name) { fail MissingColumn { name } }
+  }
+
+  while reader.next() {
+    row = reader.decode<Row>(csv.RecordOptions { trim_cells: true })
+    rows.push((Place { file, line: reader.line }, row))
+  }
+
+  rows
+}
+
+fn junction_named(numbers: Map<Text, Size>, name: Str, place: Place) -> Size {
+  numbers.get(name) else fail place.mistake("\"{name}\" isn't in junctions.csv")
+}
+
+pub fn read_network(junctions_csv: Str, streets_csv: Str) -> Network {
+  var junctions = List<Junction>(), numbers = Map<Text, Size>()
+  for (place, row) in read_rows<JunctionRow>("junctions.csv", junctions_csv) {
+    if numbers.has(row.name) { fail place.mistake("\"{row.name}\" is listed twice") }
+    numbers[row.name] = junctions.size
+    junctions.push(Junction { name: row.name, delay: row.delay_seconds })
+  }
+
+  var blocks = List<Block>(), driven = Set<(Text, Size, Size)>()
+  for (place, row) in read_rows<StreetRow>("streets.csv", streets_csv) {
+    from = junction_named(numbers, row.from, place)
+    to = junction_named(numbers, row.to, place)
+    is_two_way = row.one_way == :no
+
+    // A second copy of a block would seem to stay open when the first was closed.
+    if driven.has((row.street, from, to)) or (is_two_way and driven.has((row.street, to, from))) {
+      fail place.mistake("a block is listed twice, or needs a name of its own")
+    }
+
+    driven.add((row.street, from, to))
+    if is_two_way { driven.add((row.street, to, from)) }
+    blocks.push(Block {
+      street: row.street,
+      from,
+      to,
+      kind: row.kind,
+      meters: row.meters,
+      seconds: row.seconds,
+      homes: row.homes,
+      flow: if is_two_way { :two_way } else { :forward },
+    })
+  }
+
+  Network { junctions, blocks }
+}

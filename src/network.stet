@@ -1,0 +1,45 @@
+// The streets as they are today. Junctions and blocks are known by their positions in the lists.
+
+pub type Meters = u32 where it > 0
+pub type Seconds = u32 where it > 0
+
+pub type Kind = main | residential
+
+// Which way traffic can pass along a block. Forward is from its `from` to its `to`.
+pub type Flow = two_way | forward | backward | closed
+
+// `delay` is the seconds that a driver loses in passing through.
+pub data Junction { name: Text, delay: u32 }
+
+// The stretch of a street between two junctions.
+pub data Block {
+  street: Text,
+  from: Size,
+  to: Size,
+  kind: Kind,
+  meters: Meters,
+  seconds: Seconds,
+  homes: u32,
+  flow: Flow,
+}
+
+pub data Network { junctions: List<Junction>, blocks: List<Block> }
+  where every block in blocks { block.from < junctions.size and block.to < junctions.size }
+
+// The junctions where a residential street meets a main road.
+pub fn Network.entrances(self) -> List<Size> {
+  var entrances = List<Size>()
+  for junction in 0..@junctions.size {
+    if @touches(junction, :main) and @touches(junction, :residential) { entrances.push(junction) }
+  }
+
+  entrances
+}
+
+fn Network.touches(self, junction: Size, kind: Kind) -> Bool {
+  @blocks.any(block => block.kind == kind and (block.from == junction or block.to == junction))
+}
+
+pub fn Network.block_name(self, block: Block) -> Text {
+  "{block.street} ({@junctions[block.from].name} - {@junctions[block.to].name})"
+}
