@@ -3,8 +3,11 @@ import cli
 import io
 import system
 import ./input
+import ./report
+import ./shortcuts
+import ./town { Town, Unfit }
 
-// Reads a neighborhood's streets.
+// Finds the shortcuts through a neighborhood.
 data Options {
   folder: cli.File,  // has junctions.csv and streets.csv
 }
@@ -16,7 +19,8 @@ fn run(options: Options) -> Text {
   network =
     input.read_network(io.read_text("{folder}/junctions.csv"), io.read_text("{folder}/streets.csv"))
 
-  "{network.blocks.size} blocks, {network.entrances().size} entrances\n"
+  town = Town(network)
+  report.today(town, shortcuts.find_traced(town, town.network.flows_today()))
 }
 
 fn report_error(exit_code: u8, message: Str) -> u8 {
@@ -29,6 +33,7 @@ fn main() -> u8 {
     return match e {
       io.Error(error) => report_error(2, "{error}")
       input.BadInput(bad) => report_error(2, bad.message)
+      Unfit(reason) => report_error(2, reason.text())
     }
   }
 

@@ -20,9 +20,17 @@ fn refusal(message: Str) -> CommandResult {
   CommandResult { exit_code: 2, stderr: "shortcuts: {message}\n" }
 }
 
-test "reads a folder" with scenarios {
+test "lists today's shortcuts" with scenarios {
   with_tool(() => {
-    expect run_command("town") == CommandResult { stdout: "4 blocks, 2 entrances\n" }
+    stdout = """
+      TODAY: 2 shortcuts between the neighborhood's 2 entrances
+
+        From  To    Shortcut  Main road  Saves  Through
+        West  East      40 s      100 s   60 s  Elm Street
+        East  West      40 s      100 s   60 s  Elm Street
+
+      """
+    expect run_command("town") == CommandResult { stdout }
   })
 }
 

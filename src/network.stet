@@ -8,6 +8,13 @@ pub type Kind = main | residential
 // Which way traffic can pass along a block. Forward is from its `from` to its `to`.
 pub type Flow = two_way | forward | backward | closed
 
+pub table Flow.allows(self, is_forward: Bool) -> Bool {
+  :two_way  | _     => true
+  :forward  | true  => true
+  :backward | false => true
+  _         | _     => false
+}
+
 // `delay` is the seconds that a driver loses in passing through.
 pub data Junction { name: Text, delay: u32 }
 
@@ -23,8 +30,21 @@ pub data Block {
   flow: Flow,
 }
 
+// A drive along the whole of one block.
+pub data Leg { block: Size, is_forward: Bool }
+
 pub data Network { junctions: List<Junction>, blocks: List<Block> }
   where every block in blocks { block.from < junctions.size and block.to < junctions.size }
+
+pub fn Network.start_of(self, leg: Leg) -> Size {
+  if leg.is_forward { @blocks[leg.block].from } else { @blocks[leg.block].to }
+}
+
+pub fn Network.end_of(self, leg: Leg) -> Size {
+  if leg.is_forward { @blocks[leg.block].to } else { @blocks[leg.block].from }
+}
+
+pub fn Network.flows_today(self) -> List<Flow> { @blocks.map(block => block.flow) }
 
 // The junctions where a residential street meets a main road.
 pub fn Network.entrances(self) -> List<Size> {

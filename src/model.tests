@@ -1,0 +1,60 @@
+// A slow and obvious model of the spec, which calls none of the program's functions.
+import ./network { Flow, Network }
+
+pub const no_way = 1_000_000_000
+
+// The least cost between each pair of points, given links as (from, to, cost) and the toll for
+// passing through each point.
+fn least_costs(tolls: [Int], links: [(Int, Int, Int)]) -> List<List<Int>> {
+  size = tolls.size
+  var least = List.filled_by(size, a => List.filled_by(size, b => if a == b { 0 } else { no_way }))
+  for (from, to, cost) in links { least[from][to] = min(least[from][to], cost) }
+  for via in 0..size {
+    for a in 0..size {
+      for b in 0..size {
+        least[a][b] = min(least[a][b], least[a][via] + tolls[via] + least[via][b])
+      }
+    }
+  }
+
+  least
+}
+
+// The seconds from leaving one junction to reaching another.
+pub fn travel_times(network: Network, flows: [Flow]) -> List<List<Int>> {
+  var links = List<(Int, Int, Int)>()
+  for at, block in network.blocks {
+    if flows[at] is :two_way | :forward { links.push((block.from, block.to, block.seconds)) }
+    if flows[at] is :two_way | :backward { links.push((block.to, block.from, block.seconds)) }
+  }
+
+  least_costs(network.junctions.map(junction => Int(junction.delay)), links)
+}
+
+pub fn entrances(network: Network) -> List<Int> {
+  var on_main = Set<Int>(), on_residential = Set<Int>()
+  for block in network.blocks {
+    edit ends = if block.kind == :main { on_main } else { on_residential }
+    ends.add(block.from)
+    ends.add(block.to)
+  }
+
+  on_main.intersection(on_residential).keys().sorted()
+}
+
+// Each trip that beats the main road, as (from, to, its seconds, the main road's seconds).
+pub fn shortcuts(network: Network, flows: [Flow]) -> List<(Size, Size, Int, Int)> {
+  main_blocks = network.blocks.filter(block => block.kind == :main)
+  main_roads = Network { junctions: network.junctions, blocks: main_blocks }
+  by_main = travel_times(main_roads, main_blocks.map(block => block.flow))
+  by_any = travel_times(network, flows)
+  var found = List<(Size, Size, Int, Int)>()
+  ends = entrances(network)
+  for a in ends {
+    for b in ends {
+      if by_any[a][b] < by_main[a][b] { found.push((a, b, by_any[a][b], by_main[a][b])) }
+    }
+  }
+
+  found
+}

@@ -1,0 +1,80 @@
+// Networks for the tests.
+import random
+import ./input
+import ./network { Block, Flow, Junction, Kind, Network }
+
+// A ring of main road with a tangle of residential streets, which may be one-way, run side by side
+// or loop back. Its numbers are small, so that ties are common. Every junction can reach every
+// other.
+pub fn tangle(seed: u64) -> Network {
+  var rng = random.new(seed), blocks = List<Block>()
+  ring = 3 + rng.below(4)
+  size = ring + 1 + rng.below(4)
+  ring_flow: Flow = if rng.below(8) == 0 { :forward } else { :two_way }
+  for at in 0..ring {
+    blocks.push(random_block(edit rng, at, (at + 1) % ring, :main, ring_flow))
+  }
+
+  for at in ring..size {
+    earlier = rng.below(at)
+    blocks.push(random_block(edit rng, at, earlier, :residential, :two_way))
+  }
+
+  for _ in 0..2 + rng.below(4) {
+    (from, to) = (rng.below(size), rng.below(size))
+    flow: Flow = if rng.below(3) == 0 { :forward } else { :two_way }
+    blocks.push(random_block(edit rng, from, to, :residential, flow))
+  }
+
+  junctions = List.filled_by(size, at => {
+    Junction { name: "J{at}", delay: u32(if at < ring { rng.below(3) * 4 } else { rng.below(2) }) }
+  })
+
+  Network { junctions, blocks }
+}
+
+fn random_block(edit rng: random.Rng, from: Int, to: Int, kind: Kind, flow: Flow) -> Block {
+  Block {
+    street: "Street {rng.below(1000)}",
+    from,
+    to,
+    kind,
+    meters: u32(1 + rng.below(7)),
+    seconds: u32(1 + rng.below(5)),
+    homes: u32(rng.below(3)),
+    flow,
+  }
+}
+
+// Today's flows, with about a third of the residential ones changed at random.
+pub fn shuffled_flows(network: Network, seed: u64) -> List<Flow> {
+  var rng = random.new(seed)
+  network.blocks.map(block => {
+    if block.kind == :residential and rng.below(3) == 0 {
+      Flow.all[rng.below(4)]
+    } else {
+      block.flow
+    }
+  })
+}
+
+pub fn from_rows(junction_rows: Str, street_rows: Str) -> Network {
+  input.read_network(
+    "name,delay_seconds\n{junction_rows}",
+    "street,from,to,kind,meters,seconds,homes,one_way\n{street_rows}",
+  )
+}
+
+// High Road takes 100 s from West (0) through Lights (1) to East (2). Elm Street (block 2) takes
+// 40 s, and Oak Street (block 3) takes `oak_seconds`.
+pub fn two_streets(oak_seconds: Int) -> Network {
+  from_rows(
+    "West,0\nLights,60\nEast,0",
+    """
+      High Road,West,Lights,main,200,20,0,no
+      High Road,Lights,East,main,200,20,0,no
+      Elm Street,West,East,residential,260,40,10,no
+      Oak Street,West,East,residential,300,{oak_seconds},6,no
+      """,
+  )
+}

@@ -1,0 +1,47 @@
+// A network that's fit to plan for, with the facts about it that no scheme changes.
+import ./network { Flow, Network }
+import ./paths { Roadmap }
+
+pub type Town {
+  pub readonly network: Network,
+  pub readonly entrances: List<Size>,
+
+  // The best time between each pair of entrances by main roads alone, by their places in the list.
+  pub readonly main_times: List<List<Int>>,
+}
+
+pub type Unfit = no_entrances | no_main_road(from: Text, to: Text)
+
+Unfit is Shown {
+  fn text(self) -> Text {
+    match self {
+      :no_entrances => "no residential street meets a main road"
+      :no_main_road(from, to) => "the main roads don't lead from {from} to {to}, so a shortcut has nothing to be compared with"
+    }
+  }
+}
+
+fn main_road_flows(network: Network) -> List<Flow> {
+  network.blocks.map(block => if block.kind == :main { block.flow } else { :closed })
+}
+
+pub fn Town.new(take network: Network) -> Town {
+  entrances = network.entrances()
+  if entrances.is_empty() { fail Unfit.no_entrances }
+
+  main_roads = Roadmap(network, main_road_flows(network), :time)
+  var main_times = List<List<Int>>()
+  for from in entrances {
+    drives = main_roads.drives_from(from)
+    var times = List<Int>()
+    for to in entrances {
+      time = drives.costs[to]
+        else fail Unfit.no_main_road(network.junctions[from].name, network.junctions[to].name)
+      times.push(time)
+    }
+
+    main_times.push(times)
+  }
+
+  Town { network, entrances, main_times }
+}
