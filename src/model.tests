@@ -58,3 +58,49 @@ pub fn shortcuts(network: Network, flows: [Flow]) -> List<(Size, Size, Int, Int)
 
   found
 }
+
+// The meters between all points, with a home at every meter of one block. The points are the
+// junctions, and then those homes in order. There's a home on each side of the block's middle.
+fn distances_with_homes(network: Network, flows: [Flow], home_block: Int) -> List<List<Int>> {
+  var links = List<(Int, Int, Int)>(), size = network.junctions.size
+  for at, block in network.blocks {
+    var pieces: List<(Int, Int, Int)> = [(block.from, block.to, block.meters)]
+    if at == home_block {
+      homes = Int(block.meters) + 2
+      pieces = [(block.from, size, 0), (size + homes - 1, block.to, 0)]
+      for home in 1..homes {
+        is_middle = home == block.meters / 2 + 1
+        if is_middle and flows[at] == :closed { continue }
+        pieces.push((size + home - 1, size + home, if is_middle { 0 } else { 1 }))
+      }
+
+      size += homes
+    } else if flows[at] == :closed {
+      continue
+    }
+
+    for (from, to, meters) in pieces {
+      if flows[at] != :backward { links.push((from, to, meters)) }
+      if flows[at] != :forward { links.push((to, from, meters)) }
+    }
+  }
+
+  least_costs(List.filled(size, 0), links)
+}
+
+// The most extra meters for any home on the block, leaving and returning, or none if one is cut
+// off.
+pub fn detour(network: Network, flows: [Flow], block: Int) -> (Int, Int)? {
+  before = distances_with_homes(network, network.blocks.map(each => each.flow), block)
+  after = distances_with_homes(network, flows, block)
+  var leaving = 0, returning = 0
+  for entrance in entrances(network) {
+    for home in network.junctions.size..after.size {
+      if after[home][entrance] == no_way or after[entrance][home] == no_way { return none }
+      leaving = max(leaving, after[home][entrance] - before[home][entrance])
+      returning = max(returning, after[entrance][home] - before[entrance][home])
+    }
+  }
+
+  (leaving, returning)
+}

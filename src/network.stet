@@ -5,7 +5,8 @@ pub type Seconds = u32 where it > 0
 
 pub type Kind = main | residential
 
-// Which way traffic can pass along a block. Forward is from its `from` to its `to`.
+// Which way traffic can pass along a block. Forward is from its `from` to its `to`. A closed
+// block has a planter halfway along it.
 pub type Flow = two_way | forward | backward | closed
 
 pub table Flow.allows(self, is_forward: Bool) -> Bool {
@@ -13,6 +14,13 @@ pub table Flow.allows(self, is_forward: Bool) -> Bool {
   :forward  | true  => true
   :backward | false => true
   _         | _     => false
+}
+
+pub table Flow.reversed(self) -> Flow {
+  :two_way  => :two_way
+  :forward  => :backward
+  :backward => :forward
+  :closed   => :closed
 }
 
 // `delay` is the seconds that a driver loses in passing through.
@@ -29,6 +37,9 @@ pub data Block {
   homes: u32,
   flow: Flow,
 }
+
+// A residential block with no homes counts too, so that no driver is ever trapped in one.
+pub fn Block.needs_access(self) -> Bool { @homes > 0 or @kind == :residential }
 
 // A drive along the whole of one block.
 pub data Leg { block: Size, is_forward: Bool }

@@ -1,4 +1,5 @@
 // A network that's fit to plan for, with the facts about it that no scheme changes.
+import ./detours { Access }
 import ./network { Flow, Network }
 import ./paths { Roadmap }
 
@@ -8,15 +9,17 @@ pub type Town {
 
   // The best time between each pair of entrances by main roads alone, by their places in the list.
   pub readonly main_times: List<List<Int>>,
+  pub readonly access_today: Access,
 }
 
-pub type Unfit = no_entrances | no_main_road(from: Text, to: Text)
+pub type Unfit = no_entrances | no_main_road(from: Text, to: Text) | cut_off(block: Text)
 
 Unfit is Shown {
   fn text(self) -> Text {
     match self {
       :no_entrances => "no residential street meets a main road"
       :no_main_road(from, to) => "the main roads don't lead from {from} to {to}, so a shortcut has nothing to be compared with"
+      :cut_off(block) => "{block} can't be driven to and from, even with no barriers"
     }
   }
 }
@@ -43,5 +46,12 @@ pub fn Town.new(take network: Network) -> Town {
     main_times.push(times)
   }
 
-  Town { network, entrances, main_times }
+  access_today = Access(network, entrances, network.flows_today())
+  for at, block in network.blocks {
+    if block.needs_access() and detours.detour(network, at, access_today, access_today) is none {
+      fail Unfit.cut_off(network.block_name(block))
+    }
+  }
+
+  Town { network, entrances, main_times, access_today }
 }
