@@ -1,6 +1,6 @@
 // Reads the council's CSV files, and says where any mistake in them is.
 import csv
-import ./network { Block, Junction, Kind, Meters, Network, Seconds }
+import ./network { Block, Junction, Kind, Leg, Meters, Network, Route, Seconds }
 
 pub data BadInput { message: Text }
 
@@ -25,6 +25,9 @@ data StreetRow {
 }
 
 StreetRow is csv.Csv
+
+data RouteRow { name: Name, one_way: Answer, junctions: Name }
+RouteRow is csv.Csv
 
 data Place { file: Str, line: Int }
 
@@ -98,4 +101,51 @@ pub fn read_network(junctions_csv: Str, streets_csv: Str) -> Network {
   }
 
   Network { junctions, blocks }
+}
+
+// A route's junctions are written as "A > B > C". Where several blocks lead from B to C, it has to
+// say which, as in "B > C via Elm Street".
+pub fn read_routes(network: Network, routes_csv: Str) -> List<Route> {
+  var numbers = Map<Text, Size>(), routes = List<Route>()
+  for at, junction in network.junctions { numbers[junction.name] = at }
+  for (place, row) in read_rows<RouteRow>("routes.csv", routes_csv) {
+    steps = row.junctions.split('>').map(step => step.trim())
+    if steps.size < 2 {
+      fail place.mistake("a route needs two or more junctions, as in A > B")
+    }
+
+    var legs = List<Leg>(), from = junction_named(numbers, steps[0], place)
+    for step in steps[1..] {
+      (name, street) = if numbers.has(step) { (step, none) } else { step.cut_text(" via ") }
+      to = junction_named(numbers, name, place)
+      legs.push(only_leg(network, from, to, street, place))
+      if row.one_way == :no { legs.push(only_leg(network, to, from, street, place)) }
+      from = to
+    }
+
+    routes.push(Route { name: row.name, legs })
+  }
+
+  routes
+}
+
+fn only_leg(network: Network, from: Size, to: Size, street: Str?, place: Place) -> Leg {
+  var legs = List<Leg>()
+  for at, block in network.blocks {
+    if street is some(name) and block.street != name { continue }
+    for is_forward in [true, false] {
+      leg = Leg { block: at, is_forward }
+      is_between = network.start_of(leg) == from and network.end_of(leg) == to
+      if is_between and block.flow.allows(is_forward) { legs.push(leg) }
+    }
+  }
+
+  trip = "from {network.junctions[from].name} to {network.junctions[to].name}"
+  match legs {
+    [leg] => leg
+    [] => fail place.mistake(
+      if street is some(name) { "no block of {name} leads {trip}" } else { "no block leads {trip}" }
+    )
+    else => fail place.mistake("several blocks lead {trip}, so add \"via\" and the street's name")
+  }
 }

@@ -55,3 +55,39 @@ test "a block can't be listed twice, but each side of a divided road is a block"
   expect complaint(two_junctions, "Elm,A,B,main,1,1,0,yes\nElm,B,A,main,1,1,0,yes\n") == "accepted"
   expect complaint(two_junctions, "Elm,A,B,main,1,1,0,no\nOak,A,B,main,1,1,0,no\n") == "accepted"
 }
+
+fn route_legs(row: Str) -> List<Leg> {
+  network = read_network(
+    two_junctions + "C,0\nD via E,0\n",
+    street_header + """
+      High,A,B,main,1,1,0,no
+      Elm,A,B,residential,1,1,0,no
+      Oak,B,C,residential,1,1,0,yes
+      Ash,C,D via E,residential,1,1,0,no
+      """,
+  )
+  read_routes(network, "name,one_way,junctions\n{row}")[0].legs
+}
+
+fn route_complaint(row: Str) -> Text {
+  _ = route_legs(row) catch bad { return bad.message }
+  "accepted"
+}
+
+test "a route has a leg for each block and direction that it drives" {
+  expect route_legs("Bus,no,B > A via Elm")
+    == [Leg { block: 1, is_forward: false }, Leg { block: 1, is_forward: true }]
+  expect route_legs("Bus,yes,B>C>D via E")
+    == [Leg { block: 2, is_forward: true }, Leg { block: 3, is_forward: true }]
+}
+
+test "a route that's unclear, or can't be driven today, is refused" {
+  expect route_complaint("Bus,no,A > B")
+    == `routes.csv: several blocks lead from A to B, so add "via" and the street's name, on line 2`
+  expect route_complaint("Bus,no,B > C") == "routes.csv: no block leads from C to B, on line 2"
+  expect route_complaint("Bus,no,A > B via Oak")
+    == "routes.csv: no block of Oak leads from A to B, on line 2"
+  expect route_complaint("Bus,no,A > Z") == `routes.csv: "Z" isn't in junctions.csv, on line 2`
+  expect route_complaint("Bus,no,A")
+    == "routes.csv: a route needs two or more junctions, as in A > B, on line 2"
+}

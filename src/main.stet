@@ -9,7 +9,7 @@ import ./town { Town, Unfit }
 
 // Finds the shortcuts through a neighborhood.
 data Options {
-  folder: cli.File,  // has junctions.csv and streets.csv
+  folder: cli.File,  // has junctions.csv, streets.csv and routes.csv
 }
 
 Options is cli.Cli { folder as "FOLDER" }
@@ -19,7 +19,8 @@ fn run(options: Options) -> Text {
   network =
     input.read_network(io.read_text("{folder}/junctions.csv"), io.read_text("{folder}/streets.csv"))
 
-  town = Town(network)
+  routes = input.read_routes(network, io.read_text("{folder}/routes.csv"))
+  town = Town(network, routes)
   report.today(town, shortcuts.find_traced(town, town.network.flows_today()))
 }
 

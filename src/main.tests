@@ -11,8 +11,14 @@ const streets = """
   Elm Street,Green,East,residential,160,25,4,no
   """
 
+const no_routes = "name,one_way,junctions\n"
+
 fn with_tool(scene: fn()) {
-  files = [("town/junctions.csv", junctions.bytes), ("town/streets.csv", streets.bytes)]
+  files = [
+    ("town/junctions.csv", junctions.bytes),
+    ("town/streets.csv", streets.bytes),
+    ("town/routes.csv", no_routes.bytes),
+  ]
   scenarios.run(main, autostart: false, files: files, scene)
 }
 
@@ -39,5 +45,15 @@ test "missing or mistaken input exits with 2" with scenarios {
     expect run_command("city") == refusal(`"city/junctions.csv": no such file or folder`)
     write_file("town/junctions.csv", junctions + "West,1\n")
     expect run_command("town") == refusal(`junctions.csv: "West" is listed twice, on line 6`)
+  })
+}
+
+test "a missing list of routes isn't taken for an empty one" with scenarios {
+  with_tool(() => {
+    write_file("city/junctions.csv", junctions)
+    write_file("city/streets.csv", streets)
+    expect run_command("city") == refusal(`"city/routes.csv": no such file or folder`)
+    write_file("city/routes.csv", "Bus 1,no,West > Green\n")
+    expect run_command("city") == refusal("routes.csv: the first line has no column called name")
   })
 }

@@ -44,6 +44,9 @@ pub fn Block.needs_access(self) -> Bool { @homes > 0 or @kind == :residential }
 // A drive along the whole of one block.
 pub data Leg { block: Size, is_forward: Bool }
 
+// A bus or emergency route. One that's driven both ways has its legs in both directions.
+pub data Route { name: Text, legs: List<Leg> }
+
 pub data Network { junctions: List<Junction>, blocks: List<Block> }
   where every block in blocks { block.from < junctions.size and block.to < junctions.size }
 

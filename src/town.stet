@@ -1,10 +1,11 @@
 // A network that's fit to plan for, with the facts about it that no scheme changes.
 import ./detours { Access }
-import ./network { Flow, Network }
+import ./network { Flow, Network, Route }
 import ./paths { Roadmap }
 
 pub type Town {
   pub readonly network: Network,
+  pub readonly routes: List<Route>,
   pub readonly entrances: List<Size>,
 
   // The best time between each pair of entrances by main roads alone, by their places in the list.
@@ -28,7 +29,7 @@ fn main_road_flows(network: Network) -> List<Flow> {
   network.blocks.map(block => if block.kind == :main { block.flow } else { :closed })
 }
 
-pub fn Town.new(take network: Network) -> Town {
+pub fn Town.new(take network: Network, take routes: List<Route> = []) -> Town {
   entrances = network.entrances()
   if entrances.is_empty() { fail Unfit.no_entrances }
 
@@ -53,5 +54,5 @@ pub fn Town.new(take network: Network) -> Town {
     }
   }
 
-  Town { network, entrances, main_times, access_today }
+  Town { network, routes, entrances, main_times, access_today }
 }
