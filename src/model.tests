@@ -1,5 +1,5 @@
 // A slow and obvious model of the spec, which calls none of the program's functions.
-import ./network { Flow, Network }
+import ./network { Flow, Network, Route }
 
 pub const no_way = 1_000_000_000
 
@@ -103,4 +103,23 @@ pub fn detour(network: Network, flows: [Flow], block: Int) -> (Int, Int)? {
   }
 
   (leaving, returning)
+}
+
+// Whether these flows keep every rule but the number of barriers.
+pub fn is_lawful(network: Network, routes: [Route], flows: [Flow], detour_limit: Int) -> Bool {
+  for route in routes {
+    for leg in route.legs {
+      wrong_way: Flow = if leg.is_forward { :backward } else { :forward }
+      if flows[leg.block] == :closed or flows[leg.block] == wrong_way { return false }
+    }
+  }
+
+  for at, block in network.blocks {
+    if block.kind == :main and flows[at] != block.flow { return false }
+    if block.kind == :main and block.homes == 0 { continue }
+    (leaving, returning) = detour(network, flows, at) else return false
+    if block.homes > 0 and (leaving > detour_limit or returning > detour_limit) { return false }
+  }
+
+  true
 }

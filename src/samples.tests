@@ -1,7 +1,8 @@
 // Networks for the tests.
 import random
 import ./input
-import ./network { Block, Flow, Junction, Kind, Network }
+import ./network { Block, Flow, Junction, Kind, Leg, Network, Route }
+import ./town { Town }
 
 // A ring of main road with a tangle of residential streets, which may be one-way, run side by side
 // or loop back. Its numbers are small, so that ties are common. Every junction can reach every
@@ -77,4 +78,16 @@ pub fn two_streets(oak_seconds: Int) -> Network {
       Oak Street,West,East,residential,300,{oak_seconds},6,no
       """,
   )
+}
+
+// A tangle in which a bus drives along about one block in eight.
+pub fn tangled_town(seed: u64) -> Town {
+  network = tangle(seed)
+  var rng = random.new(~seed), legs = List<Leg>()
+  for at, block in network.blocks {
+    if rng.below(8) > 0 { continue }
+    legs.push(Leg { block: at, is_forward: block.flow == :forward or rng.below(2) == 0 })
+  }
+
+  Town(network, [Route { name: "Bus", legs }])
 }

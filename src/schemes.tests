@@ -1,0 +1,70 @@
+import random
+import ./model
+import ./network { Leg, Route }
+import ./samples
+
+const generous = Limits { barriers: 9, detour_meters: 9999 }
+const planter_on_elm = Barrier { block: 2, device: :planter }
+
+test "accepts just the schemes that the model does" (seed: u64, choices: u64) {
+  town = samples.tangled_town(seed)
+  var rng = random.new(choices), barriers = List<Barrier>(), flows = town.network.flows_today()
+  for at, block in town.network.blocks {
+    if block.kind == :main or rng.below(4) > 0 { continue }
+    choice = rng.below(3)
+    barriers.push(Barrier { block: at, device: Device.all[choice] })
+    flows[at] = [Flow.closed, Flow.forward, Flow.backward][choice]
+  }
+
+  limits = Limits { barriers: rng.below(4), detour_meters: rng.below(20) }
+  is_lawful = barriers.size <= limits.barriers
+    and model.is_lawful(town.network, town.routes, flows, limits.detour_meters)
+  scheme = assess(town, limits, barriers) catch _ {
+    expect not is_lawful
+    return
+  }
+
+  expect is_lawful
+  expect scheme.shortcuts.size == model.shortcuts(town.network, flows).size
+  expect scheme.detours.size == town.network.blocks.count(block => block.homes > 0)
+}
+
+test "a detour may equal the limit, but not exceed it" {
+  town = Town(samples.two_streets(oak_seconds: 50))
+  scheme = assess(town, Limits { barriers: 1, detour_meters: 300 }, [planter_on_elm])
+  expect scheme.burden(town.network) == 10 * 600 + 6 * 80
+  expect assess(town, Limits { barriers: 1, detour_meters: 299 }, [
+    planter_on_elm,
+  ]) fails :detour_too_long
+}
+
+test "a route's block may only get a sign that points its way" {
+  bus = Route { name: "Bus", legs: [Leg { block: 2, is_forward: true }] }
+  town = Town(samples.two_streets(oak_seconds: 50), [bus])
+  expect assess(town, generous, [Barrier { block: 2, device: :sign_forward }]).barriers.size == 1
+  device = each(Device.planter, Device.sign_backward)
+  expect assess(town, generous, [Barrier { block: 2, device }]) fails :closes_route
+}
+
+test "the budget is kept, and main roads are left alone" {
+  town = Town(samples.two_streets(oak_seconds: 50))
+  expect assess(town, Limits { ..generous, barriers: 0 }, [planter_on_elm]) fails :too_many_barriers
+  expect assess(town, generous, [
+    Barrier { block: 0, device: each(Device.all) },
+  ]) fails :on_main_road
+}
+
+test "two signs can't make a trap, even where nobody lives" {
+  town = Town(
+    samples.from_rows(
+      "A,0\nB,0\nC,0",
+      """
+        High,A,B,main,9,9,0,no
+        Elm,A,C,residential,9,1,0,no
+        Elm,B,C,residential,9,1,0,no
+        """,
+    )
+  )
+  signs = [1, 2].map(block => Barrier { block, device: :sign_forward })
+  expect assess(town, generous, signs) fails :cuts_off_block
+}
