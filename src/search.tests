@@ -1,0 +1,49 @@
+import ./samples
+
+// The fewest shortcuts that any lawful scheme leaves, by trying every barrier on every block.
+fn fewest_possible(town: Town, limits: Limits, plan: Plan = [], first_block: Int = 0) -> Int {
+  var fewest = schemes.assess(town, limits, plan).shortcuts.size catch _ { Int.max_value() }
+  if plan.size == limits.barriers { return fewest }
+  for block in first_block..town.network.blocks.size {
+    if town.network.blocks[block].kind == :main { continue }
+    for device in Device.all {
+      fewest =
+        min(fewest, fewest_possible(town, limits, plan + [Barrier { block, device }], block + 1))
+    }
+  }
+
+  fewest
+}
+
+fn fewest_found(town: Town, limits: Limits) -> Int {
+  explore(town, limits).map(scheme => scheme.shortcuts.size).min()
+    else panic("no barriers is lawful")
+}
+
+test "it follows the traffic to the next street" {
+  town = Town(
+    samples.from_rows(
+      "West,0\nLights,60\nEast,0",
+      """
+        High Road,West,Lights,main,200,20,0,no
+        High Road,Lights,East,main,200,20,0,no
+        Elm Street,West,East,residential,260,40,10,no
+        Oak Street,West,East,residential,260,40,10,no
+        """,
+    )
+  )
+  expect fewest_found(town, Limits { barriers: 0, detour_meters: 400 }) == 2
+  expect fewest_found(town, Limits { barriers: 1, detour_meters: 400 }) == 2
+  expect fewest_found(town, Limits { barriers: 2, detour_meters: 400 }) == 0
+  expect fewest_found(town, Limits { barriers: 2, detour_meters: 399 }) == 2
+}
+
+// The search isn't exhaustive, so these are fixed towns. Town 287 needs the ranking by cures.
+test "in small towns it does as well as trying everything" {
+  set_time_limit(120s)
+  for seed in 0..1000 {
+    town = samples.tangled_town(u64(seed))
+    limits = Limits { barriers: 1 + seed % 3, detour_meters: 4 + seed % 17 }
+    expect (seed, fewest_found(town, limits)) == (seed, fewest_possible(town, limits))
+  }
+}
