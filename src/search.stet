@@ -18,7 +18,7 @@ type Goal = fewest_shortcuts | least_saving
 
 // Lower is better.
 fn Goal.score(self, found: [Shortcut]) -> (i128, i128) {
-  saving = found.sum(shortcut => i128(shortcut.saving()))
+  saving = shortcuts.total_saving(found)
   match self {
     :fewest_shortcuts => (found.size, saving)
     :least_saving => (saving, found.size)

@@ -8,6 +8,8 @@ pub data Shortcut { from: Size, to: Size, seconds: Int, main_seconds: Int }
 
 pub fn Shortcut.saving(self) -> Int { @main_seconds - @seconds }
 
+pub fn total_saving(found: [Shortcut]) -> i128 { found.sum(shortcut => i128(shortcut.saving())) }
+
 // The search covers main roads too, since a driver may follow one to another way in.
 pub fn find(town: Town, flows: [Flow]) -> List<Shortcut> {
   roadmap = Roadmap(town.network, flows, :time)

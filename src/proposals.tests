@@ -1,0 +1,72 @@
+import ./model
+import ./samples
+import ./schemes { Barrier, Device }
+import ./search
+
+const limits = Limits { barriers: 3, detour_meters: 9999 }
+
+fn chosen(town: Town, plans: [List<Barrier>], count: Size) -> List<List<Barrier>> {
+  found = plans.map(plan => schemes.assess(town, limits, plan))
+  choose(town, limits, found, count).map(scheme => scheme.barriers)
+}
+
+fn on_elm(device: Device) -> Barrier { Barrier { block: 2, device } }
+fn on_oak(device: Device) -> Barrier { Barrier { block: 3, device } }
+
+test "a scheme that only moves the traffic isn't proposed" {
+  expect chosen(Town(samples.two_streets(oak_seconds: 50)), [[], [on_elm(:planter)]], 3) == []
+}
+
+test "an idle barrier is taken out" {
+  town = Town(samples.two_streets(oak_seconds: 100))
+  expect chosen(town, [[on_elm(:planter), on_oak(:planter)], [on_elm(:planter)]], 3)
+    == [[on_elm(:planter)]]
+}
+
+test "a cheaper scheme is offered ahead of an outclassed one" {
+  town = Town(
+    samples.from_rows(
+      "A,0\nLights,60\nB,0\nC,0\nBridge,60",
+      """
+        High,A,Lights,main,100,10,0,no
+        High,Lights,B,main,100,10,0,no
+        Elm,A,B,residential,100,20,5,no
+        Oak,B,C,residential,100,20,5,no
+        High,B,Bridge,main,100,10,0,no
+        High,Bridge,C,main,100,10,0,no
+        """,
+    )
+  )
+  both: List<Barrier> = [on_elm(:planter), on_oak(:planter)]
+  outclassed: List<Barrier> = [on_elm(:planter), on_oak(:sign_forward)]
+  cheaper: List<Barrier> = [on_elm(:planter)]
+  expect chosen(town, [cheaper, outclassed, both], 2) == [both, cheaper]
+  expect chosen(town, [cheaper, outclassed, both], 3) == [both, outclassed, cheaper]
+}
+
+test "by the model, every proposal is lawful, cures something and needs all its barriers" (
+  seed: u64,
+  budget: u8,
+  detour: u8,
+) {
+  town = samples.tangled_town(seed)
+  network = town.network
+  asked = Limits { barriers: budget % 5, detour_meters: 4 + detour % 20 }
+  found = search.explore(town, asked)
+  proposed = choose(town, asked, found, 3)
+  today = model.shortcuts(network, network.flows_today()).size
+  fewest = found.map(scheme => scheme.shortcuts.size).min() else panic("no barriers is lawful")
+  expect if proposed.is_empty() { fewest == today } else { proposed[0].shortcuts.size <= fewest }
+  for scheme in proposed {
+    flows = schemes.flows_with(network, scheme.barriers)
+    left = model.shortcuts(network, flows).size
+    expect scheme.barriers.size <= asked.barriers and left < today
+    expect model.is_lawful(network, town.routes, flows, asked.detour_meters)
+    for barrier in scheme.barriers {
+      var without = copy flows
+      without[barrier.block] = network.blocks[barrier.block].flow
+      expect model.shortcuts(network, without).size > left
+        or not model.is_lawful(network, town.routes, without, asked.detour_meters)
+    }
+  }
+}
