@@ -3,16 +3,23 @@ import cli
 import io
 import system
 import ./input
+import ./proposals
 import ./report
-import ./shortcuts
+import ./schemes { Limits }
+import ./search
 import ./town { Town, Unfit }
 
-// Finds the shortcuts through a neighborhood.
+type SchemeCount = u32 where it > 0
+
+// Proposes planters and one-way signs that end through traffic on residential streets.
 data Options {
-  folder: cli.File,  // has junctions.csv, streets.csv and routes.csv
+  folder: cli.File,          // has junctions.csv, streets.csv and routes.csv
+  barriers: u32,             // how many planters and signs the council can afford, in all
+  max_detour: u32,           // the most extra distance for any resident on one trip
+  schemes: SchemeCount = 3,  // how many schemes to propose
 }
 
-Options is cli.Cli { folder as "FOLDER" }
+Options is cli.Cli { folder as "FOLDER", max_detour as "--max-detour METERS" }
 
 fn run(options: Options) -> Text {
   folder = options.folder.path()
@@ -21,7 +28,9 @@ fn run(options: Options) -> Text {
 
   routes = input.read_routes(network, io.read_text("{folder}/routes.csv"))
   town = Town(network, routes)
-  report.today(town, shortcuts.find_traced(town, town.network.flows_today()))
+  limits = Limits { barriers: options.barriers, detour_meters: options.max_detour }
+  proposed = proposals.choose(town, limits, search.explore(town, limits), options.schemes)
+  report.write(town, limits, proposed)
 }
 
 fn report_error(exit_code: u8, message: Str) -> u8 {

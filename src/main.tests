@@ -11,6 +11,7 @@ const streets = """
   Elm Street,Green,East,residential,160,25,4,no
   """
 
+const limits = "--barriers 2 --max-detour 900"
 const no_routes = "name,one_way,junctions\n"
 
 fn with_tool(scene: fn()) {
@@ -26,25 +27,100 @@ fn refusal(message: Str) -> CommandResult {
   CommandResult { exit_code: 2, stderr: "shortcuts: {message}\n" }
 }
 
-test "lists today's shortcuts" with scenarios {
+const today = """
+  TODAY: 2 shortcuts between the neighborhood's 2 entrances
+
+    From  To    Shortcut  Main road  Saves  Through
+    West  East      40 s      100 s   60 s  Elm Street
+    East  West      40 s      100 s   60 s  Elm Street
+
+  """
+
+// A planter on the other block would send one home 560 m out of its way.
+test "proposes a scheme, with each block's detour" with scenarios {
+  schemes = """
+
+    SCHEMES with at most 1 barrier and no detour over 500 m
+
+      Scheme  Planters  Signs  Shortcuts left  Longest detour  Homes with a detour
+      1              1      0               0           500 m                   14
+
+    SCHEME 1: cures 2 of 2 shortcuts with 1 barrier
+
+      Planter on Elm Street, halfway between Green and East
+
+      No path through the neighborhood beats the main road.
+
+      The most extra distance on one trip:
+      Block                      Homes  Leaving  Returning
+      Elm Street (West - Green)     10    340 m      340 m
+      Elm Street (Green - East)      4    500 m      500 m
+
+    """
   with_tool(() => {
-    stdout = """
-      TODAY: 2 shortcuts between the neighborhood's 2 entrances
+    expect run_command("town --barriers 1 --max-detour 500 --schemes 1")
+      == CommandResult { stdout: today + schemes }
+  })
+}
 
-        From  To    Shortcut  Main road  Saves  Through
-        West  East      40 s      100 s   60 s  Elm Street
-        East  West      40 s      100 s   60 s  Elm Street
+test "says so when the limits allow no cure" with scenarios {
+  with_tool(() => {
+    verdict = "NO SCHEME was found that leaves fewer shortcuts with at most 1 barrier and no detour over 499 m"
+    expect run_command("town --barriers 1 --max-detour 499")
+      == CommandResult { stdout: "{today}\n{verdict}\n" }
+  })
+}
 
-      """
-    expect run_command("town") == CommandResult { stdout }
+test "says so when there's nothing to cure" with scenarios {
+  with_tool(() => {
+    write_file("town/junctions.csv", junctions.replace("Lights,60", "Lights,0"))
+    stdout = "TODAY: no path between the neighborhood's 2 entrances beats the main road\n"
+    expect run_command("town {limits}") == CommandResult { stdout }
+  })
+}
+
+test "a bus keeps its direction open, and the report says why that shortcut remains"
+    with scenarios {
+  with_tool(() => {
+    write_file("town/routes.csv", no_routes + "Bus 4,yes,West > Green > East\n")
+    stdout = run_command("town {limits}").stdout
+    expect stdout.contains("SCHEME 1: cures 1 of 2 shortcuts with 1 barrier\n")
+    expect stdout.contains("so that traffic only runs from West to Green\n")
+      and not stdout.contains("Planter on")
+    expect stdout.contains(
+      "  West  East      40 s      100 s   60 s  Elm Street (kept open for Bus 4)\n"
+    )
+  })
+}
+
+test "traffic that moves to the next street isn't counted as cured" with scenarios {
+  with_tool(() => {
+    write_file("town/streets.csv", streets + "\nOak Street,East,West,residential,300,50,6,yes")
+    write_file("town/routes.csv", no_routes + "Ambulance,yes,East > West\n")
+    stdout = run_command("town --barriers 1 --max-detour 900 --schemes 9").stdout
+    expect stdout.contains("cures 1 of 2 shortcuts") and not stdout.contains("cures 2")
+    expect stdout.contains(
+      "50 s      100 s   50 s  Oak Street (moved from Elm Street) (kept open for Ambulance)\n"
+    )
+    expect stdout.contains("Through traffic would move to:\n  Oak Street (East - West)\n")
+  })
+}
+
+test "both limits have to be stated, and can't be negative" with scenarios {
+  with_tool(() => {
+    arguments =
+      each("--barriers 1", "--max-detour 1", "--barriers -1 --max-detour 1", "{limits} --schemes 0")
+    result = run_command("town {arguments}")
+    expect result.exit_code == 2 and result.stdout == ""
   })
 }
 
 test "missing or mistaken input exits with 2" with scenarios {
   with_tool(() => {
-    expect run_command("city") == refusal(`"city/junctions.csv": no such file or folder`)
+    expect run_command("city {limits}") == refusal(`"city/junctions.csv": no such file or folder`)
     write_file("town/junctions.csv", junctions + "West,1\n")
-    expect run_command("town") == refusal(`junctions.csv: "West" is listed twice, on line 6`)
+    expect run_command("town {limits}")
+      == refusal(`junctions.csv: "West" is listed twice, on line 6`)
   })
 }
 
@@ -52,8 +128,9 @@ test "a missing list of routes isn't taken for an empty one" with scenarios {
   with_tool(() => {
     write_file("city/junctions.csv", junctions)
     write_file("city/streets.csv", streets)
-    expect run_command("city") == refusal(`"city/routes.csv": no such file or folder`)
+    expect run_command("city {limits}") == refusal(`"city/routes.csv": no such file or folder`)
     write_file("city/routes.csv", "Bus 1,no,West > Green\n")
-    expect run_command("city") == refusal("routes.csv: the first line has no column called name")
+    expect run_command("city {limits}")
+      == refusal("routes.csv: the first line has no column called name")
   })
 }

@@ -46,7 +46,7 @@ pub fn choose(town: Town, limits: Limits, found: [Scheme], count: Size) -> List<
 
 fn rank(network: Network, scheme: Scheme) -> (Int, Int, i128, i128) {
   saving = shortcuts.total_saving(scheme.shortcuts)
-  (scheme.shortcuts.size, scheme.barriers.size, saving, scheme.burden(network))
+  (scheme.shortcuts.size, scheme.barriers.size, scheme.burden(network), saving)
 }
 
 // A barrier is idle if no more shortcuts would be left without it: at most it moves the traffic.

@@ -1,36 +1,129 @@
 // Puts the findings into words and tables.
 import unicode
+import ./displacement { Remaining }
 import ./network { Leg, Network }
-import ./shortcuts { Traced }
+import ./schemes { Barrier, Limits, Scheme }
+import ./shortcuts { Shortcut, Traced }
 import ./town { Town }
 
-pub fn today(town: Town, found: [Traced]) -> Text {
-  entrances = town.entrances.size.with_noun("entrance", "entrances")
-  if found.is_empty() {
+pub fn write(town: Town, limits: Limits, proposed: [Scheme]) -> Text {
+  today = shortcuts.find_traced(town, town.network.flows_today())
+  entrances = counted(town.entrances.size, "entrance")
+  if today.is_empty() {
     return "TODAY: no path between the neighborhood's {entrances} beats the main road\n"
   }
 
-  var rows: List<List<Text>> = [["From", "To", "Shortcut", "Main road", "Saves", "Through"]]
-  for traced in most_tempting_first(found) { rows.push(shortcut_row(town.network, traced)) }
-  count = found.size.with_noun("shortcut", "shortcuts")
-  "TODAY: {count} between the neighborhood's {entrances}\n\n"
-    + indented_table(rows, [:left, :left, :right, :right, :right])
-}
-
-fn most_tempting_first(found: [Traced]) -> List<Traced> {
-  found.sorted_by(traced => (-traced.shortcut.saving(), traced.shortcut.seconds))
-}
-
-fn shortcut_row(network: Network, traced: Traced) -> List<Text> {
-  shortcut = traced.shortcut
-  [
-    network.junctions[shortcut.from].name,
-    network.junctions[shortcut.to].name,
-    "{shortcut.seconds} s",
-    "{shortcut.main_seconds} s",
-    "{shortcut.saving()} s",
-    residential_streets(network, traced.legs),
+  var sections: List<Text> = [
+    "TODAY: {counted(today.size, "shortcut")} between the neighborhood's {entrances}\n",
+    shortcut_table(town, today.map(traced => Remaining { traced, outcome: :unchanged })),
+    summary(town.network, limits, proposed),
   ]
+
+  for at, scheme in proposed {
+    sections.append(scheme_sections(town, today, at + 1, scheme))
+  }
+
+  sections.join("\n")
+}
+
+fn summary(network: Network, limits: Limits, proposed: [Scheme]) -> Text {
+  terms =
+    "at most {counted(limits.barriers, "barrier")} and no detour over {limits.detour_meters} m"
+  if proposed.is_empty() {
+    return "NO SCHEME was found that leaves fewer shortcuts with {terms}\n"
+  }
+
+  var rows: List<List<Text>> = [
+    ["Scheme", "Planters", "Signs", "Shortcuts left", "Longest detour", "Homes with a detour"],
+  ]
+  for at, scheme in proposed {
+    planters = scheme.barriers.count(barrier => barrier.device == :planter)
+    detoured = scheme.detours.filter(each => each.detour.longest() > 0)
+    rows.push([
+      "{at + 1}",
+      "{planters}",
+      "{scheme.barriers.size - planters}",
+      "{scheme.shortcuts.size}",
+      extra_meters(detoured.map(each => each.detour.longest()).max() else 0),
+      "{detoured.sum(each => Int(network.blocks[each.block].homes))}",
+    ])
+  }
+
+  "SCHEMES with {terms}\n\n" + indented_table(rows, [:left, :right, :right, :right, :right, :right])
+}
+
+fn scheme_sections(town: Town, today: [Traced], number: Int, scheme: Scheme) -> List<Text> {
+  network = town.network
+  left = displacement.remaining(town, today, schemes.flows_with(network, scheme.barriers))
+  opened = left.count(each => each.outcome == :opened)
+  cured = today.size - (left.size - opened)
+  var heading = "SCHEME {number}: cures {cured} of {counted(today.size, "shortcut")}"
+  if opened > 0 { heading.add(", and opens {opened},") }
+  heading.add(" with {counted(scheme.barriers.size, "barrier")}\n")
+
+  var sections: List<Text> = [
+    heading,
+    indented(scheme.barriers.map(barrier => describe(network, barrier))),
+  ]
+  if left.is_empty() {
+    sections.push("  No path through the neighborhood beats the main road.\n")
+  } else {
+    sections.push("  Shortcuts that remain:\n" + shortcut_table(town, left))
+  }
+
+  newly_used = displacement.newly_used_blocks(town, today, left)
+  if not newly_used.is_empty() {
+    names = newly_used.map(block => network.block_name(network.blocks[block]))
+    sections.push("  Through traffic would move to:\n" + indented(names))
+  }
+
+  if not scheme.detours.is_empty() {
+    sections.push("  The most extra distance on one trip:\n" + detour_table(network, scheme))
+  }
+
+  sections
+}
+
+fn describe(network: Network, barrier: Barrier) -> Text {
+  block = network.blocks[barrier.block]
+  (from, to) = (network.junctions[block.from].name, network.junctions[block.to].name)
+  match barrier.device {
+    :planter => "Planter on {block.street}, halfway between {from} and {to}"
+    :sign_forward => "One-way sign on {block.street}, so that traffic only runs from {from} to {to}"
+    :sign_backward =>
+      "One-way sign on {block.street}, so that traffic only runs from {to} to {from}"
+  }
+}
+
+fn shortcut_table(town: Town, listed: [Remaining]) -> Text {
+  var rows: List<List<Text>> = [["From", "To", "Shortcut", "Main road", "Saves", "Through"]]
+  for each in listed.sorted_by(
+    each => (-each.traced.shortcut.saving(), each.traced.shortcut.seconds)
+  ) {
+    shortcut = each.traced.shortcut
+    rows.push([
+      town.network.junctions[shortcut.from].name,
+      town.network.junctions[shortcut.to].name,
+      "{shortcut.seconds} s",
+      "{shortcut.main_seconds} s",
+      "{shortcut.saving()} s",
+      residential_streets(town.network, each.traced.legs) + remarks(town, each),
+    ])
+  }
+
+  indented_table(rows, [:left, :left, :right, :right, :right])
+}
+
+fn remarks(town: Town, listed: Remaining) -> Text {
+  var text: Text = match listed.outcome {
+    :unchanged => ""
+    :moved(legs_today) => " (moved from {residential_streets(town.network, legs_today)})"
+    :opened => " (new)"
+  }
+
+  keepers = town.routes_keeping_open(listed.traced.legs)
+  if not keepers.is_empty() { text.add(" (kept open for {keepers.join(", ")})") }
+  text
 }
 
 fn residential_streets(network: Network, legs: [Leg]) -> Text {
@@ -44,6 +137,29 @@ fn residential_streets(network: Network, legs: [Leg]) -> Text {
   names.join(", ")
 }
 
+fn detour_table(network: Network, scheme: Scheme) -> Text {
+  var rows: List<List<Text>> = [["Block", "Homes", "Leaving", "Returning"]]
+  for each in scheme.detours {
+    block = network.blocks[each.block]
+    rows.push([
+      network.block_name(block),
+      "{block.homes}",
+      extra_meters(each.detour.leaving),
+      extra_meters(each.detour.returning),
+    ])
+  }
+
+  indented_table(rows, [:left, :right, :right, :right])
+}
+
+fn extra_meters(meters: Int) -> Text {
+  if meters == 0 { "none" } else { "{meters} m" }
+}
+
+fn counted(count: Int, noun: Str) -> Text { count.with_noun(noun, "{noun}s") }
+
+fn indented(lines: [Text]) -> Text { lines.map(line => "  {line}\n").join("") }
+
 fn indented_table(rows: [List<Text>], alignments: [unicode.Align]) -> Text {
-  unicode.format_table(rows, alignments).lines().map(line => "  {line}\n").join("")
+  indented(unicode.format_table(rows, alignments).lines().map(line => "{line}"))
 }

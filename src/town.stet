@@ -1,6 +1,6 @@
 // A network that's fit to plan for, with the facts about it that no scheme changes.
 import ./detours { Access }
-import ./network { Flow, Network, Route }
+import ./network { Flow, Leg, Network, Route }
 import ./paths { Roadmap }
 
 pub type Town {
@@ -55,4 +55,17 @@ pub fn Town.new(take network: Network, take routes: List<Route> = []) -> Town {
   }
 
   Town { network, routes, entrances, main_times, access_today }
+}
+
+// If bus or emergency routes cover all of a drive's residential legs, no scheme can stop it. This
+// names those routes, and is empty for any other drive.
+pub fn Town.routes_keeping_open(self, legs: [Leg]) -> List<Text> {
+  var names = List<Text>()
+  for leg in legs {
+    if @network.blocks[leg.block].kind == :main { continue }
+    route = @routes.first_where(route => route.legs.has(leg)) else return []
+    names.push_unique(route.name)
+  }
+
+  names
 }
