@@ -91,3 +91,25 @@ pub fn tangled_town(seed: u64) -> Town {
 
   Town(network, [Route { name: "Bus", legs }])
 }
+
+// Side-by-side streets of four equal blocks from West (0) to East (2), with lanes between them.
+// Every way through beats High Road. Block 2 + 4 * street + step is that step of that street.
+pub fn ladder(streets: Int) -> Network {
+  var junctions = "West,0\nLights,600\nEast,0\n"
+  var rows = "High,West,Lights,main,200,20,0,no\nHigh,Lights,East,main,200,20,0,no\n", lanes = ""
+  for street in 0..streets {
+    stops: List<Text> = ["West", "{street}a", "{street}b", "{street}c", "East"]
+    for step in 0..4 {
+      rows.add("Street {street},{stops[step]},{stops[step + 1]},residential,100,12,5,no\n")
+    }
+
+    for lane in ["a", "b", "c"] {
+      junctions.add("{street}{lane},0\n")
+      if street > 0 {
+        lanes.add("Lane {lane},{street - 1}{lane},{street}{lane},residential,60,8,2,no\n")
+      }
+    }
+  }
+
+  from_rows(junctions, rows + lanes)
+}

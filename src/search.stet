@@ -2,9 +2,10 @@
 // where the drivers go instead, and goes on from the best few schemes of each size. Nothing here
 // can break a rule, since only `schemes.assess` makes a Scheme.
 import parallel
-import ./network { Leg, Network }
+import ./cuts
+import ./network { Flow, Leg, Network }
 import ./schemes { Barrier, Device, Limits, Scheme }
-import ./shortcuts { Shortcut }
+import ./shortcuts { Shortcut, Traced }
 import ./town { Town }
 
 const shortlist_size = 16
@@ -86,25 +87,51 @@ fn variations(town: Town, limits: Limits, plan: Plan) -> List<Plan> {
   var plans = Set<Plan>()
   for barrier in plan { plans.add(plan.filter(other => other != barrier)) }
 
-  traced = shortcuts.find_traced(town, schemes.flows_with(town.network, plan))
+  flows = schemes.flows_with(town.network, plan)
+  traced = shortcuts.find_traced(town, flows)
   for leg in Set.of(traced.flat_map(each => each.legs)) {
-    for barrier in barriers_against(town.network, leg) { plans.add(with_barriers(plan, [barrier])) }
+    if town.network.blocks[leg.block].kind == :main or town.route_along(leg) is not none {
+      continue
+    }
+
+    plans.extend(ways_to_stop(town, plan, [leg]))
+  }
+
+  for cut in wide_cuts(town, flows, traced, limits.barriers - plan.size) {
+    plans.extend(ways_to_stop(town, plan, cut))
   }
 
   plans.keys().filter(each => each.size <= limits.barriers)
 }
 
-// The barriers that would stop this leg.
-fn barriers_against(network: Network, leg: Leg) -> List<Barrier> {
-  block = network.blocks[leg.block]
-  if block.kind == :main { return [] }
-  Device.all
-    .filter(device => not device.flow.allows(leg.is_forward) and device.flow != block.flow)
-    .map(device => Barrier { block: leg.block, device })
+// A shortcut that uses a main road is left out, since it's cured when its residential parts are.
+fn wide_cuts(town: Town, flows: [Flow], traced: [Traced], max_size: Size) -> Set<List<Leg>> {
+  if max_size < 2 { return Set() }
+  direct =
+    traced.filter(each => each.legs.all(leg => town.network.blocks[leg.block].kind == :residential))
+  found = parallel.map(direct, each => cuts.across(town, flows, each.shortcut, max_size))
+  Set.of(found.flat_map(some_cuts => some_cuts.filter(cut => cut.size >= 2)))
 }
 
-// A new barrier replaces any that its block has.
-fn with_barriers(plan: Plan, added: [Barrier]) -> Plan {
-  kept = plan.filter(barrier => not added.any(new => new.block == barrier.block))
-  (kept + added).sorted_by(barrier => barrier.block)
+// One plan with signs, and one with planters wherever no route drives the other way.
+fn ways_to_stop(town: Town, plan: Plan, legs: [Leg]) -> [Plan; 2] {
+  var with_signs = copy plan, with_planters = copy plan
+  for leg in legs {
+    sign: Device = if leg.is_forward { :sign_backward } else { :sign_forward }
+    is_on_route = town.route_along(Leg { ..leg, is_forward: not leg.is_forward }) is not none
+    place(edit with_signs, town.network, Barrier { block: leg.block, device: sign })
+    place(edit with_planters, town.network, Barrier {
+      block: leg.block,
+      device: if is_on_route { sign } else { :planter },
+    })
+  }
+
+  [with_signs, with_planters]
+}
+
+// A new barrier replaces any that its block has. A sign that restores today's flow isn't needed.
+fn place(edit plan: Plan, network: Network, barrier: Barrier) {
+  plan.retain(other => other.block != barrier.block)
+  if barrier.device.flow == network.blocks[barrier.block].flow { return }
+  plan.insert(plan.partition_point(other => other.block < barrier.block), barrier)
 }

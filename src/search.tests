@@ -47,3 +47,9 @@ test "in small towns it does as well as trying everything" {
     expect (seed, fewest_found(town, limits)) == (seed, fewest_possible(town, limits))
   }
 }
+
+test "it closes six equal streets at once, though closing any five cures nothing" {
+  town = Town(samples.ladder(6))
+  expect fewest_found(town, Limits { barriers: 6, detour_meters: 700 }) == 0
+  expect fewest_found(town, Limits { barriers: 5, detour_meters: 9999 }) == 2
+}

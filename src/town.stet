@@ -57,13 +57,17 @@ pub fn Town.new(take network: Network, take routes: List<Route> = []) -> Town {
   Town { network, routes, entrances, main_times, access_today }
 }
 
+pub fn Town.route_along(self, leg: Leg) -> read Route? {
+  @routes.first_where(route => route.legs.has(leg))
+}
+
 // If bus or emergency routes cover all of a drive's residential legs, no scheme can stop it. This
 // names those routes, and is empty for any other drive.
 pub fn Town.routes_keeping_open(self, legs: [Leg]) -> List<Text> {
   var names = List<Text>()
   for leg in legs {
     if @network.blocks[leg.block].kind == :main { continue }
-    route = @routes.first_where(route => route.legs.has(leg)) else return []
+    route = @route_along(leg) else return []
     names.push_unique(route.name)
   }
 
