@@ -42,8 +42,8 @@ test "proposes a scheme, with each block's detour" with scenarios {
 
     SCHEMES with at most 1 barrier and no detour over 500 m
 
-      Scheme  Planters  Signs  Shortcuts left  Longest detour  Homes with a detour
-      1              1      0               0           500 m                   14
+      Scheme  Planters  Signs  Shortcuts left  Longest detour  Average detour
+      1              1      0               0           500 m           386 m
 
     SCHEME 1: cures 2 of 2 shortcuts with 1 barrier
 

@@ -34,22 +34,27 @@ fn summary(network: Network, limits: Limits, proposed: [Scheme]) -> Text {
   }
 
   var rows: List<List<Text>> = [
-    ["Scheme", "Planters", "Signs", "Shortcuts left", "Longest detour", "Homes with a detour"],
+    ["Scheme", "Planters", "Signs", "Shortcuts left", "Longest detour", "Average detour"],
   ]
   for at, scheme in proposed {
     planters = scheme.barriers.count(barrier => barrier.device == :planter)
-    detoured = scheme.detours.filter(each => each.detour.longest() > 0)
     rows.push([
       "{at + 1}",
       "{planters}",
       "{scheme.barriers.size - planters}",
       "{scheme.shortcuts.size}",
-      extra_meters(detoured.map(each => each.detour.longest()).max() else 0),
-      "{detoured.sum(each => Int(network.blocks[each.block].homes))}",
+      extra_meters(scheme.detours.map(each => each.detour.longest()).max() else 0),
+      extra_meters(average_detour(network, scheme)),
     ])
   }
 
   "SCHEMES with {terms}\n\n" + indented_table(rows, [:left, :right, :right, :right, :right, :right])
+}
+
+// Each home counts its block's two figures. It's rounded up, so "none" means that nobody has one.
+fn average_detour(network: Network, scheme: Scheme) -> Int {
+  trips = 2 * network.blocks.sum(block => Int(block.homes))
+  if trips == 0 { 0 } else { Int((scheme.burden(network) + trips - 1) / trips) }
 }
 
 fn scheme_sections(town: Town, today: [Traced], number: Int, scheme: Scheme) -> List<Text> {
