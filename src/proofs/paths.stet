@@ -1,0 +1,137 @@
+// Why Dijkstra's algorithm is right: every cost that it records is a real drive's, and once no exit
+// improves on a cost, no drive can.
+part of paths
+
+spec fn has_only_open_legs(
+  network: Network,
+  flows: [Flow],
+  measure: Measure,
+  exits: [List<Exit>],
+) -> Bool {
+  every at in 0..exits.size {
+    every exit in exits[at] {
+      is_open(network, flows, exit.leg)
+        and network.start_of(exit.leg) == at
+        and network.end_of(exit.leg) == exit.to
+        and exit.cost == leg_cost(network, exit.leg, measure)
+        and exit.cost > 0
+    }
+  }
+}
+
+spec fn lists_if_open(network: Network, flows: [Flow], exits: [List<Exit>], leg: Leg) -> Bool {
+  not is_open(network, flows, leg)
+    or (network.start_of(leg) < exits.size
+      and any exit in exits[network.start_of(leg)] { exit.leg == leg })
+}
+
+spec fn Roadmap.are_achieved(self, start: Int, costs: [Int?]) -> Bool {
+  every end in 0..costs.size {
+    if costs[end] is some(cost) {
+      some_drive_costs(@network, @flows, @measure, start, end, cost)
+    }
+  }
+}
+
+spec fn is_waiting(queue: [Waiting], costs: [Int?], at: Size) -> Bool {
+  at < costs.size and costs[at] is some(cost) and queue.has(Waiting { cost, junction: at })
+}
+
+// None of these exits from `at` leads anywhere more cheaply than is known.
+spec fn is_settled(exits: [Exit], costs: [Int?], at: Size) -> Bool {
+  at < costs.size and every exit in exits {
+    if costs[at] is some(here) {
+      exit.to < costs.size and costs[exit.to] is some(there) and there <= here + exit.cost
+    }
+  }
+}
+
+proof fn staying_put(network: Network, flows: [Flow], measure: Measure, start: Int) {
+  claim some_drive_costs(network, flows, measure, start, start, 0)
+
+  drive_is_witness(network, flows, measure, start, start, Drive { legs: [] })
+}
+
+proof fn drive_is_witness(
+  network: Network,
+  flows: [Flow],
+  measure: Measure,
+  from: Int,
+  to: Int,
+  drive: Drive,
+) {
+  require leads(network, flows, drive.legs, from, to)
+  claim some_drive_costs(
+    network,
+    flows,
+    measure,
+    from,
+    to,
+    total_cost(network, drive.legs, measure),
+  )
+}
+
+proof fn one_more_leg(
+  network: Network,
+  flows: [Flow],
+  measure: Measure,
+  start: Int,
+  cost: Int,
+  leg: Leg,
+) {
+  require is_open(network, flows, leg)
+  require some_drive_costs(network, flows, measure, start, network.start_of(leg), cost)
+  claim some_drive_costs(
+    network,
+    flows,
+    measure,
+    start,
+    network.end_of(leg),
+    cost + leg_cost(network, leg, measure),
+  )
+  prove every drive: Drive {
+    if leads(network, flows, drive.legs, start, network.start_of(leg))
+        and total_cost(network, drive.legs, measure) == cost {
+      some_drive_costs(
+        network,
+        flows,
+        measure,
+        start,
+        network.end_of(leg),
+        cost + leg_cost(network, leg, measure),
+      )
+    }
+  } by {
+    prove (drive.legs + [leg])[..drive.legs.size] == drive.legs
+    drive_is_witness(network, flows, measure, start, network.end_of(leg), Drive {
+      legs: drive.legs + [leg],
+    })
+  }
+}
+
+proof fn settled_costs_are_least(
+  roadmap: Roadmap,
+  costs: [Int?],
+  start: Size,
+  end: Int,
+  legs: [Leg],
+) {
+  require costs.size == roadmap.exits.size,
+    start < costs.size,
+    costs[start] is some(first) and first <= 0
+  require every at in 0..costs.size { is_settled(roadmap.exits[at], costs, at) }
+  require leads(roadmap.network, roadmap.flows, legs, start, end)
+  claim 0 <= end < costs.size
+    and costs[end] is some(least)
+    and least <= total_cost(roadmap.network, legs, roadmap.measure)
+
+  if legs.last() is some(last) {
+    before = roadmap.network.start_of(last)
+    settled_costs_are_least(roadmap, costs, start, before, legs[..legs.size - 1])
+    prove lists_if_open(roadmap.network, roadmap.flows, roadmap.exits, last) by {
+      cases last.is_forward
+    }
+
+    prove is_settled(roadmap.exits[before], costs, before)
+  }
+}
