@@ -62,6 +62,11 @@ pub fn Network.flows_today(self) -> List<Flow> { @blocks.map(block => block.flow
 
 // The junctions where a residential street meets a main road.
 pub fn Network.entrances(self) -> List<Size> {
+  claim every junction in result { junction < @junctions.size }
+  claim every junction in 0..@junctions.size {
+    result.has(junction) == (@touches(junction, :main) and @touches(junction, :residential))
+  }
+
   var entrances = List<Size>()
   for junction in 0..@junctions.size {
     if @touches(junction, :main) and @touches(junction, :residential) { entrances.push(junction) }
@@ -70,7 +75,7 @@ pub fn Network.entrances(self) -> List<Size> {
   entrances
 }
 
-fn Network.touches(self, junction: Size, kind: Kind) -> Bool {
+pub fn Network.touches(self, junction: Size, kind: Kind) -> Bool {
   @blocks.any(block => block.kind == kind and (block.from == junction or block.to == junction))
 }
 

@@ -1,7 +1,7 @@
 // A network that's fit to plan for, with the facts about it that no scheme changes.
 import ./detours { Access }
 import ./network { Flow, Leg, Network, Route }
-import ./paths { Roadmap }
+import ./paths { Roadmap, is_least }
 
 pub type Town {
   pub readonly network: Network,
@@ -11,6 +11,17 @@ pub type Town {
   // The best time between each pair of entrances by main roads alone, by their places in the list.
   pub readonly main_times: List<List<Int>>,
   pub readonly access_today: Access,
+}
+  claim @entrances == @network.entrances()
+  claim @main_times.size == @entrances.size
+  claim every row, times in @main_times {
+    are_main_times(@network, @entrances, @entrances[row], times)
+  }
+
+pub spec fn are_main_times(network: Network, entrances: [Size], from: Size, times: [Int]) -> Bool {
+  times.size == entrances.size and every column, time in times {
+    is_least(network, main_road_flows(network), :time, from, entrances[column], time)
+  }
 }
 
 pub type Unfit = no_entrances | no_main_road(from: Text, to: Text) | cut_off(block: Text)
@@ -25,26 +36,47 @@ Unfit is Shown {
   }
 }
 
-fn main_road_flows(network: Network) -> List<Flow> {
+pub fn main_road_flows(network: Network) -> List<Flow> {
+  claim result.size == network.blocks.size
+  claim every at, block in network.blocks {
+    result[at] == if block.kind == :residential { Flow.closed } else { block.flow }
+  }
+
   network.blocks.map(block => if block.kind == :main { block.flow } else { :closed })
+}
+
+fn main_times_from(network: Network, entrances: [Size], from: Size) -> List<Int> {
+  claim if succeeds { are_main_times(network, entrances, from, result) }
+
+  flows = main_road_flows(network)
+  drives = Roadmap(network, flows, :time).drives_from(from)
+  var times = List<Int>()
+  for column, to in entrances {
+    invariant times.size == column
+    invariant every done, time in times {
+      is_least(network, flows, :time, from, entrances[done], time)
+    }
+
+    time = drives.costs[to]
+      else fail Unfit.no_main_road(network.junctions[from].name, network.junctions[to].name)
+    times.push(time)
+  }
+
+  times
 }
 
 pub fn Town.new(take network: Network, take routes: List<Route> = []) -> Town {
   entrances = network.entrances()
   if entrances.is_empty() { fail Unfit.no_entrances }
 
-  main_roads = Roadmap(network, main_road_flows(network), :time)
   var main_times = List<List<Int>>()
-  for from in entrances {
-    drives = main_roads.drives_from(from)
-    var times = List<Int>()
-    for to in entrances {
-      time = drives.costs[to]
-        else fail Unfit.no_main_road(network.junctions[from].name, network.junctions[to].name)
-      times.push(time)
+  for row, from in entrances {
+    invariant main_times.size == row
+    invariant every done, times in main_times {
+      are_main_times(network, entrances, entrances[done], times)
     }
 
-    main_times.push(times)
+    main_times.push(main_times_from(network, entrances, from))
   }
 
   access_today = Access(network, entrances, network.flows_today())
