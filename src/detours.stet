@@ -1,10 +1,95 @@
 // How much farther each block's residents have to drive, to or from any entrance.
 import ./network { Block, Flow, Network }
-import ./paths { Roadmap }
+import ./paths { Roadmap, are_opposite, is_least, some_drive_costs }
+
+part proofs/detours
 
 // A place on a block, `along` meters from its `from`. A planter stands halfway along, so the places
 // just before and just after it differ only in `is_in_first_half`.
-data Spot { along: Int, is_in_first_half: Bool }
+pub data Spot { along: Int, is_in_first_half: Bool }
+
+pub spec fn is_on(block: Block, spot: Spot) -> Bool {
+  if spot.is_in_first_half {
+    0 <= spot.along <= block.meters / 2
+  } else {
+    block.meters / 2 <= spot.along <= block.meters
+  }
+}
+
+pub type Trip = leaving | returning
+
+// Whether a legal drive of just this length joins a spot on a block to an entrance. It runs along
+// the block between the spot and one of its ends, and along whole blocks for the rest.
+pub spec fn can_drive(
+  network: Network,
+  flows: [Flow],
+  trip: Trip,
+  entrance: Int,
+  at: Size,
+  spot: Spot,
+  meters: Int,
+) -> Bool {
+  block = network.blocks.get(at) else return false
+  flow = flows.get(at) else return false
+  (near, far) = (meters - spot.along, meters - (block.meters - spot.along))
+  is_near_blocked = flow == :closed and not spot.is_in_first_half
+  is_far_blocked = flow == :closed and spot.is_in_first_half
+  match trip {
+    :leaving => (not is_near_blocked
+        and flow != :forward
+        and some_drive_costs(network, flows, :distance, block.from, entrance, near))
+      or (not is_far_blocked
+        and flow != :backward
+        and some_drive_costs(network, flows, :distance, block.to, entrance, far))
+    :returning => (not is_near_blocked
+        and flow != :backward
+        and some_drive_costs(network, flows, :distance, entrance, block.from, near))
+      or (not is_far_blocked
+        and flow != :forward
+        and some_drive_costs(network, flows, :distance, entrance, block.to, far))
+  }
+}
+
+pub spec data Length { meters: Int }
+
+// The trip can still be made, by a way that's at most `extra` meters longer than any before.
+pub spec fn grows_at_most(
+  network: Network,
+  before: [Flow],
+  after: [Flow],
+  trip: Trip,
+  entrance: Int,
+  at: Size,
+  spot: Spot,
+  extra: Int,
+) -> Bool {
+  any now: Length {
+    can_drive(network, after, trip, entrance, at, spot, now.meters) and every was: Length {
+      if can_drive(network, before, trip, entrance, at, spot, was.meters) {
+        now.meters <= was.meters + extra
+      }
+    }
+  }
+}
+
+// That holds for every spot on the block, and every entrance.
+pub spec fn all_grow_at_most(
+  network: Network,
+  entrances: [Size],
+  before: [Flow],
+  after: [Flow],
+  trip: Trip,
+  at: Size,
+  extra: Int,
+) -> Bool {
+  at < network.blocks.size and every entrance in entrances {
+    every spot: Spot {
+      if is_on(network.blocks[at], spot) {
+        grows_at_most(network, before, after, trip, entrance, at, spot, extra)
+      }
+    }
+  }
+}
 
 // A detour is longest at one end of a half of the block.
 fn ends_of_halves(block: Block) -> [Spot; 4] {
@@ -20,6 +105,9 @@ fn ends_of_halves(block: Block) -> [Spot; 4] {
 // The meters to a spot from one entrance, given the meters from there to each junction. Each half
 // of a closed block is a two-way dead end.
 fn meters_to(spot: Spot, block: Block, flow: Flow, to_junctions: [Int?]) -> Int? {
+  claim (result is not none) == is_reached(spot, block, flow, to_junctions)
+  claim if result is some(meters) { meters == exact_meters(spot, block, flow, to_junctions) }
+
   var shortest: Int? = none
   if flow.allows(true) or (flow == :closed and spot.is_in_first_half) {
     if to_junctions[block.from] is some(meters) { shortest = meters + spot.along }
@@ -39,15 +127,49 @@ fn meters_to(spot: Spot, block: Block, flow: Flow, to_junctions: [Int?]) -> Int?
 type Approaches { flows: List<Flow>, meters: List<List<Int?>> }
 
 fn Approaches.new(network: Network, entrances: [Size], take flows: List<Flow>) -> Approaches {
+  claim result.flows == old flows and result.are_right(network, entrances)
+
   roadmap = Roadmap(network, flows, :distance)
-  Approaches { flows, meters: entrances.map(entrance => roadmap.drives_from(entrance).costs) }
+  var meters = List<List<Int?>>()
+  for at, entrance in entrances {
+    invariant meters.size == at
+      and every done in 0..at { are_shortest(network, flows, entrances[done], meters[done]) }
+
+    meters.push(roadmap.drives_from(entrance).costs)
+  }
+
+  Approaches { flows, meters }
 }
 
 // The most that any drive to a spot on the block has grown, or none if one of them is impossible.
 fn worst_extra(network: Network, at: Size, before: Approaches, after: Approaches) -> Int? {
+  claim if result is some(extra) {
+    every entrance in 0..before.meters.size {
+      is_covered(
+        network.blocks[at],
+        before.flows[at],
+        before.meters[entrance],
+        after.flows[at],
+        after.meters[entrance],
+        extra,
+      )
+    }
+  }
+
   block = network.blocks[at]
   var worst = 0
   for entrance in 0..before.meters.size {
+    invariant every done in 0..entrance {
+      is_covered(
+        block,
+        before.flows[at],
+        before.meters[done],
+        after.flows[at],
+        after.meters[done],
+        worst,
+      )
+    }
+
     for spot in ends_of_halves(block) {
       meters_before = try meters_to(spot, block, before.flows[at], before.meters[entrance])
       meters_after = try meters_to(spot, block, after.flows[at], after.meters[entrance])
@@ -61,7 +183,16 @@ fn worst_extra(network: Network, at: Size, before: Approaches, after: Approaches
 // A drive to an entrance is a drive from it with every one-way street turned around.
 pub type Access { leaving: Approaches, returning: Approaches }
 
+pub spec fn Access.describes(self, network: Network, entrances: [Size], flows: [Flow]) -> Bool {
+  @returning.flows == flows
+    and are_opposite(@leaving.flows, flows)
+    and @returning.are_right(network, entrances)
+    and @leaving.are_right(network, entrances)
+}
+
 pub fn Access.new(network: Network, entrances: [Size], flows: [Flow]) -> Access {
+  claim result.describes(network, entrances, flows)
+
   Access {
     leaving: Approaches(network, entrances, flows.map(flow => flow.reversed())),
     returning: Approaches(network, entrances, copy flows),
@@ -79,4 +210,33 @@ pub fn detour(network: Network, block: Size, before: Access, after: Access) -> D
     leaving: try worst_extra(network, block, before.leaving, after.leaving),
     returning: try worst_extra(network, block, before.returning, after.returning),
   }
+}
+
+// A detour is never understated, wherever on the block a home is.
+pub proof fn covers_every_home(
+  network: Network,
+  entrances: [Size],
+  flows_before: [Flow],
+  flows_after: [Flow],
+  block: Size,
+  before: Access,
+  after: Access,
+  found: Detour,
+) {
+  require before.describes(network, entrances, flows_before),
+    after.describes(network, entrances, flows_after)
+  require block < network.blocks.size, detour(network, block, before, after) == found
+  claim all_grow_at_most(
+    network, entrances, flows_before, flows_after, :leaving, block, found.leaving,
+  )
+  claim all_grow_at_most(
+    network, entrances, flows_before, flows_after, :returning, block, found.returning,
+  )
+
+  all_returns(network, entrances, block, before.returning, after.returning, found.returning)
+  all_returns(network, entrances, block, before.leaving, after.leaving, found.leaving)
+  all_turned_around(
+    network, entrances, before.leaving.flows, after.leaving.flows, flows_before, flows_after, block,
+    found.leaving,
+  )
 }

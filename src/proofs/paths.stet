@@ -135,3 +135,73 @@ proof fn settled_costs_are_least(
     prove is_settled(roadmap.exits[before], costs, before)
   }
 }
+
+proof fn leg_in_front(network: Network, flows: [Flow], leg: Leg, legs: [Leg], to: Int) {
+  require is_open(network, flows, leg), leads(network, flows, legs, network.end_of(leg), to)
+  claim leads(network, flows, [leg] + legs, network.start_of(leg), to)
+  claim total_cost(network, [leg] + legs, :distance)
+    == network.blocks[leg.block].meters + total_cost(network, legs, :distance)
+
+  if legs.last() is some(last) {
+    prove ([leg] + legs)[..legs.size] == [leg] + legs[..legs.size - 1]
+    leg_in_front(network, flows, leg, legs[..legs.size - 1], network.start_of(last))
+  }
+}
+
+spec fn backwards(legs: [Leg]) -> [Leg] {
+  last = legs.last() else return []
+  [Leg { block: last.block, is_forward: not last.is_forward }] + backwards(legs[..legs.size - 1])
+}
+
+proof fn drive_backwards(
+  network: Network,
+  flows: [Flow],
+  opposite: [Flow],
+  legs: [Leg],
+  from: Int,
+  to: Int,
+) {
+  require are_opposite(flows, opposite), leads(network, flows, legs, from, to)
+  claim leads(network, opposite, backwards(legs), to, from)
+  claim total_cost(network, backwards(legs), :distance) == total_cost(network, legs, :distance)
+
+  if legs.last() is some(last) {
+    drive_backwards(network, flows, opposite, legs[..legs.size - 1], from, network.start_of(last))
+    leg_in_front(
+      network,
+      opposite,
+      Leg { block: last.block, is_forward: not last.is_forward },
+      backwards(legs[..legs.size - 1]),
+      from,
+    )
+  }
+}
+
+pub spec fn are_opposite(flows: [Flow], others: [Flow]) -> Bool {
+  flows.size == others.size and every at in 0..flows.size { others[at] == flows[at].reversed() }
+}
+
+// With every one-way street turned around, a drive can be made backwards, and is as long.
+pub proof fn turned_around(
+  network: Network,
+  flows: [Flow],
+  opposite: [Flow],
+  from: Int,
+  to: Int,
+  meters: Int,
+) {
+  require are_opposite(flows, opposite)
+  claim if some_drive_costs(network, flows, :distance, from, to, meters) {
+    some_drive_costs(network, opposite, :distance, to, from, meters)
+  }
+
+  prove every drive: Drive {
+    if leads(network, flows, drive.legs, from, to)
+        and total_cost(network, drive.legs, :distance) == meters {
+      some_drive_costs(network, opposite, :distance, to, from, meters)
+    }
+  } by {
+    drive_backwards(network, flows, opposite, drive.legs, from, to)
+    drive_is_witness(network, opposite, :distance, to, from, Drive { legs: backwards(drive.legs) })
+  }
+}

@@ -1,0 +1,253 @@
+// Why four spots on a block are enough to bound the detour of every home on it.
+part of detours
+
+spec fn are_shortest(network: Network, flows: [Flow], entrance: Size, meters: [Int?]) -> Bool {
+  meters.size == network.junctions.size
+    and every end, cost in meters { is_least(network, flows, :distance, entrance, end, cost) }
+}
+
+spec fn Approaches.are_right(self, network: Network, entrances: [Size]) -> Bool {
+  @flows.size == network.blocks.size
+    and @meters.size == entrances.size
+    and every at in 0..entrances.size { are_shortest(network, @flows, entrances[at], @meters[at]) }
+}
+
+spec fn by_near_end(spot: Spot, block: Block, flow: Flow, known: [Int?]) -> Bool {
+  flow != :backward
+    and (flow != :closed or spot.is_in_first_half)
+    and block.from < known.size
+    and known[block.from] is not none
+}
+
+spec fn by_far_end(spot: Spot, block: Block, flow: Flow, known: [Int?]) -> Bool {
+  flow != :forward
+    and (flow != :closed or not spot.is_in_first_half)
+    and block.to < known.size
+    and known[block.to] is not none
+}
+
+spec fn is_reached(spot: Spot, block: Block, flow: Flow, known: [Int?]) -> Bool {
+  by_near_end(spot, block, flow, known) or by_far_end(spot, block, flow, known)
+}
+
+spec fn entry(known: [Int?], at: Size) -> Int {
+  if at < known.size and known[at] is some(meters) { meters } else { 0 }
+}
+
+// This means nothing for a spot that isn't reached.
+spec fn exact_meters(spot: Spot, block: Block, flow: Flow, known: [Int?]) -> Int {
+  near = entry(known, block.from) + spot.along
+  far = entry(known, block.to) + block.meters - spot.along
+  if not by_far_end(spot, block, flow, known) { return near }
+  if not by_near_end(spot, block, flow, known) { return far }
+  min(near, far)
+}
+
+spec fn is_within(
+  spot: Spot,
+  block: Block,
+  flow_before: Flow,
+  before: [Int?],
+  flow_after: Flow,
+  after: [Int?],
+  extra: Int,
+) -> Bool {
+  is_reached(spot, block, flow_before, before)
+    and is_reached(spot, block, flow_after, after)
+    and exact_meters(spot, block, flow_after, after)
+      <= exact_meters(spot, block, flow_before, before) + extra
+}
+
+spec fn is_covered(
+  block: Block,
+  flow_before: Flow,
+  before: [Int?],
+  flow_after: Flow,
+  after: [Int?],
+  extra: Int,
+) -> Bool {
+  every at in 0..4 {
+    is_within(ends_of_halves(block)[at], block, flow_before, before, flow_after, after, extra)
+  }
+}
+
+// The way in from the near end lengthens a meter with each meter along, as fast as any way can, so
+// a detour from it is longest at the start of the half. From the far end, it's longest at the end.
+proof fn ends_are_worst(
+  spot: Spot,
+  block: Block,
+  flow_before: Flow,
+  before: [Int?],
+  flow_after: Flow,
+  after: [Int?],
+  extra: Int,
+) {
+  require is_on(block, spot), is_covered(block, flow_before, before, flow_after, after, extra)
+  claim is_within(spot, block, flow_before, before, flow_after, after, extra)
+  prove is_within(ends_of_halves(block)[0], block, flow_before, before, flow_after, after, extra)
+  prove is_within(ends_of_halves(block)[1], block, flow_before, before, flow_after, after, extra)
+  prove is_within(ends_of_halves(block)[2], block, flow_before, before, flow_after, after, extra)
+  prove is_within(ends_of_halves(block)[3], block, flow_before, before, flow_after, after, extra)
+}
+
+proof fn exact_is_least(
+  network: Network,
+  flows: [Flow],
+  entrance: Size,
+  known: [Int?],
+  at: Size,
+  spot: Spot,
+) {
+  require at < network.blocks.size, at < flows.size, are_shortest(network, flows, entrance, known)
+  require is_reached(spot, network.blocks[at], flows[at], known)
+
+  spec least = exact_meters(spot, network.blocks[at], flows[at], known)
+  claim can_drive(network, flows, :returning, entrance, at, spot, least)
+  claim every way: Length {
+    if can_drive(network, flows, :returning, entrance, at, spot, way.meters) { least <= way.meters }
+  }
+
+  block = network.blocks[at]
+  prove is_least(network, flows, :distance, entrance, block.from, known[block.from])
+  prove is_least(network, flows, :distance, entrance, block.to, known[block.to])
+}
+
+proof fn length_is_witness(
+  network: Network,
+  before: [Flow],
+  after: [Flow],
+  trip: Trip,
+  entrance: Int,
+  at: Size,
+  spot: Spot,
+  extra: Int,
+  now: Length,
+) {
+  require can_drive(network, after, trip, entrance, at, spot, now.meters)
+  require every was: Length {
+    if can_drive(network, before, trip, entrance, at, spot, was.meters) {
+      now.meters <= was.meters + extra
+    }
+  }
+
+  claim grows_at_most(network, before, after, trip, entrance, at, spot, extra)
+}
+
+proof fn all_returns(
+  network: Network,
+  entrances: [Size],
+  at: Size,
+  before: Approaches,
+  after: Approaches,
+  extra: Int,
+) {
+  require at < network.blocks.size,
+    before.are_right(network, entrances),
+    after.are_right(network, entrances)
+  require every row in 0..entrances.size {
+    is_covered(
+      network.blocks[at],
+      before.flows[at],
+      before.meters[row],
+      after.flows[at],
+      after.meters[row],
+      extra,
+    )
+  }
+
+  claim all_grow_at_most(network, entrances, before.flows, after.flows, :returning, at, extra)
+
+  block = network.blocks[at]
+  prove every row in 0..entrances.size {
+    every spot: Spot {
+      if is_on(block, spot) {
+        grows_at_most(
+          network,
+          before.flows,
+          after.flows,
+          :returning,
+          entrances[row],
+          at,
+          spot,
+          extra,
+        )
+      }
+    }
+  } by {
+    ends_are_worst(
+      spot,
+      block,
+      before.flows[at],
+      before.meters[row],
+      after.flows[at],
+      after.meters[row],
+      extra,
+    )
+    exact_is_least(network, before.flows, entrances[row], before.meters[row], at, spot)
+    exact_is_least(network, after.flows, entrances[row], after.meters[row], at, spot)
+    now = Length { meters: exact_meters(spot, block, after.flows[at], after.meters[row]) }
+    length_is_witness(
+      network,
+      before.flows,
+      after.flows,
+      :returning,
+      entrances[row],
+      at,
+      spot,
+      extra,
+      now,
+    )
+  }
+}
+
+proof fn leaving_is_returning(
+  network: Network,
+  opposite: [Flow],
+  flows: [Flow],
+  entrance: Int,
+  at: Size,
+  spot: Spot,
+) {
+  require at < network.blocks.size, are_opposite(opposite, flows)
+  claim every way: Length {
+    can_drive(network, flows, :leaving, entrance, at, spot, way.meters)
+      == can_drive(network, opposite, :returning, entrance, at, spot, way.meters)
+  } by {
+    block = network.blocks[at]
+    (near, far) = (way.meters - spot.along, way.meters - (block.meters - spot.along))
+    paths.turned_around(network, opposite, flows, entrance, block.from, near)
+    paths.turned_around(network, opposite, flows, entrance, block.to, far)
+    paths.turned_around(network, flows, opposite, block.from, entrance, near)
+    paths.turned_around(network, flows, opposite, block.to, entrance, far)
+  }
+}
+
+proof fn all_turned_around(
+  network: Network,
+  entrances: [Size],
+  opposite_before: [Flow],
+  opposite_after: [Flow],
+  before: [Flow],
+  after: [Flow],
+  at: Size,
+  extra: Int,
+) {
+  require are_opposite(opposite_before, before), are_opposite(opposite_after, after)
+  require all_grow_at_most(
+    network, entrances, opposite_before, opposite_after, :returning, at, extra,
+  )
+  claim all_grow_at_most(network, entrances, before, after, :leaving, at, extra)
+  prove every entrance in entrances {
+    every spot: Spot {
+      if is_on(network.blocks[at], spot) {
+        grows_at_most(network, before, after, :leaving, entrance, at, spot, extra)
+      }
+    }
+  } by {
+    prove grows_at_most(
+      network, opposite_before, opposite_after, :returning, entrance, at, spot, extra,
+    )
+    leaving_is_returning(network, opposite_before, before, entrance, at, spot)
+    leaving_is_returning(network, opposite_after, after, entrance, at, spot)
+  }
+}
