@@ -58,7 +58,11 @@ pub fn Network.end_of(self, leg: Leg) -> Size {
   if leg.is_forward { @blocks[leg.block].to } else { @blocks[leg.block].from }
 }
 
-pub fn Network.flows_today(self) -> List<Flow> { @blocks.map(block => block.flow) }
+pub fn Network.flows_today(self) -> List<Flow> {
+  claim result.size == @blocks.size and every at, block in @blocks { result[at] == block.flow }
+
+  @blocks.map(block => block.flow)
+}
 
 // The junctions where a residential street meets a main road.
 pub fn Network.entrances(self) -> List<Size> {

@@ -25,6 +25,9 @@ fn Standing.outclasses(self, other: Standing) -> Bool {
 // Returns up to `count` schemes, best first. Each leaves fewer shortcuts than there are today. One
 // that another outclasses is only used to make up the number.
 pub fn choose(town: Town, limits: Limits, found: [Scheme], count: Size) -> List<Scheme> {
+  proved require every scheme in found { scheme.keeps_rules(town, limits) }
+  claim every scheme in result { scheme.keeps_rules(town, limits) }
+
   shortcuts_today = shortcuts.find(town, town.network.flows_today()).size
   var useful = List<Scheme>()
   for scheme in found {
@@ -51,6 +54,8 @@ fn rank(network: Network, scheme: Scheme) -> (Int, Int, i128, i128) {
 
 // A barrier is idle if no more shortcuts would be left without it: at most it moves the traffic.
 fn without_idle_barriers(town: Town, limits: Limits, scheme: Scheme) -> Scheme {
+  claim if scheme.keeps_rules(town, limits) { result.keeps_rules(town, limits) }
+
   for barrier in scheme.barriers {
     others = scheme.barriers.filter(other => other != barrier)
     smaller = schemes.assess(town, limits, others) catch _ { continue }

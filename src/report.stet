@@ -7,6 +7,8 @@ import ./shortcuts { Shortcut, Traced }
 import ./town { Town }
 
 pub fn write(town: Town, limits: Limits, proposed: [Scheme]) -> Text {
+  proved require every scheme in proposed { scheme.keeps_rules(town, limits) }
+
   today = shortcuts.find_traced(town, town.network.flows_today())
   entrances = counted(town.entrances.size, "entrance")
   if today.is_empty() {

@@ -1,7 +1,8 @@
 // The rules that a scheme has to keep. A Scheme can only come from `assess`, which applies them
 // all.
-import ./detours { Access, Detour }
+import ./detours { Access, Detour, all_grow_at_most }
 import ./network { Flow, Network }
+import ./paths
 import ./shortcuts { Shortcut }
 import ./town { Town }
 
@@ -30,13 +31,69 @@ pub type Refusal =
   | cuts_off_block
   | detour_too_long
 
+// Every spot on the block can be driven to and from, by every entrance, within this detour.
+pub spec fn is_served(town: Town, flows: [Flow], at: Size, detour: Detour) -> Bool {
+  today = town.network.flows_today()
+  all_grow_at_most(town.network, town.entrances, today, flows, :leaving, at, detour.leaving)
+    and all_grow_at_most(
+      town.network, town.entrances, today, flows, :returning, at, detour.returning,
+    )
+}
+
+pub spec fn serves_every_home(
+  town: Town,
+  flows: [Flow],
+  listed: [BlockDetour],
+  limit: Int,
+) -> Bool {
+  (every at, block in town.network.blocks {
+    if block.homes > 0 {
+      any each in listed { each.block == at }
+    }
+  })
+    and every each in listed {
+      is_served(town, flows, each.block, each.detour)
+        and each.detour.leaving <= limit
+        and each.detour.returning <= limit
+    }
+}
+
+// The five rules in NOTES.md.
+pub spec fn Scheme.keeps_rules(self, town: Town, limits: Limits) -> Bool {
+  network = town.network
+  flows = flows_with(network, @barriers)
+  @barriers.size <= limits.barriers
+    and (every barrier in @barriers {
+      barrier.block < network.blocks.size and network.blocks[barrier.block].kind == :residential
+    })
+    and (every route in town.routes {
+      every leg in route.legs { paths.is_open(network, flows, leg) }
+    })
+    and serves_every_home(town, flows, @detours, limits.detour_meters)
+    and shortcuts.misses_none(town, flows, @shortcuts)
+    and every shortcut in @shortcuts { shortcuts.is_real(town, flows, shortcut) }
+}
+
 pub fn flows_with(network: Network, barriers: [Barrier]) -> List<Flow> {
+  claim result.size == network.blocks.size
+  claim every at, block in network.blocks {
+    if any barrier in barriers { barrier.block == at } {
+      any barrier in barriers { barrier.block == at and result[at] == barrier.device.flow }
+    } else {
+      result[at] == block.flow
+    }
+  }
+
   var flows = network.flows_today()
   for barrier in barriers { flows[barrier.block] = barrier.device.flow }
   flows
 }
 
 pub fn assess(town: Town, limits: Limits, take barriers: List<Barrier>) -> Scheme {
+  claim if succeeds {
+    result.barriers == old barriers and result.keeps_rules(town, limits)
+  }
+
   if barriers.size > limits.barriers { fail Refusal.too_many_barriers }
   if barriers.any(barrier => town.network.blocks[barrier.block].kind == :main) {
     fail Refusal.on_main_road
@@ -53,14 +110,36 @@ fn keeps_routes_open(town: Town, flows: [Flow]) -> Bool {
 }
 
 fn bearable_detours(town: Town, flows: [Flow], limit: Int) -> List<BlockDetour> {
+  claim if succeeds { serves_every_home(town, flows, result, limit) }
+
   access = Access(town.network, town.entrances, flows)
   var found = List<BlockDetour>()
   for at, block in town.network.blocks {
+    invariant every done in 0..at {
+      if town.network.blocks[done].homes > 0 {
+        any each in found { each.block == done }
+      }
+    }
+
+    invariant every each in found {
+      is_served(town, flows, each.block, each.detour) and each.detour.longest() <= limit
+    }
+
     if not block.needs_access() { continue }
     detour =
       detours.detour(town.network, at, town.access_today, access) else fail Refusal.cuts_off_block
     if block.homes == 0 { continue }
     if detour.longest() > limit { fail Refusal.detour_too_long }
+    proof detours.covers_every_home(
+      town.network,
+      town.entrances,
+      town.network.flows_today(),
+      flows,
+      at,
+      town.access_today,
+      access,
+      detour,
+    )
     found.push(BlockDetour { block: at, detour })
   }
 

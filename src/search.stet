@@ -54,6 +54,8 @@ fn Shortlists.plans(self) -> List<Plan> {
 
 // Returns lawful schemes of various sizes, including the one with no barriers.
 pub fn explore(town: Town, limits: Limits) -> List<Scheme> {
+  claim every scheme in result { scheme.keeps_rules(town, limits) }
+
   var shortlists = Shortlists {}, tried = Set<Plan>(), explored = Set<Plan>()
   var plans: List<Plan> = [[]]
   loop {

@@ -13,6 +13,7 @@ pub type Town {
   pub readonly access_today: Access,
 }
   claim @entrances == @network.entrances()
+  claim @access_today.describes(@network, @entrances, @network.flows_today())
   claim @main_times.size == @entrances.size
   claim every row, times in @main_times {
     are_main_times(@network, @entrances, @entrances[row], times)
@@ -66,6 +67,10 @@ fn main_times_from(network: Network, entrances: [Size], from: Size) -> List<Int>
 }
 
 pub fn Town.new(take network: Network, take routes: List<Route> = []) -> Town {
+  claim if succeeds {
+    result.network == old network and result.routes == old routes
+  }
+
   entrances = network.entrances()
   if entrances.is_empty() { fail Unfit.no_entrances }
 
