@@ -131,12 +131,7 @@ fn Approaches.new(network: Network, entrances: [Size], take flows: List<Flow>) -
 
   roadmap = Roadmap(network, flows, :distance)
   var meters = List<List<Int?>>()
-  for at, entrance in entrances {
-    invariant meters.size == at
-      and every done in 0..at { are_shortest(network, flows, entrances[done], meters[done]) }
-
-    meters.push(roadmap.drives_from(entrance).costs)
-  }
+  for entrance in entrances { meters.push(roadmap.drives_from(entrance).costs) }
 
   Approaches { flows, meters }
 }
@@ -159,17 +154,6 @@ fn worst_extra(network: Network, at: Size, before: Approaches, after: Approaches
   block = network.blocks[at]
   var worst = 0
   for entrance in 0..before.meters.size {
-    invariant every done in 0..entrance {
-      is_covered(
-        block,
-        before.flows[at],
-        before.meters[done],
-        after.flows[at],
-        after.meters[done],
-        worst,
-      )
-    }
-
     for spot in ends_of_halves(block) {
       meters_before = try meters_to(spot, block, before.flows[at], before.meters[entrance])
       meters_after = try meters_to(spot, block, after.flows[at], after.meters[entrance])

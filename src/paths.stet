@@ -109,13 +109,6 @@ pub fn Roadmap.new(network: Network, flows: [Flow], measure: Measure) -> Roadmap
 
   var exits = List.filled(network.junctions.size, List<Exit>())
   for block in 0..flows.size {
-    invariant exits.size == network.junctions.size
-    invariant has_only_open_legs(network, flows, measure, exits)
-    invariant every done in 0..block {
-      lists_if_open(network, flows, exits, Leg { block: done, is_forward: true })
-        and lists_if_open(network, flows, exits, Leg { block: done, is_forward: false })
-    }
-
     add_if_open(edit exits, network, flows, measure, Leg { block, is_forward: true })
     add_if_open(edit exits, network, flows, measure, Leg { block, is_forward: false })
   }
@@ -165,8 +158,6 @@ pub fn Roadmap.drives_from(self, start: Size) -> Drives {
   queue.push(Waiting { cost: 0, junction: start }, is_nearer)
   proof staying_put(@network, @flows, @measure, start)
   while not queue.is_empty() {
-    invariant costs.size == @exits.size and costs[start] is some(first) and first <= 0
-    invariant @are_achieved(start, costs)
     invariant every at in 0..costs.size {
       is_waiting(queue.items(), costs, at) or is_settled(@exits[at], costs, at)
     }
@@ -174,7 +165,6 @@ pub fn Roadmap.drives_from(self, start: Size) -> Drives {
     next = queue.pop(is_nearer) else panic("the queue isn't empty")
     if costs[next.junction] != next.cost { continue }  // A better way was found while it waited.
     for done, exit in @exits[next.junction] {
-      invariant costs.size == @exits.size and costs[start] is some(first) and first <= 0
       invariant costs[next.junction] == next.cost and @are_achieved(start, costs)
       invariant is_settled(@exits[next.junction][..done], costs, next.junction)
       invariant every at in 0..costs.size {

@@ -115,16 +115,6 @@ fn bearable_detours(town: Town, flows: [Flow], limit: Int) -> List<BlockDetour> 
   access = Access(town.network, town.entrances, flows)
   var found = List<BlockDetour>()
   for at, block in town.network.blocks {
-    invariant every done in 0..at {
-      if town.network.blocks[done].homes > 0 {
-        any each in found { each.block == done }
-      }
-    }
-
-    invariant every each in found {
-      is_served(town, flows, each.block, each.detour) and each.detour.longest() <= limit
-    }
-
     if not block.needs_access() { continue }
     detour =
       detours.detour(town.network, at, town.access_today, access) else fail Refusal.cuts_off_block

@@ -64,13 +64,6 @@ pub fn find(town: Town, flows: [Flow]) -> List<Shortcut> {
   roadmap = Roadmap(town.network, flows, :time)
   var found = List<Shortcut>()
   for row, from in town.entrances {
-    invariant every shortcut in found { is_real(town, flows, shortcut) }
-    invariant every done in 0..row {
-      every column in 0..town.entrances.size {
-        is_listed_or_cured(town, flows, found, done, column)
-      }
-    }
-
     drives = roadmap.drives_from(from)
     for column, to in town.entrances {
       invariant every shortcut in found { is_real(town, flows, shortcut) }

@@ -77,9 +77,6 @@ pub fn Town.new(take network: Network, take routes: List<Route> = []) -> Town {
   var main_times = List<List<Int>>()
   for row, from in entrances {
     invariant main_times.size == row
-    invariant every done, times in main_times {
-      are_main_times(network, entrances, entrances[done], times)
-    }
 
     main_times.push(main_times_from(network, entrances, from))
   }

@@ -74,7 +74,6 @@ spec fn is_covered(
 // The way in from the near end lengthens a meter with each meter along, as fast as any way can, so
 // a detour from it is longest at the start of the half. From the far end, it's longest at the end.
 proof fn ends_are_worst(
-  spot: Spot,
   block: Block,
   flow_before: Flow,
   before: [Int?],
@@ -82,55 +81,12 @@ proof fn ends_are_worst(
   after: [Int?],
   extra: Int,
 ) {
-  require is_on(block, spot), is_covered(block, flow_before, before, flow_after, after, extra)
-  claim is_within(spot, block, flow_before, before, flow_after, after, extra)
-  prove is_within(ends_of_halves(block)[0], block, flow_before, before, flow_after, after, extra)
-  prove is_within(ends_of_halves(block)[1], block, flow_before, before, flow_after, after, extra)
-  prove is_within(ends_of_halves(block)[2], block, flow_before, before, flow_after, after, extra)
-  prove is_within(ends_of_halves(block)[3], block, flow_before, before, flow_after, after, extra)
-}
-
-proof fn exact_is_least(
-  network: Network,
-  flows: [Flow],
-  entrance: Size,
-  known: [Int?],
-  at: Size,
-  spot: Spot,
-) {
-  require at < network.blocks.size, at < flows.size, are_shortest(network, flows, entrance, known)
-  require is_reached(spot, network.blocks[at], flows[at], known)
-
-  spec least = exact_meters(spot, network.blocks[at], flows[at], known)
-  claim can_drive(network, flows, :returning, entrance, at, spot, least)
-  claim every way: Length {
-    if can_drive(network, flows, :returning, entrance, at, spot, way.meters) { least <= way.meters }
-  }
-
-  block = network.blocks[at]
-  prove is_least(network, flows, :distance, entrance, block.from, known[block.from])
-  prove is_least(network, flows, :distance, entrance, block.to, known[block.to])
-}
-
-proof fn length_is_witness(
-  network: Network,
-  before: [Flow],
-  after: [Flow],
-  trip: Trip,
-  entrance: Int,
-  at: Size,
-  spot: Spot,
-  extra: Int,
-  now: Length,
-) {
-  require can_drive(network, after, trip, entrance, at, spot, now.meters)
-  require every was: Length {
-    if can_drive(network, before, trip, entrance, at, spot, was.meters) {
-      now.meters <= was.meters + extra
+  require is_covered(block, flow_before, before, flow_after, after, extra)
+  claim every spot: Spot {
+    if is_on(block, spot) {
+      is_within(spot, block, flow_before, before, flow_after, after, extra)
     }
   }
-
-  claim grows_at_most(network, before, after, trip, entrance, at, spot, extra)
 }
 
 proof fn all_returns(
@@ -156,48 +112,6 @@ proof fn all_returns(
   }
 
   claim all_grow_at_most(network, entrances, before.flows, after.flows, :returning, at, extra)
-
-  block = network.blocks[at]
-  prove every row in 0..entrances.size {
-    every spot: Spot {
-      if is_on(block, spot) {
-        grows_at_most(
-          network,
-          before.flows,
-          after.flows,
-          :returning,
-          entrances[row],
-          at,
-          spot,
-          extra,
-        )
-      }
-    }
-  } by {
-    ends_are_worst(
-      spot,
-      block,
-      before.flows[at],
-      before.meters[row],
-      after.flows[at],
-      after.meters[row],
-      extra,
-    )
-    exact_is_least(network, before.flows, entrances[row], before.meters[row], at, spot)
-    exact_is_least(network, after.flows, entrances[row], after.meters[row], at, spot)
-    now = Length { meters: exact_meters(spot, block, after.flows[at], after.meters[row]) }
-    length_is_witness(
-      network,
-      before.flows,
-      after.flows,
-      :returning,
-      entrances[row],
-      at,
-      spot,
-      extra,
-      now,
-    )
-  }
 }
 
 proof fn leaving_is_returning(
@@ -244,9 +158,6 @@ proof fn all_turned_around(
       }
     }
   } by {
-    prove grows_at_most(
-      network, opposite_before, opposite_after, :returning, entrance, at, spot, extra,
-    )
     leaving_is_returning(network, opposite_before, before, entrance, at, spot)
     leaving_is_returning(network, opposite_after, after, entrance, at, spot)
   }

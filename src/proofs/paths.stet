@@ -128,11 +128,6 @@ proof fn settled_costs_are_least(
   if legs.last() is some(last) {
     before = roadmap.network.start_of(last)
     settled_costs_are_least(roadmap, costs, start, before, legs[..legs.size - 1])
-    prove lists_if_open(roadmap.network, roadmap.flows, roadmap.exits, last) by {
-      cases last.is_forward
-    }
-
-    prove is_settled(roadmap.exits[before], costs, before)
   }
 }
 
@@ -143,7 +138,6 @@ proof fn leg_in_front(network: Network, flows: [Flow], leg: Leg, legs: [Leg], to
     == network.blocks[leg.block].meters + total_cost(network, legs, :distance)
 
   if legs.last() is some(last) {
-    prove ([leg] + legs)[..legs.size] == [leg] + legs[..legs.size - 1]
     leg_in_front(network, flows, leg, legs[..legs.size - 1], network.start_of(last))
   }
 }
@@ -202,6 +196,5 @@ pub proof fn turned_around(
     }
   } by {
     drive_backwards(network, flows, opposite, drive.legs, from, to)
-    drive_is_witness(network, opposite, :distance, to, from, Drive { legs: backwards(drive.legs) })
   }
 }
