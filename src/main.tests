@@ -134,3 +134,42 @@ test "a missing list of routes isn't taken for an empty one" with scenarios {
       == refusal("routes.csv: the first line has no column called name")
   })
 }
+
+test "the largest numbers don't overflow" with scenarios {
+  most = "4294967295"
+  with_tool(() => {
+    write_file("town/junctions.csv", junctions.replace("60", most))
+    write_file(
+      "town/streets.csv",
+      """
+        street,from,to,kind,meters,seconds,homes,one_way
+        High Road,West,Lights,main,1,{most},{most},no
+        High Road,Lights,East,main,1,{most},{most},no
+        Elm Street,West,East,residential,{most},{most},{most},no
+        """,
+    )
+    stdout = run_command("town --barriers {most} --max-detour {most} --schemes {most}").stdout
+    expect stdout.contains("SCHEME 1: cures 2 of 2 shortcuts with 1 barrier\n")
+  })
+}
+
+// Changes one byte of a valid file, or cuts the file short there.
+test "damaged input is either planned for or refused" (file: u8, position: u16, new_byte: u8?)
+    with scenarios {
+  (name, text) = [
+    ("junctions", junctions),
+    ("streets", streets),
+    ("routes", "name,one_way,junctions\nBus,yes,West > Green via Elm Street > East\n"),
+  ][file % 3]
+  var damaged = copy text.bytes
+  index = Int(position) % damaged.size
+  if new_byte is some(byte) { damaged[index] = byte } else { damaged.truncate(index) }
+  with_tool(() => {
+    write_file("town/{name}.csv", damaged)
+    result = run_command("town {limits}")
+    expect (result.exit_code == 0 and result.stdout.starts_with("TODAY"))
+      or (result.exit_code == 2
+        and result.stdout == ""
+        and result.stderr.starts_with("shortcuts: "))
+  })
+}
