@@ -19,3 +19,24 @@
 4. A shortcut is called cured only when no path through the neighborhood beats the main road
    between those points.
 5. The council is never asked for more barriers than it can afford, or for one on a main road.
+
+## Other rules
+
+- Each direction of a trip is a shortcut of its own, and all count the same, since there are no
+  traffic counts. A path that only ties with the main road isn't a shortcut.
+- A shortcut may follow main roads for part of its way.
+- A junction's delay is the same for every turn, and isn't counted where a trip starts or ends.
+  Times don't change with traffic, and no turn is banned.
+- A planter stands halfway along its block, rounded down to a meter. Each half becomes a two-way dead
+  end, even on a one-way street. A sign makes one whole block one-way. A block gets one barrier at most.
+- A home may be anywhere on its block, so a block's figures are for its worst-placed home and that
+  home's worst entrance. The average detour is the average of those figures over all homes.
+- Homes on main roads are protected like any others.
+- A residential block with no homes has to stay reachable and leavable too, but has no detour limit.
+- A scheme is only proposed if it leaves fewer shortcuts than today, and if taking away any one of
+  its barriers would leave more, or break a rule. A shortcut that it opens is marked as new.
+- Schemes are listed by fewest shortcuts left, then fewest barriers, then least detour for residents.
+  One that another beats on one of those and at least matches on the rest only makes up the number.
+- The same input always gives the same report.
+- A network is refused if it has no entrance, if the main roads don't join every pair of entrances
+  both ways, if a home or a residential block is already cut off, or if a route can't be driven today.
