@@ -32,7 +32,7 @@ An *entrance* is a junction where a residential street meets a main road. A *sho
 from one entrance to another that's faster through the neighborhood than by main roads alone.
 
 It exits with 0 when it has printed a report, even one with no scheme, with 2 for a mistake in the
-options or the files, and with 3 if its output was lost. On four cores, 200 blocks take a few
+options or the files, and with 3 if its output was lost. On four cores, 180 blocks take 1 to 20
 seconds, and 360 blocks with 12 barriers take up to a minute.
 
 ## The council's files

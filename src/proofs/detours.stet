@@ -112,6 +112,32 @@ proof fn all_returns(
   }
 
   claim all_grow_at_most(network, entrances, before.flows, after.flows, :returning, at, extra)
+
+  // The bound on the four spots carries over to every other spot.
+  prove every row in 0..entrances.size {
+    every spot: Spot {
+      if is_on(network.blocks[at], spot) {
+        is_within(
+          spot,
+          network.blocks[at],
+          before.flows[at],
+          before.meters[row],
+          after.flows[at],
+          after.meters[row],
+          extra,
+        )
+      }
+    }
+  } by {
+    ends_are_worst(
+      network.blocks[at],
+      before.flows[at],
+      before.meters[row],
+      after.flows[at],
+      after.meters[row],
+      extra,
+    )
+  }
 }
 
 proof fn leaving_is_returning(
