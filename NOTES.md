@@ -18,7 +18,8 @@
 3. My detour is never longer than the stated limit, wherever on my block I live.
 4. A shortcut is called cured only when no path through the neighborhood beats the main road
    between those points.
-5. The council is never asked for more barriers than it can afford, or for one on a main road.
+5. The council is never asked for more barriers than it can afford, for one on a main road, or for
+   two on one block.
 
 ## Other rules
 
@@ -28,7 +29,7 @@
 - A junction's delay is the same for every turn, and isn't counted where a trip starts or ends.
   Times don't change with traffic, and no turn is banned.
 - A planter stands halfway along its block, rounded down to a meter. Each half becomes a two-way dead
-  end, even on a one-way street. A sign makes one whole block one-way. A block gets one barrier at most.
+  end, even on a one-way street. A sign makes one whole block one-way.
 - A home may be anywhere on its block, so a block's figures are for its worst-placed home and that
   home's worst entrance. The average detour is the average of those figures over all homes.
 - Homes on main roads are protected like any others.

@@ -27,6 +27,7 @@ pub type Scheme {
 pub type Refusal =
   | too_many_barriers
   | on_main_road
+  | two_on_one_block
   | closes_route
   | cuts_off_block
   | detour_too_long
@@ -58,14 +59,22 @@ pub spec fn serves_every_home(
     }
 }
 
+// Each barrier has a residential block to itself.
+pub spec fn are_well_placed(network: Network, barriers: [Barrier]) -> Bool {
+  barriers.all_distinct(barrier => barrier.block) and every barrier in barriers {
+    barrier.block < network.blocks.size and network.blocks[barrier.block].kind == :residential
+  }
+}
+
 // The five rules in NOTES.md.
 pub spec fn Scheme.keeps_rules(self, town: Town, limits: Limits) -> Bool {
+  opaque
   network = town.network
+  if not are_well_placed(network, @barriers) { return false }
+
   flows = flows_with(network, @barriers)
   @barriers.size <= limits.barriers
-    and (every barrier in @barriers {
-      barrier.block < network.blocks.size and network.blocks[barrier.block].kind == :residential
-    })
+    and (every barrier in @barriers { flows.get(barrier.block) == barrier.device.flow })
     and (every route in town.routes {
       every leg in route.legs { paths.is_open(network, flows, leg) }
     })
@@ -97,6 +106,10 @@ pub fn assess(town: Town, limits: Limits, take barriers: List<Barrier>) -> Schem
   if barriers.size > limits.barriers { fail Refusal.too_many_barriers }
   if barriers.any(barrier => town.network.blocks[barrier.block].kind == :main) {
     fail Refusal.on_main_road
+  }
+
+  if Set.of(barriers.map(barrier => barrier.block)).size < barriers.size {
+    fail Refusal.two_on_one_block
   }
 
   flows = flows_with(town.network, barriers)

@@ -54,6 +54,18 @@ test "the budget is kept, and main roads are left alone" {
   ]) fails :on_main_road
 }
 
+// Otherwise the last would hide the first, and a planter could be printed on a bus route.
+test "a block gets one barrier at most" {
+  bus = Route { name: "Bus", legs: [Leg { block: 2, is_forward: true }] }
+  town = Town(samples.two_streets(oak_seconds: 50), [bus])
+  barriers: List<Barrier> = [
+    Barrier { block: 2, device: each(Device.all) },
+    Barrier { block: 3, device: :sign_backward },
+    Barrier { block: 2, device: :sign_forward },
+  ]
+  expect assess(town, generous, barriers) fails :two_on_one_block
+}
+
 test "two signs can't make a trap, even where nobody lives" {
   town = Town(
     samples.from_rows(
