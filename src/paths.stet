@@ -141,7 +141,17 @@ fn add_if_open(
 }
 
 // The best drive from one junction to each of the others. The cost is none if there's no way.
-pub type Drives { pub readonly costs: List<Int?>, last_legs: List<Leg?> }
+pub type Drives { pub readonly start: Size, pub readonly costs: List<Int?>, last_legs: List<Leg?> }
+
+// Each cost is the least there is, and the last legs can be followed back to the start for that
+// cost.
+pub spec fn Drives.are_best_on(self, roadmap: Roadmap) -> Bool {
+  @costs.size == roadmap.network.junctions.size
+    and are_last_legs(roadmap, @start, @costs, @last_legs)
+    and every end, cost in @costs {
+      is_least(roadmap.network, roadmap.flows, roadmap.measure, @start, end, cost)
+    }
+}
 
 data Waiting { cost: Int, junction: Size }
 
@@ -151,6 +161,7 @@ pub fn Roadmap.drives_from(self, start: Size) -> Drives {
   require start < @network.junctions.size
   claim result.costs.size == @network.junctions.size
   claim every end, cost in result.costs { is_least(@network, @flows, @measure, start, end, cost) }
+  claim result.start == start and result.are_best_on(self)
 
   var costs = List<Int?>.filled(@exits.size, none), last_legs = List<Leg?>.filled(@exits.size, none)
   var queue = Heap<Waiting>()
@@ -158,6 +169,7 @@ pub fn Roadmap.drives_from(self, start: Size) -> Drives {
   queue.push(Waiting { cost: 0, junction: start }, is_nearer)
   proof staying_put(@network, @flows, @measure, start)
   while not queue.is_empty() {
+    invariant are_last_legs(self, start, costs, last_legs)
     invariant every at in 0..costs.size {
       is_waiting(queue.items(), costs, at) or is_settled(@exits[at], costs, at)
     }
@@ -166,6 +178,7 @@ pub fn Roadmap.drives_from(self, start: Size) -> Drives {
     if costs[next.junction] != next.cost { continue }  // A better way was found while it waited.
     for done, exit in @exits[next.junction] {
       invariant costs[next.junction] == next.cost and @are_achieved(start, costs)
+      invariant are_last_legs(self, start, costs, last_legs)
       invariant is_settled(@exits[next.junction][..done], costs, next.junction)
       invariant every at in 0..costs.size {
         at == next.junction
@@ -194,16 +207,28 @@ pub fn Roadmap.drives_from(self, start: Size) -> Drives {
     }
   }
 
-  Drives { costs, last_legs }
+  Drives { start, costs, last_legs }
 }
 
-pub fn Drives.legs_to(self, network: Network, end: Size) -> List<Leg> {
+pub fn Roadmap.legs_to(self, drives: Drives, end: Size) -> List<Leg> {
+  proved require drives.are_best_on(self), drives.costs.get(end) is some(some(_))
+  claim leads(@network, @flows, result, drives.start, end)
+  claim drives.costs[end] is some(cost) and total_cost(@network, result, @measure) == cost
+
   var legs = List<Leg>(), at = end
-  while @last_legs[at] is some(leg) {
+  while drives.last_legs[at] is some(leg) {
+    invariant at < drives.costs.size and leads(@network, @flows, legs.reversed(), at, end)
+    invariant drives.costs[at] is some(so_far)
+      and drives.costs[end] is some(cost)
+      and so_far + total_cost(@network, legs.reversed(), @measure) <= cost
+
+    proof leg_in_front(@network, @flows, @measure, leg, legs.reversed(), end)
+    prove (legs + [leg]).reversed() == [leg] + legs.reversed()
     legs.push(leg)
-    at = network.start_of(leg)
+    at = @network.start_of(leg)
   }
 
   legs.reverse()
+  proof drive_is_witness(@network, @flows, @measure, drives.start, end, Drive { legs })
   legs
 }

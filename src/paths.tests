@@ -21,11 +21,12 @@ test "the legs join up, are legal and add up to the cost" (
 ) {
   network = samples.tangle(seed)
   flows = samples.shuffled_flows(network, changes)
-  drives = Roadmap(network, flows, measure).drives_from(0)
+  roadmap = Roadmap(network, flows, measure)
+  drives = roadmap.drives_from(0)
   for end, cost in drives.costs {
     if cost is none { continue }
     var at = 0, total = 0
-    for leg in drives.legs_to(network, end) {
+    for leg in roadmap.legs_to(drives, end) {
       expect network.start_of(leg) == at and flows[leg.block].allows(leg.is_forward)
       at = network.end_of(leg)
       total += leg_cost(network, leg, measure)

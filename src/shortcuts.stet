@@ -1,6 +1,6 @@
 // Finds the trips between entrances on which the neighborhood beats the main road.
-import ./network { Flow, Leg }
-import ./paths { Roadmap, is_least, no_drive_beats }
+import ./network { Flow, Leg, Network }
+import ./paths { Roadmap, is_least, leads, no_drive_beats, total_cost }
 import ./town { Town, main_road_flows }
 
 // Both times run from leaving the junction `from` to reaching the junction `to`.
@@ -94,15 +94,36 @@ pub fn find(town: Town, flows: [Flow]) -> List<Shortcut> {
 // A shortcut, with the way that a driver would take.
 pub data Traced { shortcut: Shortcut, legs: List<Leg> }
 
-pub fn find_traced(town: Town, flows: [Flow]) -> List<Traced> {
+// The legs are a legal drive for the shortcut's trip, and take just the time that it states.
+pub spec fn Traced.is_drivable(self, network: Network, flows: [Flow]) -> Bool {
+  last = network.junctions.get(@shortcut.to) else return false
+  leads(network, flows, @legs, @shortcut.from, @shortcut.to)
+    and total_cost(network, @legs, :time) == @shortcut.seconds + last.delay
+}
+
+pub fn with_legs(town: Town, flows: [Flow], found: [Shortcut]) -> List<Traced> {
+  proved require every shortcut in found { is_real(town, flows, shortcut) }
+  claim result.map(each => each.shortcut) == found
+  claim every each in result { each.is_drivable(town.network, flows) }
+
+  first = found.first() else return []
   roadmap = Roadmap(town.network, flows, :time)
-  var traced = List<Traced>()
-  for group in find(town, flows).chunks_by(shortcut => shortcut.from) {
-    drives = roadmap.drives_from(group[0].from)
-    for shortcut in group {
-      traced.push(Traced { shortcut, legs: drives.legs_to(town.network, shortcut.to) })
-    }
+  var traced = List<Traced>(), drives = roadmap.drives_from(first.from)
+  for done, shortcut in found {
+    invariant drives.are_best_on(roadmap)
+    invariant traced.map(each => each.shortcut) == found[..done]
+    invariant every each in traced { each.is_drivable(town.network, flows) }
+
+    if drives.start != shortcut.from { drives = roadmap.drives_from(shortcut.from) }
+    traced.push(Traced { shortcut, legs: roadmap.legs_to(drives, shortcut.to) })
   }
 
   traced
+}
+
+pub fn find_traced(town: Town, flows: [Flow]) -> List<Traced> {
+  claim result.map(each => each.shortcut) == find(town, flows)
+  claim every each in result { each.is_drivable(town.network, flows) }
+
+  with_legs(town, flows, find(town, flows))
 }

@@ -46,6 +46,21 @@ spec fn is_settled(exits: [Exit], costs: [Int?], at: Size) -> Bool {
   }
 }
 
+// Only the start is reached without a leg. Any other junction's leg comes from one that's reached.
+spec fn has_last_leg(roadmap: Roadmap, start: Size, costs: [Int?], end: Int, last: Leg?) -> Bool {
+  some(some(cost)) = costs.get(end) else return last is none
+  leg = last else return end == start and cost == 0
+  is_open(roadmap.network, roadmap.flows, leg)
+    and roadmap.network.end_of(leg) == end
+    and costs.get(roadmap.network.start_of(leg)) is some(some(before))
+    and before + leg_cost(roadmap.network, leg, roadmap.measure) <= cost
+}
+
+spec fn are_last_legs(roadmap: Roadmap, start: Size, costs: [Int?], last_legs: [Leg?]) -> Bool {
+  last_legs.size == costs.size
+    and every end, last in last_legs { has_last_leg(roadmap, start, costs, end, last) }
+}
+
 proof fn staying_put(network: Network, flows: [Flow], measure: Measure, start: Int) {
   claim some_drive_costs(network, flows, measure, start, start, 0)
 
@@ -131,14 +146,21 @@ proof fn settled_costs_are_least(
   }
 }
 
-proof fn leg_in_front(network: Network, flows: [Flow], leg: Leg, legs: [Leg], to: Int) {
+proof fn leg_in_front(
+  network: Network,
+  flows: [Flow],
+  measure: Measure,
+  leg: Leg,
+  legs: [Leg],
+  to: Int,
+) {
   require is_open(network, flows, leg), leads(network, flows, legs, network.end_of(leg), to)
   claim leads(network, flows, [leg] + legs, network.start_of(leg), to)
-  claim total_cost(network, [leg] + legs, :distance)
-    == network.blocks[leg.block].meters + total_cost(network, legs, :distance)
+  claim total_cost(network, [leg] + legs, measure)
+    == leg_cost(network, leg, measure) + total_cost(network, legs, measure)
 
   if legs.last() is some(last) {
-    leg_in_front(network, flows, leg, legs[..legs.size - 1], network.start_of(last))
+    leg_in_front(network, flows, measure, leg, legs[..legs.size - 1], network.start_of(last))
   }
 }
 
@@ -164,6 +186,7 @@ proof fn drive_backwards(
     leg_in_front(
       network,
       opposite,
+      :distance,
       Leg { block: last.block, is_forward: not last.is_forward },
       backwards(legs[..legs.size - 1]),
       from,
