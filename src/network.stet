@@ -67,6 +67,7 @@ pub fn Network.flows_today(self) -> List<Flow> {
 // The junctions where a residential street meets a main road.
 pub fn Network.entrances(self) -> List<Size> {
   claim every junction in result { junction < @junctions.size }
+  claim result.all_distinct(junction => junction)
   claim every junction in 0..@junctions.size {
     result.has(junction) == (@touches(junction, :main) and @touches(junction, :residential))
   }

@@ -79,8 +79,7 @@ pub spec fn Scheme.keeps_rules(self, town: Town, limits: Limits) -> Bool {
       every leg in route.legs { paths.is_open(network, flows, leg) }
     })
     and serves_every_home(town, flows, @detours, limits.detour_meters)
-    and shortcuts.misses_none(town, flows, @shortcuts)
-    and every shortcut in @shortcuts { shortcuts.is_real(town, flows, shortcut) }
+    and shortcuts.are_all(town, flows, @shortcuts)
 }
 
 pub fn flows_with(network: Network, barriers: [Barrier]) -> List<Flow> {

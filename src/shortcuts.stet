@@ -1,42 +1,48 @@
 // Finds the trips between entrances on which the neighborhood beats the main road.
 import ./network { Flow, Leg, Network }
-import ./paths { Roadmap, is_least, leads, no_drive_beats, total_cost }
+import ./paths { Drive, Roadmap, is_least, leads, no_drive_beats, total_cost }
 import ./town { Town, main_road_flows }
+
+part proofs/shortcuts
 
 // Both times run from leaving the junction `from` to reaching the junction `to`.
 pub data Shortcut { from: Size, to: Size, seconds: Int, main_seconds: Int }
+
+pub fn Shortcut.trip(self) -> (Size, Size) { (@from, @to) }
 
 pub fn Shortcut.saving(self) -> Int { @main_seconds - @seconds }
 
 pub fn total_saving(found: [Shortcut]) -> i128 { found.sum(shortcut => i128(shortcut.saving())) }
 
-// The trip between these two entrances is listed, or else no drive at all beats the main road.
-pub spec fn is_listed_or_cured(
-  town: Town,
-  flows: [Flow],
-  found: [Shortcut],
-  row: Size,
-  column: Size,
-) -> Bool {
-  row < town.entrances.size
-    and column < town.entrances.size
-    and ((any shortcut in found {
-      shortcut.from == town.entrances[row] and shortcut.to == town.entrances[column]
-    })
-      or no_drive_beats(
-        town.network,
-        flows,
-        :time,
-        town.entrances[row],
-        town.entrances[column],
-        town.main_times[row][column],
-      ))
+// Some legal drive is faster than every drive that keeps to the main roads.
+pub spec fn beats_main_road(network: Network, flows: [Flow], from: Int, to: Int) -> Bool {
+  opaque
+  any drive: Drive {
+    leads(network, flows, drive.legs, from, to) and every other: Drive {
+      if leads(network, main_road_flows(network), other.legs, from, to) {
+        total_cost(network, drive.legs, :time) < total_cost(network, other.legs, :time)
+      }
+    }
+  }
 }
 
-pub spec fn misses_none(town: Town, flows: [Flow], found: [Shortcut]) -> Bool {
-  every row in 0..town.entrances.size {
-    every column in 0..town.entrances.size { is_listed_or_cured(town, flows, found, row, column) }
-  }
+pub spec fn has_trip(found: [Shortcut], from: Int, to: Int) -> Bool {
+  any shortcut in found { shortcut.from == from and shortcut.to == to }
+}
+
+// The list has each trip between entrances that beats the main road, once, and nothing else.
+pub spec fn are_all(town: Town, flows: [Flow], found: [Shortcut]) -> Bool {
+  found.all_distinct(shortcut => shortcut.trip())
+    and (every shortcut in found {
+      town.entrances.has(shortcut.from)
+        and town.entrances.has(shortcut.to)
+        and is_real(town, flows, shortcut)
+    })
+    and every from in town.entrances {
+      every to in town.entrances {
+        has_trip(found, from, to) == beats_main_road(town.network, flows, from, to)
+      }
+    }
 }
 
 // Its times are the best by any road and by main roads, and the first beats the second.
@@ -58,14 +64,16 @@ pub spec fn is_real(town: Town, flows: [Flow], shortcut: Shortcut) -> Bool {
 
 // The search covers main roads too, since a driver may follow one to another way in.
 pub fn find(town: Town, flows: [Flow]) -> List<Shortcut> {
-  claim misses_none(town, flows, result)
-  claim every shortcut in result { is_real(town, flows, shortcut) }
+  claim are_all(town, flows, result)
 
   roadmap = Roadmap(town.network, flows, :time)
   var found = List<Shortcut>()
   for row, from in town.entrances {
+    invariant are_distinct_before(town, found, row, 0)
+
     drives = roadmap.drives_from(from)
     for column, to in town.entrances {
+      invariant are_distinct_before(town, found, row, column)
       invariant every shortcut in found { is_real(town, flows, shortcut) }
       invariant every done in 0..row {
         every other in 0..town.entrances.size {
@@ -88,6 +96,7 @@ pub fn find(town: Town, flows: [Flow]) -> List<Shortcut> {
     }
   }
 
+  proof lists_just_the_shortcuts(town, flows, found)
   found
 }
 
@@ -122,7 +131,7 @@ pub fn with_legs(town: Town, flows: [Flow], found: [Shortcut]) -> List<Traced> {
 }
 
 pub fn find_traced(town: Town, flows: [Flow]) -> List<Traced> {
-  claim result.map(each => each.shortcut) == find(town, flows)
+  claim are_all(town, flows, result.map(each => each.shortcut))
   claim every each in result { each.is_drivable(town.network, flows) }
 
   with_legs(town, flows, find(town, flows))

@@ -1,0 +1,78 @@
+// Why comparing two best times settles whether any drive beats the main road.
+part of shortcuts
+
+// The trip between these two entrances is listed, or else no drive at all beats the main road.
+spec fn is_listed_or_cured(
+  town: Town,
+  flows: [Flow],
+  found: [Shortcut],
+  row: Size,
+  column: Size,
+) -> Bool {
+  row < town.entrances.size
+    and column < town.entrances.size
+    and ((any shortcut in found {
+      shortcut.from == town.entrances[row] and shortcut.to == town.entrances[column]
+    })
+      or no_drive_beats(
+        town.network,
+        flows,
+        :time,
+        town.entrances[row],
+        town.entrances[column],
+        town.main_times[row][column],
+      ))
+}
+
+spec fn misses_none(town: Town, flows: [Flow], found: [Shortcut]) -> Bool {
+  every row in 0..town.entrances.size {
+    every column in 0..town.entrances.size { is_listed_or_cured(town, flows, found, row, column) }
+  }
+}
+
+// No trip is listed twice, and each comes before this place in the table of entrances.
+spec fn are_distinct_before(town: Town, found: [Shortcut], row: Int, column: Int) -> Bool {
+  found.all_distinct(shortcut => shortcut.trip()) and every shortcut in found {
+    any a, from in town.entrances {
+      any b, to in town.entrances {
+        shortcut.from == from and shortcut.to == to and (a < row or (a == row and b < column))
+      }
+    }
+  }
+}
+
+proof fn real_beats_main_road(town: Town, flows: [Flow], shortcut: Shortcut) {
+  require is_real(town, flows, shortcut)
+  claim beats_main_road(town.network, flows, shortcut.from, shortcut.to)
+}
+
+proof fn listed_just_if_faster(
+  town: Town,
+  flows: [Flow],
+  found: [Shortcut],
+  row: Size,
+  column: Size,
+) {
+  require is_listed_or_cured(town, flows, found, row, column)
+  require every shortcut in found { is_real(town, flows, shortcut) }
+  claim has_trip(found, town.entrances[row], town.entrances[column])
+    == beats_main_road(town.network, flows, town.entrances[row], town.entrances[column])
+
+  prove every shortcut in found {
+    beats_main_road(town.network, flows, shortcut.from, shortcut.to)
+  } by {
+    real_beats_main_road(town, flows, shortcut)
+  }
+}
+
+proof fn lists_just_the_shortcuts(town: Town, flows: [Flow], found: [Shortcut]) {
+  require misses_none(town, flows, found),
+    every shortcut in found { is_real(town, flows, shortcut) }
+  claim every row, from in town.entrances {
+    every column, to in town.entrances {
+      has_trip(found, from, to) == beats_main_road(town.network, flows, from, to)
+    }
+  } by {
+    listed_just_if_faster(town, flows, found, row, column)
+  }
+}
