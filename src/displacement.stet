@@ -1,6 +1,7 @@
 // Works out whether the traffic on each remaining shortcut has just moved to another street.
-import ./network { Flow, Leg }
-import ./shortcuts { Traced }
+import ./network { Flow, Leg, Network }
+import ./paths
+import ./shortcuts { Shortcut, Traced, are_all }
 import ./town { Town }
 
 // `moved` holds the way that drivers take today. `opened` is a trip that has no shortcut today.
@@ -8,20 +9,102 @@ pub type Outcome = unchanged | moved(List<Leg>) | opened
 
 pub data Remaining { traced: Traced, outcome: Outcome }
 
-pub fn remaining(town: Town, today: [Traced], flows: [Flow]) -> List<Remaining> {
-  by_trip = Map.of(today, traced => ((traced.shortcut.from, traced.shortcut.to), traced))
-  shortcuts.find_traced(town, flows).map(after => {
-    before = by_trip.get((after.shortcut.from, after.shortcut.to))
-      else return Remaining { traced: after, outcome: :opened }
+// Today's shortcuts, all of them, each with a way that can be driven.
+pub spec fn are_todays(town: Town, today: [Traced]) -> Bool {
+  flows = town.network.flows_today()
+  are_all(town, flows, today.map(each => each.shortcut))
+    and every each in today { each.is_drivable(town.network, flows) }
+}
 
-    // Where two ways tie, drivers have no reason to leave the one that they take today.
-    is_still_open = before.legs.all(leg => flows[leg.block].allows(leg.is_forward))
-    if is_still_open and before.shortcut == after.shortcut {
-      Remaining { traced: before, outcome: :unchanged }
-    } else {
-      Remaining { traced: after, outcome: :moved(before.legs) }
+// The shortcuts under these flows, all of them, each with a way that can be driven.
+pub spec fn are_left(town: Town, flows: [Flow], left: [Remaining]) -> Bool {
+  are_all(town, flows, left.map(each => each.traced.shortcut))
+    and every each in left { each.traced.is_drivable(town.network, flows) }
+}
+
+pub fn remaining(town: Town, today: [Traced], flows: [Flow], found: [Shortcut]) -> List<Remaining> {
+  proved require are_todays(town, today), are_all(town, flows, found)
+  claim result.map(each => each.traced.shortcut) == found and are_left(town, flows, result)
+  claim every each in result {
+    (each.outcome == :opened)
+      == not each.traced.shortcut.is_tempting(town.network, town.network.flows_today())
+  }
+
+  by_trip = Map.of(today, traced => (traced.shortcut.trip(), traced))
+  var left = List<Remaining>()
+  for done, after in shortcuts.with_legs(town, flows, found) {
+    invariant left.map(each => each.traced.shortcut) == found[..done]
+    invariant every each in left { each.traced.is_drivable(town.network, flows) }
+    invariant every each in left {
+      (each.outcome == :opened)
+        == not each.traced.shortcut.is_tempting(town.network, town.network.flows_today())
     }
-  })
+
+    prove by_trip.has(after.shortcut.trip()) == shortcuts.has_trip(
+      today.map(each => each.shortcut),
+      after.shortcut.from,
+      after.shortcut.to,
+    )
+    left.push(match by_trip.get(after.shortcut.trip()) {
+      some(before) => compare(town.network, flows, before, after)
+      none => Remaining { traced: after, outcome: :opened }
+    })
+  }
+
+  left
+}
+
+// Where two ways tie, drivers have no reason to leave the one that they take today.
+fn compare(network: Network, flows: [Flow], before: Traced, after: Traced) -> Remaining {
+  proved require before.is_drivable(network, network.flows_today()),
+    after.is_drivable(network, flows)
+  claim result.traced.shortcut == after.shortcut and result.traced.is_drivable(network, flows)
+  claim match result.outcome {
+    :unchanged => result.traced == before
+    :moved(legs) => legs == before.legs
+    :opened => false
+  }
+
+  is_still_open = before.legs.all(leg => flows[leg.block].allows(leg.is_forward))
+  if is_still_open and before.shortcut == after.shortcut {
+    proof paths.still_leads(
+      network,
+      network.flows_today(),
+      flows,
+      before.legs,
+      before.shortcut.from,
+      before.shortcut.to,
+    )
+    Remaining { traced: before, outcome: :unchanged }
+  } else {
+    Remaining { traced: after, outcome: :moved(before.legs) }
+  }
+}
+
+// How many of today's shortcuts are trips on which no drive beats the main road any more.
+pub fn count_cured(
+  town: Town,
+  today: [Traced],
+  flows: ProofOnly<[Flow]>,
+  left: [Remaining],
+) -> Size {
+  proved require are_todays(town, today), are_left(town, flows, left)
+  claim result == today.count(each => not each.shortcut.is_tempting(town.network, flows))
+
+  trips_left = Set.of(left.map(each => each.traced.shortcut.trip()))
+  prove every each in today {
+    trips_left.has(each.shortcut.trip()) == shortcuts.has_trip(
+      left.map(other => other.traced.shortcut),
+      each.shortcut.from,
+      each.shortcut.to,
+    )
+  }
+
+  prove every each in today {
+    trips_left.has(each.shortcut.trip()) == each.shortcut.is_tempting(town.network, flows)
+  }
+
+  today.count(each => not trips_left.has(each.shortcut.trip()))
 }
 
 // The residential blocks that a remaining shortcut uses, and that none of today's does.

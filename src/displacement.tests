@@ -2,9 +2,13 @@ import ./samples
 
 fn today_in(town: Town) -> List<Traced> { shortcuts.find_traced(town, town.network.flows_today()) }
 
+fn left_under(town: Town, flows: [Flow]) -> List<Remaining> {
+  remaining(town, today_in(town), flows, shortcuts.find(town, flows))
+}
+
 test "a sign moves the traffic in one direction to the next street" {
   town = Town(samples.two_streets(oak_seconds: 50))
-  left = remaining(town, today_in(town), [:two_way, :two_way, :forward, :two_way])
+  left = left_under(town, [:two_way, :two_way, :forward, :two_way])
   expect left.map(each => each.outcome)
     == [:unchanged, :moved([Leg { block: 2, is_forward: false }])]
   expect left[1].traced.legs == [Leg { block: 3, is_forward: false }]
@@ -24,6 +28,6 @@ test "turning a one-way street around can open a shortcut, but a tie moves nobod
         """,
     )
   )
-  left = remaining(town, today_in(town), [:two_way, :two_way, :backward, :forward])
+  left = left_under(town, [:two_way, :two_way, :backward, :forward])
   expect left[0].traced.shortcut.from == 0 and left[0].outcome == expected
 }

@@ -60,10 +60,19 @@ fn average_detour(network: Network, scheme: Scheme) -> Int {
 }
 
 fn scheme_sections(town: Town, today: [Traced], number: Int, scheme: Scheme) -> List<Text> {
+  proved require displacement.are_todays(town, today),
+    schemes.are_well_placed(town.network, scheme.barriers)
+  proved require shortcuts.are_all(
+    town,
+    schemes.flows_with(town.network, scheme.barriers),
+    scheme.shortcuts,
+  )
+
   network = town.network
-  left = displacement.remaining(town, today, schemes.flows_with(network, scheme.barriers))
+  flows = schemes.flows_with(network, scheme.barriers)
+  left = displacement.remaining(town, today, flows, scheme.shortcuts)
   opened = left.count(each => each.outcome == :opened)
-  cured = today.size - (left.size - opened)
+  cured = displacement.count_cured(town, today, proof_only(flows), left)
   var heading = "SCHEME {number}: cures {cured} of {counted(today.size, "shortcut")}"
   if opened > 0 { heading.add(", and opens {opened},") }
   heading.add(" with {counted(scheme.barriers.size, "barrier")}\n")

@@ -26,6 +26,11 @@ pub spec fn beats_main_road(network: Network, flows: [Flow], from: Int, to: Int)
   }
 }
 
+// The same trip, by whatever way, beats the main road under these flows.
+pub spec fn Shortcut.is_tempting(self, network: Network, flows: [Flow]) -> Bool {
+  beats_main_road(network, flows, @from, @to)
+}
+
 pub spec fn has_trip(found: [Shortcut], from: Int, to: Int) -> Bool {
   any shortcut in found { shortcut.from == from and shortcut.to == to }
 }

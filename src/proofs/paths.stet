@@ -164,6 +164,27 @@ proof fn leg_in_front(
   }
 }
 
+// A drive is still legal under other flows, if they allow each of its legs.
+pub proof fn still_leads(
+  network: Network,
+  before: [Flow],
+  after: [Flow],
+  legs: [Leg],
+  from: Int,
+  to: Int,
+) {
+  require leads(network, before, legs, from, to)
+  require every leg in legs {
+    leg.block < after.size and after[leg.block].allows(leg.is_forward)
+  }
+
+  claim leads(network, after, legs, from, to)
+
+  if legs.last() is some(last) {
+    still_leads(network, before, after, legs[..legs.size - 1], from, network.start_of(last))
+  }
+}
+
 spec fn backwards(legs: [Leg]) -> [Leg] {
   last = legs.last() else return []
   [Leg { block: last.block, is_forward: not last.is_forward }] + backwards(legs[..legs.size - 1])
