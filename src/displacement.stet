@@ -82,12 +82,7 @@ fn compare(network: Network, flows: [Flow], before: Traced, after: Traced) -> Re
 }
 
 // How many of today's shortcuts are trips on which no drive beats the main road any more.
-pub fn count_cured(
-  town: Town,
-  today: [Traced],
-  flows: ProofOnly<[Flow]>,
-  left: [Remaining],
-) -> Size {
+pub fn count_cured(town: Town, today: [Traced], flows: [Flow], left: [Remaining]) -> Size {
   proved require are_todays(town, today), are_left(town, flows, left)
   claim result == today.count(each => not each.shortcut.is_tempting(town.network, flows))
 

@@ -1,23 +1,23 @@
 // Puts the findings into words and tables.
 import unicode
-import ./displacement { Remaining }
-import ./network { Leg, Network }
+import ./displacement { Remaining, are_left, are_todays }
+import ./network { Flow, Leg, Network }
 import ./schemes { Barrier, Limits, Scheme }
 import ./shortcuts { Shortcut, Traced }
 import ./town { Town }
 
+const all_cured = "  No path through the neighborhood beats the main road.\n"
+
 pub fn write(town: Town, limits: Limits, proposed: [Scheme]) -> Text {
   proved require every scheme in proposed { scheme.keeps_rules(town, limits) }
 
-  today = shortcuts.find_traced(town, town.network.flows_today())
-  entrances = counted(town.entrances.size, "entrance")
-  if today.is_empty() {
-    return "TODAY: no path between the neighborhood's {entrances} beats the main road\n"
-  }
+  flows = town.network.flows_today()
+  today = shortcuts.find_traced(town, flows)
+  if today.is_empty() { return today_heading(town, today) }
 
   var sections: List<Text> = [
-    "TODAY: {counted(today.size, "shortcut")} between the neighborhood's {entrances}\n",
-    shortcut_table(town, today.map(traced => Remaining { traced, outcome: :unchanged })),
+    today_heading(town, today),
+    shortcut_table(town, flows, today.map(traced => Remaining { traced, outcome: :unchanged })),
     summary(town.network, limits, proposed),
   ]
 
@@ -26,6 +26,27 @@ pub fn write(town: Town, limits: Limits, proposed: [Scheme]) -> Text {
   }
 
   sections.join("\n")
+}
+
+fn today_heading(town: Town, today: [Traced]) -> Text {
+  proved require are_todays(town, today)
+  claim if shortcuts.are_none(town, town.network.flows_today()) {
+    result.starts_with("TODAY: no path")
+  } else {
+    result.starts_with("TODAY: {counted(today.size, "shortcut")}")
+  }
+
+  proof shortcuts.empty_just_if_none(
+    town,
+    town.network.flows_today(),
+    today.map(each => each.shortcut),
+  )
+  entrances = counted(town.entrances.size, "entrance")
+  if today.is_empty() {
+    "TODAY: no path between the neighborhood's {entrances} beats the main road\n"
+  } else {
+    "TODAY: {counted(today.size, "shortcut")} between the neighborhood's {entrances}\n"
+  }
 }
 
 fn summary(network: Network, limits: Limits, proposed: [Scheme]) -> Text {
@@ -60,8 +81,7 @@ fn average_detour(network: Network, scheme: Scheme) -> Int {
 }
 
 fn scheme_sections(town: Town, today: [Traced], number: Int, scheme: Scheme) -> List<Text> {
-  proved require displacement.are_todays(town, today),
-    schemes.are_well_placed(town.network, scheme.barriers)
+  proved require are_todays(town, today), schemes.are_well_placed(town.network, scheme.barriers)
   proved require shortcuts.are_all(
     town,
     schemes.flows_with(town.network, scheme.barriers),
@@ -71,21 +91,12 @@ fn scheme_sections(town: Town, today: [Traced], number: Int, scheme: Scheme) -> 
   network = town.network
   flows = schemes.flows_with(network, scheme.barriers)
   left = displacement.remaining(town, today, flows, scheme.shortcuts)
-  opened = left.count(each => each.outcome == :opened)
-  cured = displacement.count_cured(town, today, proof_only(flows), left)
-  var heading = "SCHEME {number}: cures {cured} of {counted(today.size, "shortcut")}"
-  if opened > 0 { heading.add(", and opens {opened},") }
-  heading.add(" with {counted(scheme.barriers.size, "barrier")}\n")
-
+  cost = counted(scheme.barriers.size, "barrier")
   var sections: List<Text> = [
-    heading,
+    "SCHEME {number}: {cures(town, today, flows, left)} with {cost}\n",
     indented(scheme.barriers.map(barrier => describe(network, barrier))),
+    what_remains(town, flows, left),
   ]
-  if left.is_empty() {
-    sections.push("  No path through the neighborhood beats the main road.\n")
-  } else {
-    sections.push("  Shortcuts that remain:\n" + shortcut_table(town, left))
-  }
 
   newly_used = displacement.newly_used_blocks(town, today, left)
   if not newly_used.is_empty() {
@@ -100,6 +111,26 @@ fn scheme_sections(town: Town, today: [Traced], number: Int, scheme: Scheme) -> 
   sections
 }
 
+fn cures(town: Town, today: [Traced], flows: [Flow], left: [Remaining]) -> Text {
+  proved require are_todays(town, today), are_left(town, flows, left)
+  spec gone = today.count(each => not each.shortcut.is_tempting(town.network, flows))
+  claim result.starts_with("cures {gone} of {counted(today.size, "shortcut")}")
+
+  cured = displacement.count_cured(town, today, flows, left)
+  opened = left.count(each => each.outcome == :opened)
+  text = "cures {cured} of {counted(today.size, "shortcut")}"
+  if opened == 0 { text } else { "{text}, and opens {opened}," }
+}
+
+fn what_remains(town: Town, flows: [Flow], left: [Remaining]) -> Text {
+  proved require are_left(town, flows, left)
+  claim (result == all_cured) == shortcuts.are_none(town, flows)
+
+  proof shortcuts.empty_just_if_none(town, flows, left.map(each => each.traced.shortcut))
+  if left.is_empty() { return all_cured }
+  "  Shortcuts that remain:\n" + shortcut_table(town, flows, left)
+}
+
 fn describe(network: Network, barrier: Barrier) -> Text {
   block = network.blocks[barrier.block]
   (from, to) = (network.junctions[block.from].name, network.junctions[block.to].name)
@@ -111,7 +142,9 @@ fn describe(network: Network, barrier: Barrier) -> Text {
   }
 }
 
-fn shortcut_table(town: Town, listed: [Remaining]) -> Text {
+fn shortcut_table(town: Town, flows: [Flow], listed: [Remaining]) -> Text {
+  proved require are_left(town, flows, listed)
+
   var rows: List<List<Text>> = [["From", "To", "Shortcut", "Main road", "Saves", "Through"]]
   for each in listed.sorted_by(
     each => (-each.traced.shortcut.saving(), each.traced.shortcut.seconds)

@@ -50,6 +50,12 @@ pub spec fn are_all(town: Town, flows: [Flow], found: [Shortcut]) -> Bool {
     }
 }
 
+pub spec fn are_none(town: Town, flows: [Flow]) -> Bool {
+  every from in town.entrances {
+    every to in town.entrances { not beats_main_road(town.network, flows, from, to) }
+  }
+}
+
 // Its times are the best by any road and by main roads, and the first beats the second.
 pub spec fn is_real(town: Town, flows: [Flow], shortcut: Shortcut) -> Bool {
   last = town.network.junctions.get(shortcut.to) else return false

@@ -76,3 +76,10 @@ proof fn lists_just_the_shortcuts(town: Town, flows: [Flow], found: [Shortcut]) 
     listed_just_if_faster(town, flows, found, row, column)
   }
 }
+
+pub proof fn empty_just_if_none(town: Town, flows: [Flow], found: [Shortcut]) {
+  require are_all(town, flows, found)
+  claim found.is_empty() == are_none(town, flows)
+
+  if found.first() is some(first) { prove has_trip(found, first.from, first.to) }
+}
