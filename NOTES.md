@@ -38,6 +38,8 @@
   its barriers would leave more, or break a rule. A shortcut that it opens is marked as new.
 - Schemes are listed by fewest shortcuts left, then fewest barriers, then least detour for residents.
   One that another beats on one of those and at least matches on the rest only makes up the number.
+- A step of a route that's all one junction's name means that junction, even if it has " via " in it.
+  A junction with ">" in its name can't be named in a route.
 - The same input always gives the same report.
 - A network is refused if it has no entrance, if the main roads don't join every pair of entrances
   both ways, if a home or a residential block is already cut off, or if a route can't be driven today.

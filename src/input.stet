@@ -2,6 +2,8 @@
 import csv
 import ./network { Block, Junction, Kind, Leg, Meters, Network, Route, Seconds }
 
+part proofs/input
+
 pub data BadInput { message: Text }
 
 // Names are printed, so they mustn't hold anything that a terminal would act on.
@@ -103,35 +105,106 @@ pub fn read_network(junctions_csv: Str, streets_csv: Str) -> Network {
   Network { junctions, blocks }
 }
 
+// One step of a route. `street` is the one that leads to it, if the council named one.
+data Stop { junction: Size, street: Text? }
+
 // A route's junctions are written as "A > B > C". Where several blocks lead from B to C, it has to
 // say which, as in "B > C via Elm Street".
 pub fn read_routes(network: Network, routes_csv: Str) -> List<Route> {
+  claim if succeeds {
+    read_rows<RouteRow>("routes.csv", routes_csv) returns rows
+      and result.size == rows.size
+      and every at, route in result { rows[at].1.describes(network, route) }
+  }
+
   var numbers = Map<Text, Size>(), routes = List<Route>()
-  for at, junction in network.junctions { numbers[junction.name] = at }
+  for at, junction in network.junctions {
+    invariant is_index_of(numbers, network.junctions[..at])
+
+    numbers[junction.name] = at
+  }
+
   for (place, row) in read_rows<RouteRow>("routes.csv", routes_csv) {
-    steps = row.junctions.split('>').map(step => step.trim())
-    if steps.size < 2 {
-      fail place.mistake("a route needs two or more junctions, as in A > B")
-    }
-
-    var legs = List<Leg>(), from = junction_named(numbers, steps[0], place)
-    for step in steps[1..] {
-      (name, street) = if numbers.has(step) { (step, none) } else { step.cut_text(" via ") }
-      to = junction_named(numbers, name, place)
-      legs.push(only_leg(network, from, to, street, place))
-      if row.one_way == :no { legs.push(only_leg(network, to, from, street, place)) }
-      from = to
-    }
-
-    routes.push(Route { name: row.name, legs })
+    routes.push(read_route(network, numbers, row, place))
   }
 
   routes
 }
 
+fn read_route(network: Network, numbers: Map<Text, Size>, row: RouteRow, place: Place) -> Route {
+  proved require is_index_of(numbers, network.junctions)
+  claim if succeeds { row.describes(network, result) }
+
+  stops = read_stops(network, numbers, row.junctions, place)
+  Route { name: row.name, legs: legs_along(network, stops, row.one_way, place) }
+}
+
+fn read_stops(network: Network, numbers: Map<Text, Size>, text: Str, place: Place) -> List<Stop> {
+  proved require is_index_of(numbers, network.junctions)
+  claim if succeeds { are_written_as(network, result, text.bytes) }
+
+  steps = text.split('>').list()
+  if steps.size < 2 {
+    fail place.mistake("a route needs two or more junctions, as in A > B")
+  }
+
+  var stops = List<Stop>()
+  for at, step in steps {
+    invariant stops.size == at
+    invariant every done, stop in stops {
+      is_at(network, steps[done].bytes.trim(), stop.junction, stop.street)
+    }
+
+    stops.push(read_stop(network, numbers, step.trim(), at > 0, place))
+  }
+
+  stops
+}
+
+fn read_stop(
+  network: Network,
+  numbers: Map<Text, Size>,
+  step: Str,
+  may_have_via: Bool,
+  place: Place,
+) -> Stop {
+  proved require is_index_of(numbers, network.junctions)
+  claim if succeeds { is_at(network, step.bytes, result.junction, result.street) }
+
+  if may_have_via and not numbers.has(step) and step.cut_text(" via ") is (name, some(street)) {
+    return Stop { junction: junction_named(numbers, name, place), street }
+  }
+
+  Stop { junction: junction_named(numbers, step, place), street: none }
+}
+
+fn legs_along(network: Network, stops: [Stop], one_way: Answer, place: Place) -> List<Leg> {
+  require stops.size >= 2
+  claim if succeeds { are_legs_of(network, result, stops, one_way) }
+
+  var legs = List<Leg>()
+  for at in 1..stops.size {
+    invariant are_legs_of(network, legs, stops[..at], one_way)
+
+    (from, to, street) = (stops[at - 1].junction, stops[at].junction, stops[at].street)
+    legs.push(only_leg(network, from, to, street, place))
+    if one_way == :no { legs.push(only_leg(network, to, from, street, place)) }
+  }
+
+  legs
+}
+
 fn only_leg(network: Network, from: Size, to: Size, street: Str?, place: Place) -> Leg {
+  claim if succeeds {
+    every leg: Leg { joins(network, leg, from, to, street) == (leg == result) }
+  }
+
   var legs = List<Leg>()
   for at, block in network.blocks {
+    invariant every leg: Leg {
+      legs.has(leg) == (leg.block < at and joins(network, leg, from, to, street))
+    }
+
     if street is some(name) and block.street != name { continue }
     for is_forward in [true, false] {
       leg = Leg { block: at, is_forward }

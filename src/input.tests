@@ -81,6 +81,25 @@ test "a route has a leg for each block and direction that it drives" {
     == [Leg { block: 2, is_forward: true }, Leg { block: 3, is_forward: true }]
 }
 
+test "a route comes back by the other side of a divided road, and every row is a route" {
+  network = read_network(
+    two_junctions,
+    street_header + "Elm,A,B,residential,1,1,0,yes\nElm,B,A,residential,1,1,0,yes\n",
+  )
+  (out, back) = (Leg { block: 0, is_forward: true }, Leg { block: 1, is_forward: true })
+  expect read_routes(network, "name,one_way,junctions\nBus,no,A > B\nBus,yes,B > A > B\n")
+    == [Route { name: "Bus", legs: [out, back] }, Route { name: "Bus", legs: [back, out] }]
+}
+
+test "a step that's all one junction's name isn't split at its \"via\"" {
+  network = read_network(
+    two_junctions + "B via Elm,0\n",
+    street_header + "Elm,A,B,residential,1,1,0,no\nOak,A,B via Elm,residential,1,1,0,no\n",
+  )
+  expect read_routes(network, "name,one_way,junctions\nBus,yes,A > B via Elm\n")[0].legs
+    == [Leg { block: 1, is_forward: true }]
+}
+
 test "a route that's unclear, or can't be driven today, is refused" {
   expect route_complaint("Bus,no,A > B")
     == `routes.csv: several blocks lead from A to B, so add "via" and the street's name, on line 2`
@@ -88,6 +107,8 @@ test "a route that's unclear, or can't be driven today, is refused" {
   expect route_complaint("Bus,no,A > B via Oak")
     == "routes.csv: no block of Oak leads from A to B, on line 2"
   expect route_complaint("Bus,no,A > Z") == `routes.csv: "Z" isn't in junctions.csv, on line 2`
+  expect route_complaint("Bus,yes,B via Elm > C")
+    == `routes.csv: "B via Elm" isn't in junctions.csv, on line 2`
   expect route_complaint("Bus,no,A")
     == "routes.csv: a route needs two or more junctions, as in A > B, on line 2"
 }
