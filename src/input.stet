@@ -1,6 +1,6 @@
 // Reads the council's CSV files, and says where any mistake in them is.
 import csv
-import ./network { Block, Junction, Kind, Leg, Meters, Network, Route, Seconds }
+import ./network { Block, Flow, Junction, Kind, Leg, Meters, Network, Route, Seconds }
 
 part proofs/input
 
@@ -70,15 +70,34 @@ fn junction_named(numbers: Map<Text, Size>, name: Str, place: Place) -> Size {
 }
 
 pub fn read_network(junctions_csv: Str, streets_csv: Str) -> Network {
+  claim if succeeds {
+    read_rows<JunctionRow>("junctions.csv", junctions_csv) returns rows
+      and are_junctions_of(rows, result.junctions)
+      and result.junctions.all_distinct(junction => junction.name)
+  }
+
+  claim if succeeds {
+    read_rows<StreetRow>("streets.csv", streets_csv) returns rows
+      and are_blocks_of(rows, result.junctions, result.blocks)
+  }
+
   var junctions = List<Junction>(), numbers = Map<Text, Size>()
-  for (place, row) in read_rows<JunctionRow>("junctions.csv", junctions_csv) {
+  junction_rows = read_rows<JunctionRow>("junctions.csv", junctions_csv)
+  for done, (place, row) in junction_rows {
+    invariant are_junctions_of(junction_rows[..done], junctions)
+    invariant is_index_of(numbers, junctions)
+    invariant junctions.all_distinct(junction => junction.name)
+
     if numbers.has(row.name) { fail place.mistake("\"{row.name}\" is listed twice") }
     numbers[row.name] = junctions.size
     junctions.push(Junction { name: row.name, delay: row.delay_seconds })
   }
 
   var blocks = List<Block>(), driven = Set<(Text, Size, Size)>()
-  for (place, row) in read_rows<StreetRow>("streets.csv", streets_csv) {
+  street_rows = read_rows<StreetRow>("streets.csv", streets_csv)
+  for done, (place, row) in street_rows {
+    invariant are_blocks_of(street_rows[..done], junctions, blocks)
+
     from = junction_named(numbers, row.from, place)
     to = junction_named(numbers, row.to, place)
     is_two_way = row.one_way == :no

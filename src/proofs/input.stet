@@ -1,6 +1,26 @@
 // What the council's rows mean, said without the code that looks up names and blocks.
 part of input
 
+spec fn are_junctions_of(rows: [(Place, JunctionRow)], junctions: [Junction]) -> Bool {
+  junctions.size == rows.size and every at, junction in junctions {
+    junction.name == rows[at].1.name and junction.delay == rows[at].1.delay_seconds
+  }
+}
+
+spec fn StreetRow.describes(self, junctions: [Junction], block: Block) -> Bool {
+  from = junctions.get(block.from) else return false
+  to = junctions.get(block.to) else return false
+  block.street == @street
+    and from.name == @from
+    and to.name == @to
+    and (block.kind, block.meters, block.seconds, block.homes) == (@kind, @meters, @seconds, @homes)
+    and block.flow == if @one_way == :yes { Flow.forward } else { Flow.two_way }
+}
+
+spec fn are_blocks_of(rows: [(Place, StreetRow)], junctions: [Junction], blocks: [Block]) -> Bool {
+  blocks.size == rows.size and every at, block in blocks { rows[at].1.describes(junctions, block) }
+}
+
 // Whether a step of a route, such as "C" or "C via Elm Street", is at this junction. `street` is
 // what follows the "via". A step that's all one junction's name has none.
 spec fn is_at(network: Network, step: [u8], junction: Int, street: Str?) -> Bool {
