@@ -22,6 +22,16 @@ data Options {
 Options is cli.Cli { folder as "FOLDER", max_detour as "--max-detour METERS" }
 
 fn run(options: Options) -> Text {
+  // The report is about the network and routes that were read, and the council's own limits.
+  claim before report.write(planned, kept, _) {
+    (any input.read_network(_, _) returned network_read { planned.network == network_read })
+      and (any input.read_routes(on, _) returned routes_read {
+        on == planned.network and planned.routes == routes_read
+      })
+      and kept.barriers == options.barriers
+      and kept.detour_meters == options.max_detour
+  }
+
   folder = options.folder.path()
   network =
     input.read_network(io.read_text("{folder}/junctions.csv"), io.read_text("{folder}/streets.csv"))
