@@ -52,11 +52,22 @@ pub spec fn serves_every_home(
       any each in listed { each.block == at }
     }
   })
+    and listed.all_distinct(each => each.block)
     and every each in listed {
       is_served(town, flows, each.block, each.detour)
+        and town.network.blocks[each.block].homes > 0
         and each.detour.leaving <= limit
         and each.detour.returning <= limit
     }
+}
+
+// Even where nobody lives, a driver can get to and from every spot on a residential block.
+pub spec fn has_no_trap(town: Town, flows: [Flow]) -> Bool {
+  every at, block in town.network.blocks {
+    if block.kind == :residential {
+      any detour: Detour { is_served(town, flows, at, detour) }
+    }
+  }
 }
 
 // Each barrier has a residential block to itself.
@@ -79,6 +90,7 @@ pub spec fn Scheme.keeps_rules(self, town: Town, limits: Limits) -> Bool {
       every leg in route.legs { paths.is_open(network, flows, leg) }
     })
     and serves_every_home(town, flows, @detours, limits.detour_meters)
+    and has_no_trap(town, flows)
     and shortcuts.are_all(town, flows, @shortcuts)
 }
 
@@ -123,15 +135,21 @@ fn keeps_routes_open(town: Town, flows: [Flow]) -> Bool {
 
 fn bearable_detours(town: Town, flows: [Flow], limit: Int) -> List<BlockDetour> {
   claim if succeeds { serves_every_home(town, flows, result, limit) }
+  claim if succeeds { has_no_trap(town, flows) }
 
   access = Access(town.network, town.entrances, flows)
   var found = List<BlockDetour>()
   for at, block in town.network.blocks {
+    invariant every each in found { each.block < at }
+    invariant every done in 0..at {
+      if town.network.blocks[done].kind == :residential {
+        any known: Detour { is_served(town, flows, done, known) }
+      }
+    }
+
     if not block.needs_access() { continue }
     detour =
       detours.detour(town.network, at, town.access_today, access) else fail Refusal.cuts_off_block
-    if block.homes == 0 { continue }
-    if detour.longest() > limit { fail Refusal.detour_too_long }
     proof detours.covers_every_home(
       town.network,
       town.entrances,
@@ -142,6 +160,9 @@ fn bearable_detours(town: Town, flows: [Flow], limit: Int) -> List<BlockDetour> 
       access,
       detour,
     )
+    prove is_served(town, flows, at, detour)
+    if block.homes == 0 { continue }
+    if detour.longest() > limit { fail Refusal.detour_too_long }
     found.push(BlockDetour { block: at, detour })
   }
 
