@@ -26,11 +26,24 @@ fn Standing.outclasses(self, other: Standing) -> Bool {
 // that another outclasses is only used to make up the number.
 pub fn choose(town: Town, limits: Limits, found: [Scheme], count: Size) -> List<Scheme> {
   proved require every scheme in found { scheme.keeps_rules(town, limits) }
+  spec today = shortcuts.find(town, town.network.flows_today()).size
   claim every scheme in result { scheme.keeps_rules(town, limits) }
+  claim every scheme in result { scheme.shortcuts.size < today }
+  claim result.size <= count
+  claim result.is_empty()
+    == (count == 0 or every scheme in found { scheme.shortcuts.size >= today })
+  claim every at in 1..result.size { result[at - 1].shortcuts.size <= result[at].shortcuts.size }
 
   shortcuts_today = shortcuts.find(town, town.network.flows_today()).size
   var useful = List<Scheme>()
-  for scheme in found {
+  for done, scheme in found {
+    invariant every each in useful {
+      each.keeps_rules(town, limits) and each.shortcuts.size < shortcuts_today
+    }
+
+    invariant useful.is_empty()
+      == every each in found[..done] { each.shortcuts.size >= shortcuts_today }
+
     if scheme.shortcuts.size >= shortcuts_today { continue }
     trimmed = without_idle_barriers(town, limits, scheme)
     if not useful.any(other => other.barriers == trimmed.barriers) { useful.push(trimmed) }
@@ -55,6 +68,7 @@ fn rank(network: Network, scheme: Scheme) -> (Int, Int, i128, i128) {
 // A barrier is idle if no more shortcuts would be left without it: at most it moves the traffic.
 fn without_idle_barriers(town: Town, limits: Limits, scheme: Scheme) -> Scheme {
   claim if scheme.keeps_rules(town, limits) { result.keeps_rules(town, limits) }
+  claim result.shortcuts.size <= scheme.shortcuts.size
 
   for barrier in scheme.barriers {
     others = scheme.barriers.filter(other => other != barrier)
