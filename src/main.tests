@@ -1,5 +1,9 @@
 // These tests run the real main on a simulated machine.
+import random
 import server/scenarios { CommandResult, run_command, write_file }
+import ./audit
+import ./network { Leg, Network, Route }
+import ./samples
 
 const junctions = "name,delay_seconds\nWest,0\nLights,60\nEast,0\nGreen,0\n"
 
@@ -171,5 +175,86 @@ test "damaged input is either planned for or refused" (file: u8, position: u16, 
       or (result.exit_code == 2
         and result.stdout == ""
         and result.stderr.starts_with("shortcuts: "))
+  })
+}
+
+fn write_network(network: Network) {
+  names = network.junctions.map(junction => junction.name)
+  junction_rows = network.junctions.map(junction => "{junction.name},{junction.delay}\n")
+  write_file("town/junctions.csv", "name,delay_seconds\n" + junction_rows.join(""))
+
+  var text = "street,from,to,kind,meters,seconds,homes,one_way\n"
+  for block in network.blocks {
+    one_way = if block.flow == :forward { "yes" } else { "no" }
+    text.add("{block.street},{names[block.from]},{names[block.to]},{block.kind.name},")
+    text.add("{block.meters},{block.seconds},{block.homes},{one_way}\n")
+  }
+
+  write_file("town/streets.csv", text)
+}
+
+// A route that wanders along up to three blocks, and its row in routes.csv.
+fn wandering_route(network: Network, edit rng: random.Rng) -> (Route, Text) {
+  var at = rng.below(network.junctions.size), legs = List<Leg>()
+  var steps = "{network.junctions[at].name}"
+  for _ in 0..1 + rng.below(3) {
+    var exits = List<(Leg, Size)>()
+    for index, block in network.blocks {
+      if block.from == block.to { continue }
+      if block.from == at {
+        exits.push((Leg { block: index, is_forward: true }, block.to))
+      }
+
+      if block.to == at and block.flow == :two_way {
+        exits.push((Leg { block: index, is_forward: false }, block.from))
+      }
+    }
+
+    (leg, next) = exits[rng.below(exits.size)]
+    steps.add(" > {network.junctions[next].name} via {network.blocks[leg.block].street}")
+    legs.push(leg)
+    at = next
+  }
+
+  comes_back = rng.below(2) == 0 and legs.all(leg => network.blocks[leg.block].flow == :two_way)
+  if comes_back {
+    legs = legs + legs.map(leg => Leg { ..leg, is_forward: not leg.is_forward })
+  }
+
+  (Route { name: "Bus", legs }, "Bus,{if comes_back { "no" } else { "yes" }},{steps}\n")
+}
+
+// Runs the command on a generated town, checks the whole report, and returns it.
+fn audited_report(seed: u64) -> Text {
+  tangle = samples.tangle(seed)
+  var blocks = copy tangle.blocks, rng = random.new(~seed)
+  for at, edit block in blocks { block.street = "Street {at}" }
+  network = Network { junctions: tangle.junctions, blocks }
+  routes = List.filled_by(rng.below(3), _ => wandering_route(network, edit rng))
+  write_network(network)
+  write_file("town/routes.csv", no_routes + routes.map(route => route.1).join(""))
+
+  (barriers, max_detour) = (rng.below(5), rng.below(25))
+  result = run_command("town --barriers {barriers} --max-detour {max_detour}")
+  expect result.exit_code == 0 and result.stderr == ""
+  request = audit.Request { network, routes: routes.map(route => route.0), barriers, max_detour }
+  audit.check(request, result.stdout)
+  result.stdout
+}
+
+test "every line of the report agrees with the model" (seed: u64) with scenarios {
+  with_tool(() => { _ = audited_report(seed) })
+}
+
+test "reports with every kind of line agree with the model" with scenarios {
+  set_time_limit(120s)
+  with_tool(() => {
+    reports = List.filled_by(300, seed => audited_report(u64(seed))).join("")
+    for words in [
+      "TODAY: no path", "NO SCHEME", "SCHEME 3", "No path through", "Planter on", "sign on",
+      "(new)", "(moved from", "(kept open for", "would move to",
+    ] {
+      expect (words, reports.contains(words)) == (words, true)
+    }
   })
 }

@@ -1,0 +1,197 @@
+// Reads a printed report as a councillor would, and checks every line of it against the model.
+import ./model
+import ./network { Block, Flow, Network, Route }
+
+// Each block needs a street name of its own, so that a name in the report means one block.
+pub data Request { network: Network, routes: List<Route>, barriers: Int, max_detour: Int }
+
+// `streets` and `remarks` are the two parts of the last column.
+data Row { trip: (Size, Size), streets: Text, remarks: Text }
+
+pub fn check(request: Request, report: Str) {
+  network = request.network
+  flows = network.blocks.map(block => block.flow)
+  sections = report.split_text("\n\n").map(section => section.lines().map(line => "{line.trim()}"))
+  entrances = "the neighborhood's {model.entrances(network).size.with_noun("entrance")}"
+  count = model.shortcuts(network, flows).size
+  if count == 0 {
+    expect report == "TODAY: no path between {entrances} beats the main road\n"
+    return
+  }
+
+  expect sections[0] == ["TODAY: {count.with_noun("shortcut")} between {entrances}"]
+  today = check_shortcuts(request, flows, sections[1])
+  expect today.all(row => row.remarks == "")
+
+  terms =
+    "at most {request.barriers.with_noun("barrier")} and no detour over {request.max_detour} m"
+  if sections.size == 3 {
+    expect sections[2] == ["NO SCHEME was found that leaves fewer shortcuts with {terms}"]
+    return
+  }
+
+  expect sections[2] == ["SCHEMES with {terms}"]
+  summary = sections[3].map(line => cells(line))
+  expect summary[0]
+    == ["Scheme", "Planters", "Signs", "Shortcuts left", "Longest detour", "Average detour"]
+  var rest = copy sections[4..]
+  for number in 1..summary.size {
+    expect summary[number] == check_scheme(request, today, number, edit rest)
+  }
+
+  expect rest.is_empty()
+}
+
+// Takes one scheme's sections off the front, and returns the row that the summary should have.
+fn check_scheme(
+  request: Request,
+  today: [Row],
+  number: Int,
+  edit sections: List<List<Text>>,
+) -> List<Text> {
+  network = request.network
+  heading = sections.remove(0)
+  barriers = sections.remove(0)
+  flows = flows_after(network, barriers)
+  expect barriers.size <= request.barriers
+  expect model.is_lawful(network, request.routes, flows, request.max_detour)
+
+  remaining = sections.remove(0)
+  var left = List<Row>()
+  if model.shortcuts(network, flows).is_empty() {
+    expect remaining == ["No path through the neighborhood beats the main road."]
+  } else {
+    expect remaining[0] == "Shortcuts that remain:"
+    left = check_shortcuts(request, flows, remaining[1..])
+  }
+
+  cured = today.count(before => not left.any(row => row.trip == before.trip))
+  opened = left.count(row => not today.any(before => row.trip == before.trip))
+  opens = if opened > 0 { ", and opens {opened}," } else { "" }
+  cures = "cures {cured} of {today.size.with_noun("shortcut")}{opens}"
+  expect heading == ["SCHEME {number}: {cures} with {barriers.size.with_noun("barrier")}"]
+  expect left.size < today.size
+
+  for row in left { check_remarks(today, row) }
+  newly_used = network.blocks.filter(
+    block => uses_street(left, block.street) and not uses_street(today, block.street)
+  )
+  if not newly_used.is_empty() {
+    expect sections.remove(0)
+      == ["Through traffic would move to:"] + newly_used.map(block => name_of(network, block))
+  }
+
+  (longest, average) = check_detours(network, flows, edit sections)
+  planters = flows.count(flow => flow == :closed)
+  [
+    "{number}",
+    "{planters}",
+    "{barriers.size - planters}",
+    "{left.size}",
+    meters(longest),
+    meters(average),
+  ]
+}
+
+// Each line has to change a block of its own.
+fn flows_after(network: Network, barriers: [Text]) -> List<Flow> {
+  flows = network.blocks.map(block => {
+    (from, to) = (network.junctions[block.from].name, network.junctions[block.to].name)
+    sign = "One-way sign on {block.street}, so that traffic only runs"
+    if barriers.has("Planter on {block.street}, halfway between {from} and {to}") {
+      return Flow.closed
+    }
+
+    if barriers.has("{sign} from {from} to {to}") { return Flow.forward }
+    if barriers.has("{sign} from {to} to {from}") { return Flow.backward }
+    block.flow
+  })
+
+  var changed = 0
+  for at, block in network.blocks {
+    if flows[at] != block.flow { changed += 1 }
+  }
+
+  expect changed == barriers.size
+  flows
+}
+
+fn check_shortcuts(request: Request, flows: [Flow], lines: [Text]) -> List<Row> {
+  network = request.network
+  expected = model.shortcuts(network, flows).sorted_by(((_, _, time, main)) => (time - main, time))
+  expect cells(lines[0]) == ["From", "To", "Shortcut", "Main road", "Saves", "Through"]
+  expect lines.size == 1 + expected.size
+
+  var rows = List<Row>()
+  for at, (from, to, time, main) in expected {
+    row = cells(lines[at + 1])
+    names = [from, to].map(junction => network.junctions[junction].name)
+    expect row[..5] == names + ["{time} s", "{main} s", "{main - time} s"]
+
+    // The streets that are named are enough to make the trip in that time.
+    (through, keeper) = row[5].cut_text(" (kept open for ")
+    streets = through.cut_text(" (").0
+    named = streets.split_text(", ").map(street => "{street}")
+    var only_named = copy flows
+    for index, block in network.blocks {
+      if block.kind == :residential and not named.has(block.street) { only_named[index] = :closed }
+    }
+
+    expect model.travel_times(network, only_named)[from][to] == time
+    if keeper is not none {
+      on_routes =
+        request.routes.flat_map(route => route.legs.map(leg => network.blocks[leg.block].street))
+      expect named.all(street => on_routes.has(street))
+    }
+
+    rows.push(Row { trip: (from, to), streets, remarks: through[streets.size..] })
+  }
+
+  rows
+}
+
+fn check_remarks(today: [Row], row: Row) {
+  match today.first_where(before => before.trip == row.trip) {
+    none => expect row.remarks == " (new)"
+    some(before) => expect row.remarks == " (moved from {before.streets})"
+      or (row.remarks == "" and row.streets == before.streets)
+  }
+}
+
+// Returns the longest detour and the average one.
+fn check_detours(network: Network, flows: [Flow], edit sections: List<List<Text>>) -> (Int, Int) {
+  var expected: List<List<Text>> = [
+    ["The most extra distance on one trip:"],
+    ["Block", "Homes", "Leaving", "Returning"],
+  ]
+  var longest = 0, total = 0, trips = 0
+  for at, block in network.blocks {
+    if block.homes == 0 { continue }
+    (leaving, returning) = model.detour(network, flows, at) else panic("the scheme is lawful")
+    expected.push([name_of(network, block), "{block.homes}", meters(leaving), meters(returning)])
+    longest = max(longest, max(leaving, returning))
+    total += block.homes * (leaving + returning)
+    trips += 2 * block.homes
+  }
+
+  if trips == 0 { return (0, 0) }
+  expect sections.remove(0).map(line => cells(line)) == expected
+  (longest, total.ceil_div(trips))
+}
+
+fn uses_street(rows: [Row], street: Str) -> Bool {
+  rows.any(row => row.streets.split_text(", ").has(street))
+}
+
+fn name_of(network: Network, block: Block) -> Text {
+  "{block.street} ({network.junctions[block.from].name} - {network.junctions[block.to].name})"
+}
+
+fn meters(extra: Int) -> Text {
+  if extra == 0 { "none" } else { "{extra} m" }
+}
+
+// Columns are two or more spaces apart.
+fn cells(line: Str) -> List<Text> {
+  line.split_text("  ").map(cell => "{cell.trim()}").filter(cell => not cell.is_empty())
+}
