@@ -1,6 +1,8 @@
 #!/usr/bin/env python3
 # Runs the built program on a grid of 220 blocks, and checks its report with separate code.
 import heapq
+import math
+import operator
 import os
 import random
 import re
@@ -40,17 +42,59 @@ def write_input(blocks):
         print(f"name,one_way,junctions\nBus,no,{' > '.join(BUS)}", file=file)
 
 
-def times_from(start, legs):
-    times, queue = {}, [(0, start)]
+def least_from(start, legs, measure, tolls):
+    least, queue = {}, [(0, start)]
     while queue:
-        time, at = heapq.heappop(queue)
-        if at not in times:
-            times[at] = time
-            leaving = time + (0 if at == start else SLOW.get(at, 0))
+        cost, at = heapq.heappop(queue)
+        if at not in least:
+            least[at] = cost
+            leaving = cost + (0 if at == start else tolls.get(at, 0))
             for (a, b), block in legs.items():
                 if a == at:
-                    heapq.heappush(queue, (leaving + block["seconds"], b))
-    return times
+                    heapq.heappush(queue, (leaving + block[measure], b))
+    return least
+
+
+def times_from(start, legs):
+    return least_from(start, legs, "seconds", SLOW)
+
+
+# The meters between the entrance and a home at each meter of each block, with one on each side of
+# the block's middle.
+def home_distances(entrance, legs, is_leaving):
+    if is_leaving:
+        legs = {(b, a): block for (a, b), block in legs.items()}
+    least = least_from(entrance, legs, "meters", {})
+    distances = {}
+    for (a, b), block in blocks.items():
+        length = block["meters"]
+        has_planter = (a, b) not in legs and (b, a) not in legs
+        distances[a, b] = []
+        for half, is_first in [(range(length // 2 + 1), True), (range(length // 2, length + 1), False)]:
+            by_a = least[a] if (a, b) in legs or (has_planter and is_first) else math.inf
+            by_b = least[b] if (b, a) in legs or (has_planter and not is_first) else math.inf
+            distances[a, b] += [min(by_a + along, by_b + length - along) for along in half]
+    return distances
+
+
+# For each scheme, the most extra meters for any home on each block.
+def worst_extras(legs_before, legs_by_scheme, is_leaving):
+    worst = [dict.fromkeys(blocks, 0) for _ in legs_by_scheme]
+    for entrance in entrances:
+        before = home_distances(entrance, legs_before, is_leaving)
+        for extras, legs_after in zip(worst, legs_by_scheme):
+            for ends, after in home_distances(entrance, legs_after, is_leaving).items():
+                extras[ends] = max(extras[ends], *map(operator.sub, after, before[ends]))
+    return worst
+
+
+def meters(extra):
+    return f"{extra} m" if extra else "none"
+
+
+def table_under(heading, text):
+    lines = text[text.index(heading):].split("\n\n")[0].splitlines()
+    return [re.split(r"  +", line.strip()) for line in lines]
 
 
 def shortcuts(legs, main_legs, entrances):
@@ -64,22 +108,24 @@ def shortcuts(legs, main_legs, entrances):
 
 def listed_shortcuts(text):
     rows = re.findall(r"^  (\S+) +(\S+) +(\d+) s +(\d+) s", text, re.M)
-    return {(a, b, int(seconds), int(main_seconds)) for a, b, seconds, main_seconds in rows}
+    return sorted((a, b, int(seconds), int(main_seconds)) for a, b, seconds, main_seconds in rows)
 
 
 blocks = make_blocks()
 write_input(blocks)
 command = [os.environ["PROGRAM"], ".", "--barriers", str(BARRIERS), "--max-detour", str(MAX_DETOUR)]
 report = subprocess.run(command, check=True, capture_output=True, text=True).stdout
+assert subprocess.run(command, check=True, capture_output=True, text=True).stdout == report
 today, *schemes = re.split(r"^SCHEME \d+", report, flags=re.M)
 
 legs = blocks | {(b, a): block for (a, b), block in blocks.items()}
 main_legs = {ends: block for ends, block in legs.items() if block["kind"] == "main"}
 entrances = {a for a, _ in main_legs} & {a for a, _ in legs.keys() - main_legs.keys()}
 before = shortcuts(legs, main_legs, entrances)
-assert listed_shortcuts(today) == before
+assert listed_shortcuts(today) == sorted(before)
 assert len(schemes) == 3
 
+legs_by_scheme, counts = [], []
 for scheme in schemes:
     planters = re.findall(r"halfway between (\S+) and (\S+)", scheme)
     signs = re.findall(r"only runs from (\S+) to (\S+)", scheme)
@@ -87,10 +133,25 @@ for scheme in schemes:
     assert 1 <= len(planters + signs) <= BARRIERS
     assert not stopped & (main_legs.keys() | zip(BUS, BUS[1:]) | set(zip(BUS[1:], BUS)))
 
-    after = shortcuts({ends: legs[ends] for ends in legs.keys() - stopped}, main_legs, entrances)
-    assert listed_shortcuts(scheme) == after and len(after) < len(before)
+    legs_by_scheme.append({ends: legs[ends] for ends in legs.keys() - stopped})
+    after = shortcuts(legs_by_scheme[-1], main_legs, entrances)
+    assert listed_shortcuts(scheme) == sorted(after) and len(after) < len(before)
     assert scheme.startswith(f": cures {len(before) - len(after)} of ")
+    counts.append([str(len(planters)), str(len(signs)), str(len(after))])
 
-    detours = re.findall(r"^  Street \(.*\) +\d+ +(none|\d+ m) +(none|\d+ m)$", scheme, re.M)
-    assert len(detours) == sum(block["homes"] > 0 for block in blocks.values())
-    assert all(cell == "none" or int(cell[:-2]) <= MAX_DETOUR for row in detours for cell in row)
+homes = {ends: block["homes"] for ends, block in blocks.items() if block["homes"] > 0}
+leaving, returning = worst_extras(legs, legs_by_scheme, True), worst_extras(legs, legs_by_scheme, False)
+assert leaving != returning, "no scheme here could show that the two columns were swapped"
+
+summary = [["Scheme", "Planters", "Signs", "Shortcuts left", "Longest detour", "Average detour"]]
+for at, (scheme, out, back) in enumerate(zip(schemes, leaving, returning)):
+    rows = [[f"Street ({a} - {b})", str(homes[a, b]), meters(out[a, b]), meters(back[a, b])] for a, b in homes]
+    assert table_under("  Block ", scheme) == [["Block", "Homes", "Leaving", "Returning"], *rows]
+
+    longest = max(max(out[ends], back[ends]) for ends in homes)
+    total = sum(homes[ends] * (out[ends] + back[ends]) for ends in homes)
+    average = math.ceil(total / (2 * sum(homes.values())))
+    assert longest <= MAX_DETOUR
+    summary.append([str(at + 1), *counts[at], meters(longest), meters(average)])
+
+assert table_under("  Scheme ", today) == summary
