@@ -128,6 +128,34 @@ test "missing or mistaken input exits with 2" with scenarios {
   })
 }
 
+test "a network that can't be planned for is refused, with the reason" with scenarios {
+  (rows, reason) = each(
+    (streets.replace("residential", "main"), "no residential street meets a main road"),
+    (
+      streets.replace("200,20,0,no", "200,20,0,yes"),
+      "the main roads don't lead from East to West, so a shortcut has nothing to be compared with",
+    ),
+    (
+      streets + "\nStub,Green,Yard,residential,9,9,1,yes",
+      "Stub (Green - Yard) can't be driven to and from, even with no barriers",
+    ),
+  )
+  with_tool(() => {
+    write_file("town/junctions.csv", junctions + "Yard,0\n")
+    write_file("town/streets.csv", rows)
+    expect run_command("town {limits}") == refusal(reason)
+  })
+}
+
+test "where nobody lives, a scheme needs no detour at all" with scenarios {
+  with_tool(() => {
+    write_file("town/streets.csv", streets.replace("15,10", "15,0").replace("25,4", "25,0"))
+    stdout = run_command("town --barriers 1 --max-detour 0 --schemes 1").stdout
+    expect stdout.contains("0            none            none\n")
+    expect stdout.ends_with("No path through the neighborhood beats the main road.\n")
+  })
+}
+
 test "a missing list of routes isn't taken for an empty one" with scenarios {
   with_tool(() => {
     write_file("city/junctions.csv", junctions)

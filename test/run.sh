@@ -23,3 +23,13 @@ expect_text err 'no such file or folder'
 
 expect_exit 0 "$PROGRAM" --help
 expect_text out usage
+
+# A report that couldn't be written mustn't look like a success.
+if [ -c /dev/full ]; then
+  printf 'name,delay_seconds\nA,0\nB,0\n' > junctions.csv
+  printf 'street,from,to,kind,meters,seconds,homes,one_way\n' > streets.csv
+  printf 'High,A,B,main,9,9,0,no\nElm,A,B,residential,9,1,1,no\n' >> streets.csv
+  printf 'name,one_way,junctions\n' > routes.csv
+  expect_exit 3 sh -c '"$PROGRAM" . --barriers 1 --max-detour 9 > /dev/full'
+  expect_text err 'the output is incomplete'
+fi
