@@ -67,6 +67,13 @@ test "proposes a scheme, with each block's detour" with scenarios {
   })
 }
 
+test "it proposes three schemes unless it's asked for another number" with scenarios {
+  (option, count) = each(("", 3), (" --schemes 2", 2), (" --schemes 4", 4))
+  with_tool(() => {
+    expect run_command("town {limits}{option}").stdout.count("\nSCHEME ") == count
+  })
+}
+
 test "says so when the limits allow no cure" with scenarios {
   with_tool(() => {
     verdict = "NO SCHEME was found that leaves fewer shortcuts with at most 1 barrier and no detour over 499 m"

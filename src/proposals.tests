@@ -70,3 +70,39 @@ test "by the model, every proposal is lawful, cures something and needs all its 
     }
   }
 }
+
+// The shortcuts left, the barriers, and the meters of all homes' detours.
+fn model_standing(network: Network, scheme: Scheme) -> (Int, Int, Int) {
+  flows = schemes.flows_with(network, scheme.barriers)
+  var meters = 0
+  for at, block in network.blocks {
+    if block.homes == 0 { continue }
+    (leaving, returning) = model.detour(network, flows, at) else panic("the scheme is lawful")
+    meters += block.homes * (leaving + returning)
+  }
+
+  (model.shortcuts(network, flows).size, scheme.barriers.size, meters)
+}
+
+test "schemes are listed best first, and an outclassed one only makes up the number" {
+  set_time_limit(120s)
+  for seed in 0..200 {
+    town = samples.tangled_town(u64(seed))
+    found = search.explore(town, limits)
+    every_one =
+      choose(town, limits, found, found.size).map(each => model_standing(town.network, each))
+    expect every_one.is_sorted()
+
+    is_outclassed =
+      every_one.map(a => every_one.any(b => b != a and b.0 <= a.0 and b.1 <= a.1 and b.2 <= a.2))
+    var preferred = List<(Int, Int, Int)>(), others = List<(Int, Int, Int)>()
+    for at, standing in every_one {
+      if is_outclassed[at] { others.push(standing) } else { preferred.push(standing) }
+    }
+
+    for count in 1..4 {
+      few = choose(town, limits, found, count).map(each => model_standing(town.network, each))
+      expect (seed, few) == (seed, (preferred + others).first_items(count).sorted())
+    }
+  }
+}
