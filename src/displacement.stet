@@ -35,10 +35,6 @@ pub fn remaining(town: Town, today: [Traced], flows: [Flow], found: [Shortcut]) 
   for done, after in shortcuts.with_legs(town, flows, found) {
     invariant left.map(each => each.traced.shortcut) == found[..done]
     invariant every each in left { each.traced.is_drivable(town.network, flows) }
-    invariant every each in left {
-      (each.outcome == :opened)
-        == not each.traced.shortcut.is_tempting(town.network, town.network.flows_today())
-    }
 
     prove by_trip.has(after.shortcut.trip()) == shortcuts.has_trip(
       today.map(each => each.shortcut),

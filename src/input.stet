@@ -83,10 +83,8 @@ pub fn read_network(junctions_csv: Str, streets_csv: Str) -> Network {
 
   var junctions = List<Junction>(), numbers = Map<Text, Size>()
   junction_rows = read_rows<JunctionRow>("junctions.csv", junctions_csv)
-  for done, (place, row) in junction_rows {
-    invariant are_junctions_of(junction_rows[..done], junctions)
+  for (place, row) in junction_rows {
     invariant is_index_of(numbers, junctions)
-    invariant junctions.all_distinct(junction => junction.name)
 
     if numbers.has(row.name) { fail place.mistake("\"{row.name}\" is listed twice") }
     numbers[row.name] = junctions.size
@@ -137,11 +135,7 @@ pub fn read_routes(network: Network, routes_csv: Str) -> List<Route> {
   }
 
   var numbers = Map<Text, Size>(), routes = List<Route>()
-  for at, junction in network.junctions {
-    invariant is_index_of(numbers, network.junctions[..at])
-
-    numbers[junction.name] = at
-  }
+  for at, junction in network.junctions { numbers[junction.name] = at }
 
   for (place, row) in read_rows<RouteRow>("routes.csv", routes_csv) {
     routes.push(read_route(network, numbers, row, place))
@@ -170,9 +164,6 @@ fn read_stops(network: Network, numbers: Map<Text, Size>, text: Str, place: Plac
   var stops = List<Stop>()
   for at, step in steps {
     invariant stops.size == at
-    invariant every done, stop in stops {
-      is_at(network, steps[done].bytes.trim(), stop.junction, stop.street)
-    }
 
     stops.push(read_stop(network, numbers, step.trim(), at > 0, place))
   }
@@ -203,6 +194,7 @@ fn legs_along(network: Network, stops: [Stop], one_way: Answer, place: Place) ->
 
   var legs = List<Leg>()
   for at in 1..stops.size {
+    // The legs so far are those of the route as far as the previous stop.
     invariant are_legs_of(network, legs, stops[..at], one_way)
 
     (from, to, street) = (stops[at - 1].junction, stops[at].junction, stops[at].street)

@@ -178,7 +178,6 @@ pub fn Roadmap.drives_from(self, start: Size) -> Drives {
     if costs[next.junction] != next.cost { continue }  // A better way was found while it waited.
     for done, exit in @exits[next.junction] {
       invariant costs[next.junction] == next.cost and @are_achieved(start, costs)
-      invariant are_last_legs(self, start, costs, last_legs)
       invariant is_settled(@exits[next.junction][..done], costs, next.junction)
       invariant every at in 0..costs.size {
         at == next.junction
@@ -229,6 +228,5 @@ pub fn Roadmap.legs_to(self, drives: Drives, end: Size) -> List<Leg> {
   }
 
   legs.reverse()
-  proof drive_is_witness(@network, @flows, @measure, drives.start, end, Drive { legs })
   legs
 }

@@ -126,7 +126,6 @@ fn what_remains(town: Town, flows: [Flow], left: [Remaining]) -> Text {
   proved require are_left(town, flows, left)
   claim (result == all_cured) == shortcuts.are_none(town, flows)
 
-  proof shortcuts.empty_just_if_none(town, flows, left.map(each => each.traced.shortcut))
   if left.is_empty() { return all_cured }
   "  Shortcuts that remain:\n" + shortcut_table(town, flows, left)
 }

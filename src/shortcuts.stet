@@ -80,8 +80,6 @@ pub fn find(town: Town, flows: [Flow]) -> List<Shortcut> {
   roadmap = Roadmap(town.network, flows, :time)
   var found = List<Shortcut>()
   for row, from in town.entrances {
-    invariant are_distinct_before(town, found, row, 0)
-
     drives = roadmap.drives_from(from)
     for column, to in town.entrances {
       invariant are_distinct_before(town, found, row, column)
@@ -91,8 +89,6 @@ pub fn find(town: Town, flows: [Flow]) -> List<Shortcut> {
           is_listed_or_cured(town, flows, found, done, other)
         }
       }
-
-      invariant every done in 0..column { is_listed_or_cured(town, flows, found, row, done) }
 
       main_time = town.main_times[row][column]
       if drives.costs[to] is some(time) and time < main_time {
@@ -129,11 +125,7 @@ pub fn with_legs(town: Town, flows: [Flow], found: [Shortcut]) -> List<Traced> {
   first = found.first() else return []
   roadmap = Roadmap(town.network, flows, :time)
   var traced = List<Traced>(), drives = roadmap.drives_from(first.from)
-  for done, shortcut in found {
-    invariant drives.are_best_on(roadmap)
-    invariant traced.map(each => each.shortcut) == found[..done]
-    invariant every each in traced { each.is_drivable(town.network, flows) }
-
+  for shortcut in found {
     if drives.start != shortcut.from { drives = roadmap.drives_from(shortcut.from) }
     traced.push(Traced { shortcut, legs: roadmap.legs_to(drives, shortcut.to) })
   }

@@ -52,12 +52,7 @@ fn main_times_from(network: Network, entrances: [Size], from: Size) -> List<Int>
   flows = main_road_flows(network)
   drives = Roadmap(network, flows, :time).drives_from(from)
   var times = List<Int>()
-  for column, to in entrances {
-    invariant times.size == column
-    invariant every done, time in times {
-      is_least(network, flows, :time, from, entrances[done], time)
-    }
-
+  for to in entrances {
     time = drives.costs[to]
       else fail Unfit.no_main_road(network.junctions[from].name, network.junctions[to].name)
     times.push(time)

@@ -129,6 +129,7 @@ proof fn all_returns(
       }
     }
   } by {
+    // The prover can find this by itself, but it's the reason that four spots are enough.
     ends_are_worst(
       network.blocks[at],
       before.flows[at],

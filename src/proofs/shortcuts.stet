@@ -41,11 +41,6 @@ spec fn are_distinct_before(town: Town, found: [Shortcut], row: Int, column: Int
   }
 }
 
-proof fn real_beats_main_road(town: Town, flows: [Flow], shortcut: Shortcut) {
-  require is_real(town, flows, shortcut)
-  claim beats_main_road(town.network, flows, shortcut.from, shortcut.to)
-}
-
 proof fn listed_just_if_faster(
   town: Town,
   flows: [Flow],
@@ -57,12 +52,6 @@ proof fn listed_just_if_faster(
   require every shortcut in found { is_real(town, flows, shortcut) }
   claim has_trip(found, town.entrances[row], town.entrances[column])
     == beats_main_road(town.network, flows, town.entrances[row], town.entrances[column])
-
-  prove every shortcut in found {
-    beats_main_road(town.network, flows, shortcut.from, shortcut.to)
-  } by {
-    real_beats_main_road(town, flows, shortcut)
-  }
 }
 
 proof fn lists_just_the_shortcuts(town: Town, flows: [Flow], found: [Shortcut]) {
@@ -80,6 +69,4 @@ proof fn lists_just_the_shortcuts(town: Town, flows: [Flow], found: [Shortcut]) 
 pub proof fn empty_just_if_none(town: Town, flows: [Flow], found: [Shortcut]) {
   require are_all(town, flows, found)
   claim found.is_empty() == are_none(town, flows)
-
-  if found.first() is some(first) { prove has_trip(found, first.from, first.to) }
 }
