@@ -37,7 +37,7 @@ pub spec fn has_trip(found: [Shortcut], from: Int, to: Int) -> Bool {
 
 // The list has each trip between entrances that beats the main road, once, and nothing else.
 pub spec fn are_all(town: Town, flows: [Flow], found: [Shortcut]) -> Bool {
-  found.all_distinct(shortcut => shortcut.trip())
+  found.all_distinct(shortcut => (shortcut.from, shortcut.to))
     and (every shortcut in found {
       town.entrances.has(shortcut.from)
         and town.entrances.has(shortcut.to)

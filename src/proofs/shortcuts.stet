@@ -32,7 +32,7 @@ spec fn misses_none(town: Town, flows: [Flow], found: [Shortcut]) -> Bool {
 
 // No trip is listed twice, and each comes before this place in the table of entrances.
 spec fn are_distinct_before(town: Town, found: [Shortcut], row: Int, column: Int) -> Bool {
-  found.all_distinct(shortcut => shortcut.trip()) and every shortcut in found {
+  found.all_distinct(shortcut => (shortcut.from, shortcut.to)) and every shortcut in found {
     any a, from in town.entrances {
       any b, to in town.entrances {
         shortcut.from == from and shortcut.to == to and (a < row or (a == row and b < column))
