@@ -53,18 +53,45 @@ are no routes, routes.csv has just its header.
 
 These are proved of every scheme that's handed to the report, for any network:
 
-- Every spot on a block with homes can be driven to and from, by every entrance.
-- None of those trips grows by more than the block's figure, and no figure exceeds the limit.
+- Every spot on a residential block, or on a main road's block with homes, can be driven to and
+  from, by every entrance.
+- On a block with homes, none of those trips grows by more than the block's figure, and no figure
+  exceeds the limit that was given.
 - Every block of a bus or emergency route is open in the direction that it's driven.
-- If a trip between entrances isn't among the remaining shortcuts, no legal drive beats the main
-  road's best time. Each one that is listed does beat it, and has its true best times.
-- There are no more barriers than the council can afford, and none is on a main road.
+- There are no more barriers than the council can afford, none is on a main road, and no two are on
+  one block. The other rules hold with all of them in place.
+- It leaves fewer shortcuts than today. If the search found such a scheme, at least one is proposed.
+
+These are proved of the shortcuts, both today's and each scheme's:
+
+- The list that a table is printed from has each trip between entrances on which some legal drive
+  beats the main road, once, and no other trip. Each has its true best times, and a legal way that
+  takes just that time. The summary counts the same list.
+- In "cures N of M", M is the number of today's shortcuts, and N is the number of those trips on
+  which no drive beats the main road any more.
+- The line which says that no path beats the main road is chosen when that's true, and only then.
+
+These are proved of input that's accepted, starting from the rows that the CSV reader returns:
+
+- There's one junction, block or route for each row, with that row's names, numbers and direction.
+- A route has just the blocks and directions that its row names, including the way back unless it's
+  one-way. Each step fits exactly one block that can be driven today.
+- That network and those routes are the ones that the report is about.
+
+The proofs are about runs that finish, so they don't rule out a panic or a search that never ends.
+They take as given what a drive is, which includes a few small functions that the code uses too:
+where a leg starts and ends, which junctions are entrances, and which way a sign lets traffic pass.
+The tests compare those with a slow model.
 
 These are only tested:
 
-- Reading the files, which includes turning a route's junctions into blocks, and printing the report,
-  with its counts, its street names and its remarks on traffic that moved.
-- That a block's figure is no larger than its worst home's detour, that no lawful scheme is refused,
-  and that a street with no homes never becomes a trap. These are compared with a slow model.
+- Opening the files and splitting them into rows and cells, and that valid input isn't refused.
+- Putting the report together: each barrier's words, each table's rows and columns, the summary's
+  figures, the street names, and the remarks on traffic that's new or has moved. On generated towns,
+  the report is read back and compared with the model. On a grid of 220 blocks, a separate program
+  works out the shortcuts' times, the cures, the detours and the summary again.
+- That a block's figure is no larger than its worst home's detour, and that no lawful scheme is refused.
+- That no proposal has an idle barrier, which schemes are preferred, the order of those that leave
+  equally many shortcuts, and that a second run prints the same report.
 - That good schemes are found. The search isn't exhaustive, so a better scheme may exist, even when
   it finds none. On 1,000 small towns it leaves as few shortcuts as trying every scheme does.
