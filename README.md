@@ -60,13 +60,15 @@ These are proved of every scheme that's handed to the report, for any network:
 - Every block of a bus or emergency route is open in the direction that it's driven.
 - There are no more barriers than the council can afford, none is on a main road, and no two are on
   one block. The other rules hold with all of them in place.
-- It leaves fewer shortcuts than today. If the search found such a scheme, at least one is proposed.
+
+The step that chooses among schemes is proved to keep only those that leave fewer shortcuts than
+today, fewest first, and to keep at least one if the search found any.
 
 These are proved of the shortcuts, both today's and each scheme's:
 
 - The list that a table is printed from has each trip between entrances on which some legal drive
   beats the main road, once, and no other trip. Each has its true best times, and a legal way that
-  takes just that time. The summary counts the same list.
+  takes just that time.
 - In "cures N of M", M is the number of today's shortcuts, and N is the number of those trips on
   which no drive beats the main road any more.
 - The line which says that no path beats the main road is chosen when that's true, and only then.
@@ -75,7 +77,7 @@ These are proved of input that's accepted, starting from the rows that the CSV r
 
 - There's one junction, block or route for each row, with that row's names, numbers and direction.
 - A route has just the blocks and directions that its row names, including the way back unless it's
-  one-way. Each step fits exactly one block that can be driven today.
+  one-way. Each step can be driven today.
 - That network and those routes are the ones that the report is about.
 
 The proofs are about runs that finish, so they don't rule out a panic or a search that never ends.
