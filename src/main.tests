@@ -117,6 +117,27 @@ test "traffic that moves to the next street isn't counted as cured" with scenari
   })
 }
 
+test "a planter on a divided road says which side, and that its halves become two-way"
+    with scenarios {
+  with_tool(() => {
+    write_file(
+      "town/streets.csv",
+      """
+        street,from,to,kind,meters,seconds,homes,one_way
+        High Road,West,Lights,main,200,20,0,no
+        High Road,Lights,East,main,200,20,0,no
+        Elm Street,West,East,residential,260,40,10,yes
+        Elm Street,East,West,residential,260,40,10,yes
+        """,
+    )
+    write_file("town/routes.csv", no_routes + "Bus,yes,East > West\n")
+    stdout = run_command("town {limits}").stdout
+    side = "on the block that's one-way from West to East today"
+    expect stdout.contains("between West and East, {side}. Make both halves two-way\n")
+    expect stdout.contains("so that traffic only runs from East to West, {side}\n")
+  })
+}
+
 test "both limits have to be stated, and can't be negative" with scenarios {
   with_tool(() => {
     arguments =
