@@ -93,19 +93,43 @@ fn check_scheme(
   ]
 }
 
-// Each line has to change a block of its own.
-fn flows_after(network: Network, barriers: [Text]) -> List<Flow> {
-  flows = network.blocks.map(block => {
+// The block that a road crew would change, and how, if it knew only the streets and this line.
+pub fn follow(network: Network, line: Str) -> (Size, Flow) {
+  (placing, makes_two_way) = line.cut_text(". Make both halves two-way")
+  (work, today) = placing.cut_text(", on the block that's one-way ")
+  var readings = List<(Size, Flow)>()
+  for at, block in network.blocks {
     (from, to) = (network.junctions[block.from].name, network.junctions[block.to].name)
-    sign = "One-way sign on {block.street}, so that traffic only runs"
-    if barriers.has("Planter on {block.street}, halfway between {from} and {to}") {
-      return Flow.closed
+    if today is some(way) and (block.flow != :forward or way != "from {from} to {to} today") {
+      continue
     }
 
-    if barriers.has("{sign} from {from} to {to}") { return Flow.forward }
-    if barriers.has("{sign} from {to} to {from}") { return Flow.backward }
-    block.flow
-  })
+    planter = "Planter on {block.street}, halfway between"
+    if work == "{planter} {from} and {to}" or work == "{planter} {to} and {from}" {
+      readings.push((at, :closed))
+    }
+
+    sign = "One-way sign on {block.street}, so that traffic only runs"
+    if work == "{sign} from {from} to {to}" { readings.push((at, :forward)) }
+    if work == "{sign} from {to} to {from}" { readings.push((at, :backward)) }
+  }
+
+  expect (line, readings.size) == (line, 1)
+
+  // A planter alone would strand the homes on a one-way block.
+  (at, flow) = readings[0]
+  needs_two_way = flow == :closed and network.blocks[at].flow != :two_way
+  expect (line, makes_two_way == "") == (line, needs_two_way)
+  (at, flow)
+}
+
+// Each line has to change a block of its own.
+fn flows_after(network: Network, barriers: [Text]) -> List<Flow> {
+  var flows = network.blocks.map(block => block.flow)
+  for line in barriers {
+    (at, flow) = follow(network, line)
+    flows[at] = flow
+  }
 
   var changed = 0
   for at, block in network.blocks {

@@ -1,4 +1,7 @@
+import ./audit
+import ./network { Block }
 import ./samples
+import ./schemes { Device }
 
 test "a shortcut that a scheme opens is reported, and isn't set against its cures" {
   town = Town(
@@ -16,4 +19,37 @@ test "a shortcut that a scheme opens is reported, and isn't set against its cure
   text = write(town, limits, [turned_around])
   expect text.contains("SCHEME 1: cures 1 of 1 shortcut, and opens 1, with 1 barrier\n")
   expect text.contains("  East  West      40 s      100 s   60 s  Elm Street (new)\n")
+}
+
+// About a third of the two-way blocks become divided roads, whose sides have the same name.
+fn tangle_with_divided_roads(seed: u64) -> Network {
+  tangle = samples.tangle(seed)
+  var blocks = List<Block>()
+  for at, block in tangle.blocks {
+    named = Block { ..block, street: "Street {at}" }
+    if block.flow != :two_way or at % 3 > 0 {
+      blocks.push(named)
+      continue
+    }
+
+    blocks.push(Block { ..named, flow: :forward })
+    blocks.push(Block { ..named, from: block.to, to: block.from, flow: :forward })
+  }
+
+  Network { junctions: tangle.junctions, blocks }
+}
+
+test "a crew that follows a barrier's words makes the change that the scheme counts on" (
+  seed: u64,
+) {
+  network = tangle_with_divided_roads(seed)
+  for at, block in network.blocks {
+    // No shortcut uses a loop, so it never gets a barrier.
+    if block.from == block.to { continue }
+    for device in Device.all {
+      if device.flow == block.flow { continue }
+      line = describe(network, Barrier { block: at, device })
+      expect audit.follow(network, line) == (at, device.flow)
+    }
+  }
 }
