@@ -30,6 +30,8 @@
   Times don't change with traffic, and no turn is banned.
 - A planter stands halfway along its block, rounded down to a meter. Each half becomes a two-way dead
   end, even on a one-way street. A sign makes one whole block one-way.
+- A barrier on a block that's one-way today gives that direction, which tells the sides of a divided
+  road apart. If it's a planter, its line also says to make both halves two-way.
 - A home may be anywhere on its block, so a block's figures are for its worst-placed home and that
   home's worst entrance. The average detour is the average of those figures over all homes.
 - Homes on main roads are protected like any others.

@@ -133,12 +133,18 @@ fn what_remains(town: Town, flows: [Flow], left: [Remaining]) -> Text {
 fn describe(network: Network, barrier: Barrier) -> Text {
   block = network.blocks[barrier.block]
   (from, to) = (network.junctions[block.from].name, network.junctions[block.to].name)
-  match barrier.device {
+  work: Text = match barrier.device {
     :planter => "Planter on {block.street}, halfway between {from} and {to}"
     :sign_forward => "One-way sign on {block.street}, so that traffic only runs from {from} to {to}"
     :sign_backward =>
       "One-way sign on {block.street}, so that traffic only runs from {to} to {from}"
   }
+
+  if block.flow == :two_way { return work }
+
+  // The two sides of a divided road differ only in their direction.
+  placed = "{work}, on the block that's one-way from {from} to {to} today"
+  if barrier.device == :planter { "{placed}. Make both halves two-way" } else { placed }
 }
 
 fn shortcut_table(town: Town, flows: [Flow], listed: [Remaining]) -> Text {
