@@ -91,6 +91,13 @@ test "a route comes back by the other side of a divided road, and every row is a
     == [Route { name: "Bus", legs: [out, back] }, Route { name: "Bus", legs: [back, out] }]
 }
 
+test "a bus can turn round on a loop, which then stays open in both directions" {
+  network = read_network(two_junctions, street_header + "Circle,B,B,residential,1,1,0,no\n")
+  step = each("B via Circle", "B")
+  expect read_routes(network, "name,one_way,junctions\nBus,yes,B > {step}\n")[0].legs
+    == [Leg { block: 0, is_forward: true }, Leg { block: 0, is_forward: false }]
+}
+
 test "a step that's all one junction's name isn't split at its \"via\"" {
   network = read_network(
     two_junctions + "B via Elm,0\n",
