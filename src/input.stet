@@ -210,6 +210,8 @@ fn only_leg(network: Network, from: Size, to: Size, street: Str?, place: Place) 
     every leg: Leg { joins(network, leg, from, to, street) == (leg == result) }
   }
 
+  claim succeeds == has_one_block(network, from, to, street)
+
   var legs = List<Leg>()
   for at, block in network.blocks {
     invariant every leg: Leg {

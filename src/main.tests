@@ -256,7 +256,6 @@ fn wandering_route(network: Network, edit rng: random.Rng) -> (Route, Text) {
   for _ in 0..1 + rng.below(3) {
     var exits = List<(Leg, Size)>()
     for index, block in network.blocks {
-      if block.from == block.to { continue }
       if block.from == at {
         exits.push((Leg { block: index, is_forward: true }, block.to))
       }

@@ -40,6 +40,15 @@ spec fn joins(network: Network, leg: Leg, from: Int, to: Int, street: Str?) -> B
   }) and if street is some(name) { block.street == name }
 }
 
+// Some block leads from one junction to the other, and no second block could be meant.
+spec fn has_one_block(network: Network, from: Int, to: Int, street: Str?) -> Bool {
+  any leg: Leg {
+    joins(network, leg, from, to, street) and every other: Leg {
+      if joins(network, other, from, to, street) { other.block == leg.block }
+    }
+  }
+}
+
 spec fn are_written_as(network: Network, stops: [Stop], text: [u8]) -> Bool {
   steps = text.parts('>')
   stops.size == steps.size
