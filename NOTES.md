@@ -42,6 +42,7 @@
   One that another beats on one of those and at least matches on the rest only makes up the number.
 - A step of a route that's all one junction's name means that junction, even if it has " via " in it.
   A junction with ">" in its name can't be named in a route.
+- A route along a two-way loop keeps it open both ways round.
 - The same input always gives the same report.
 - A network is refused if it has no entrance, if the main roads don't join every pair of entrances
   both ways, if a home or a residential block is already cut off, or if a route can't be driven today.

@@ -198,16 +198,17 @@ fn legs_along(network: Network, stops: [Stop], one_way: Answer, place: Place) ->
     invariant are_legs_of(network, legs, stops[..at], one_way)
 
     (from, to, street) = (stops[at - 1].junction, stops[at].junction, stops[at].street)
-    legs.push(only_leg(network, from, to, street, place))
-    if one_way == :no { legs.push(only_leg(network, to, from, street, place)) }
+    legs.append(legs_between(network, from, to, street, place))
+    if one_way == :no { legs.append(legs_between(network, to, from, street, place)) }
   }
 
   legs
 }
 
-fn only_leg(network: Network, from: Size, to: Size, street: Str?, place: Place) -> Leg {
+// There are two legs for a two-way loop, since a route can't say which way round it goes.
+fn legs_between(network: Network, from: Size, to: Size, street: Str?, place: Place) -> List<Leg> {
   claim if succeeds {
-    every leg: Leg { joins(network, leg, from, to, street) == (leg == result) }
+    every leg: Leg { result.has(leg) == joins(network, leg, from, to, street) }
   }
 
   claim succeeds == has_one_block(network, from, to, street)
@@ -227,11 +228,12 @@ fn only_leg(network: Network, from: Size, to: Size, street: Str?, place: Place) 
   }
 
   trip = "from {network.junctions[from].name} to {network.junctions[to].name}"
-  match legs {
-    [leg] => leg
-    [] => fail place.mistake(
-      if street is some(name) { "no block of {name} leads {trip}" } else { "no block leads {trip}" }
-    )
-    else => fail place.mistake("several blocks lead {trip}, so add \"via\" and the street's name")
+  first = legs.first() else fail place.mistake(
+    if street is some(name) { "no block of {name} leads {trip}" } else { "no block leads {trip}" }
+  )
+  if legs.any(leg => leg.block != first.block) {
+    fail place.mistake("several blocks lead {trip}, so add \"via\" and the street's name")
   }
+
+  legs
 }
