@@ -107,6 +107,18 @@ test "a step that's all one junction's name isn't split at its \"via\"" {
     == [Leg { block: 1, is_forward: true }]
 }
 
+test "a step can name a street after a junction that has \"via\" in its own name" {
+  network = read_network(
+    "name,delay_seconds\nA,0\nPiazza,0\nPiazza via Roma,0\n",
+    street_header + """
+      Corso,A,Piazza via Roma,main,1,1,0,no
+      via Verdi,A,Piazza via Roma,residential,1,1,0,no
+      """,
+  )
+  routes = read_routes(network, "name,one_way,junctions\nBus,yes,A > Piazza via Roma via via Verdi")
+  expect routes[0].legs == [Leg { block: 1, is_forward: true }]
+}
+
 test "a route that's unclear, or can't be driven today, is refused" {
   expect route_complaint("Bus,no,A > B")
     == `routes.csv: several blocks lead from A to B, so add "via" and the street's name, on line 2`
