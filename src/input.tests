@@ -1,3 +1,5 @@
+import random
+
 const two_junctions = "name,delay_seconds\nA,0\nB,30\n"
 const street_header = "street,from,to,kind,meters,seconds,homes,one_way\n"
 
@@ -117,6 +119,33 @@ test "a step can name a street after a junction that has \"via\" in its own name
   )
   routes = read_routes(network, "name,one_way,junctions\nBus,yes,A > Piazza via Roma via via Verdi")
   expect routes[0].legs == [Leg { block: 1, is_forward: true }]
+}
+
+// The tag can be anywhere among the words, and keeps the name apart from every other.
+fn awkward_name(edit rng: random.Rng, tag: Str) -> Text {
+  choices: List<Text> = ["via", "via", "Via", "viaduct", "/", "città", "St. Anne's"]
+  var words = List.filled_by(rng.below(4), _ => choices[rng.below(choices.size)])
+  words.insert(rng.below(words.size + 1), tag)
+  words.join(" ")
+}
+
+test "a route is read as it was meant, whatever its junctions and streets are called" (seed: u64) {
+  var rng = random.new(seed)
+  names = List.filled_by(4, at => awkward_name(edit rng, "J{at}"))
+  var rows = "{street_header}", steps = "{names[0]}", meant = List<Leg>()
+  for at in 1..names.size {
+    streets = List.filled_by(1 + rng.below(2), side => awkward_name(edit rng, "S{side}"))
+    for street in streets {
+      rows.add("{street},{names[at - 1]},{names[at]},main,1,1,0,no\n")
+    }
+
+    steps.add(" > {names[at]}")
+    if streets.size > 1 or rng.below(2) == 0 { steps.add(" via {streets[0]}") }
+    meant.push(Leg { block: rows.count("\n") - 1 - streets.size, is_forward: true })
+  }
+
+  network = read_network("name,delay_seconds\n" + names.map(name => "{name},0\n").join(""), rows)
+  expect read_routes(network, "name,one_way,junctions\nBus,yes,{steps}")[0].legs == meant
 }
 
 test "a route that's unclear, or can't be driven today, is refused" {
