@@ -40,8 +40,8 @@
   its barriers would leave more, or break a rule. A shortcut that it opens is marked as new.
 - Schemes are listed by fewest shortcuts left, then fewest barriers, then least detour for residents.
   One that another beats on one of those and at least matches on the rest only makes up the number.
-- A step of a route that's all one junction's name means that junction, even if it has " via " in it.
-  A junction with ">" in its name can't be named in a route.
+- A junction's name may have " via " in it, so a step of a route means the longest name that fits.
+  A junction or a street with ">" in its name can't be named in a route.
 - A route along a two-way loop keeps it open both ways round.
 - The same input always gives the same report.
 - A network is refused if it has no entrance, if the main roads don't join every pair of entrances

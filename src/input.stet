@@ -37,6 +37,10 @@ fn Place.mistake(self, message: Str) -> BadInput {
   BadInput { message: "{@file}: {message}, on line {@line}" }
 }
 
+fn Place.unknown_junction(self, name: Str) -> BadInput {
+  @mistake("\"{name}\" isn't in junctions.csv")
+}
+
 fn is_printable(text: Str) -> Bool { not text.char_list().any(c => c.is_unsafe_to_print()) }
 
 fn read_rows<Row: csv.Csv + Owned>(file: Str, text: Str) -> List<(Place, Row)> {
@@ -66,7 +70,7 @@ fn decode_rows<Row: csv.Csv + Owned>(file: Str, text: Str) -> List<(Place, Row)>
 }
 
 fn junction_named(numbers: Map<Text, Size>, name: Str, place: Place) -> Size {
-  numbers.get(name) else fail place.mistake("\"{name}\" isn't in junctions.csv")
+  numbers.get(name) else fail place.unknown_junction(name)
 }
 
 pub fn read_network(junctions_csv: Str, streets_csv: Str) -> Network {
@@ -181,11 +185,24 @@ fn read_stop(
   proved require is_index_of(numbers, network.junctions)
   claim if succeeds { is_at(network, step.bytes, result.junction, result.street) }
 
-  if may_have_via and not numbers.has(step) and step.cut_text(" via ") is (name, some(street)) {
-    return Stop { junction: junction_named(numbers, name, place), street }
+  if not may_have_via or numbers.has(step) {
+    return Stop { junction: junction_named(numbers, step, place), street: none }
   }
 
-  Stop { junction: junction_named(numbers, step, place), street: none }
+  // A junction's own name may have " via " in it, so the longest name that fits is meant.
+  var longest: Stop? = none, name_size = -1
+  for at, junction in network.junctions {
+    invariant if longest is some(stop) { is_at(network, step.bytes, stop.junction, stop.street) }
+
+    rest = step.strip_prefix(junction.name) else continue
+    street = rest.strip_prefix(" via ") else continue
+    if junction.name.size > name_size {
+      longest = Stop { junction: at, street }
+      name_size = junction.name.size
+    }
+  }
+
+  longest else fail place.unknown_junction(step.cut_text(" via ").0)
 }
 
 fn legs_along(network: Network, stops: [Stop], one_way: Answer, place: Place) -> List<Leg> {
