@@ -50,6 +50,12 @@ test "a file needs its header" {
   expect complaint("A,0\n", "") == "junctions.csv: the first line has no column called name"
 }
 
+test "columns that are ignored may share a name, but one that's read may not" {
+  expect complaint("name,source,delay_seconds,source\nA,map,0,survey\n", "") == "accepted"
+  expect complaint("name,delay_seconds,{each("", " ")}delay_seconds\nA,0,30\n", "")
+    == "junctions.csv: the first line has several columns called delay_seconds"
+}
+
 test "a block can't be listed twice, but each side of a divided road is a block" {
   twice = "streets.csv: a block is listed twice, or needs a name of its own, on line 3"
   expect complaint(two_junctions, "Elm,A,B,main,1,1,0,no\nElm,B,A,main,1,1,0,yes\n") == twice
