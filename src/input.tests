@@ -56,6 +56,20 @@ test "columns that are ignored may share a name, but one that's read may not" {
     == "junctions.csv: the first line has several columns called delay_seconds"
 }
 
+test "other columns change nothing, whatever they're called and hold" (seed: u64) {
+  var rng = random.new(seed)
+  var rows: List<List<Text>> = [["name", "delay_seconds"], ["A", "0"], ["B", "30"]]
+  cells: List<Text> = ["", "notes", " notes", "Name", "7", `"a, ""b"""`, "\"c\r\n\nd\"", "é\t"]
+  for _ in 0..rng.below(5) {
+    column = rng.below(rows[0].size + 1)
+    for edit row in rows { row.insert(column, cells[rng.below(cells.size)]) }
+  }
+
+  text = rows.map(row => row.join(",")).join(if rng.below(2) == 0 { "\n" } else { "\r\n" })
+  expect read_network(text, street_header).junctions
+    == [Junction { name: "A", delay: 0 }, Junction { name: "B", delay: 30 }]
+}
+
 test "a block can't be listed twice, but each side of a divided road is a block" {
   twice = "streets.csv: a block is listed twice, or needs a name of its own, on line 3"
   expect complaint(two_junctions, "Elm,A,B,main,1,1,0,no\nElm,B,A,main,1,1,0,yes\n") == twice
