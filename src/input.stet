@@ -47,25 +47,50 @@ fn read_rows<Row: csv.Csv + Owned>(file: Str, text: Str) -> List<(Place, Row)> {
   decode_rows<Row>(file, text) catch e { fail BadInput { message: "{file}: {e}" } }
 }
 
-data MissingColumn { name: Text }
+type BadHeader = missing(Text) | repeated(Text)
 
-MissingColumn is Shown {
-  fn text(self) -> Text { "the first line has no column called {@name}" }
+BadHeader is Shown {
+  fn text(self) -> Text {
+    match self {
+      :missing(name) => "the first line has no column called {name}"
+      :repeated(name) => "the first line has several columns called {name}"
+    }
+  }
+}
+
+// Without this, a file of one row and no header would be taken for an empty one.
+fn check_header<Row: csv.Csv>(text: Str) {
+  var reader = csv.reader(text, ',')
+  names: [Text] = if reader.next() { reader.row } else { [] }
+  for name in csv.column_names<Row>() {
+    count = names.count(found => found.trim() == name)
+    if count == 0 { fail BadHeader.missing(name) }
+    if count > 1 { fail BadHeader.repeated(name) }
+  }
 }
 
 fn decode_rows<Row: csv.Csv + Owned>(file: Str, text: Str) -> List<(Place, Row)> {
-  var rows = List<(Place, Row)>(), reader = csv.named_reader(text, ',')
+  check_header<Row>(text)
 
-  // Otherwise a file of one row and no header would be taken for an empty one.
-  for name in csv.column_names<Row>() {
-    if not reader.names.any(found => found.trim() == name) { fail MissingColumn { name } }
+  // Columns that aren't read may share a name, and be of any size.
+  var reader = csv.named_line_reader_with(csv.Options {
+    header_rules: csv.HeaderRules { duplicate_names: :first },
+    max_row_bytes: Size.largest(),
+  })
+
+  var rows = List<(Place, Row)>()
+  for line in text.lines() {
+    match reader.add_line(line) {
+      :need_input => {}
+      :invalid(kind) => fail csv.ParseError { line: reader.error_line(), kind }
+      :row => {
+        row = reader.decode<Row>(csv.RecordOptions { trim_cells: true })
+        rows.push((Place { file, line: reader.line }, row))
+      }
+    }
   }
 
-  while reader.next() {
-    row = reader.decode<Row>(csv.RecordOptions { trim_cells: true })
-    rows.push((Place { file, line: reader.line }, row))
-  }
-
+  if reader.end() is :invalid(kind) { fail csv.ParseError { line: reader.error_line(), kind } }
   rows
 }
 

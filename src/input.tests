@@ -44,6 +44,8 @@ test "a mistake is reported with its file and line" {
     == "streets.csv: kind: must be one of the allowed values (main, residential), on line 2"
   expect complaint(two_junctions, "Elm,A,B\n")
     == "streets.csv: a row has a different number of cells than the header, on line 2"
+  expect complaint(two_junctions + "\"C,5\nD,0\n", "")
+    == "junctions.csv: a quote isn't closed, on line 4"
 }
 
 test "a file needs its header" {
