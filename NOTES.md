@@ -5,7 +5,9 @@
 - **Which trips count toward a resident's detour?** Taken here: one trip, from the home to any
   entrance (a junction where a residential street meets a main road) or from any entrance to the
   home, by the shortest legal way. A trip between two homes in the neighborhood has to stay
-  possible, but its length isn't limited.
+  possible, but its length isn't limited. In examples/linden-park with `--barriers 3 --max-detour 600`,
+  scheme 1 adds 720 m to the drive from Clinic to Birch/Orchard, and the report doesn't show it.
+  Limiting those trips too would rule out such schemes.
 - **Does a one-way sign cost as much as a planter?** Taken here: each is one barrier.
 - **May an existing one-way street be turned around?** Taken here: yes, for one barrier.
 - **Can a bus or an ambulance pass a planter, or drive against a sign?** Taken here: no. So their
@@ -43,6 +45,7 @@
 - A junction's name may have " via " in it, so a step of a route means the longest name that fits.
   A junction or a street with ">" in its name can't be named in a route.
 - A route along a two-way loop keeps it open both ways round.
+- One of the three files is refused if it's a link to somewhere outside their folder.
 - The same input always gives the same report.
 - A network is refused if it has no entrance, if the main roads don't join every pair of entrances
   both ways, if a home or a residential block is already cut off, or if a route can't be driven today.

@@ -10,8 +10,9 @@ shows the shortcuts that remain, where their traffic would move, and every block
     tmp/main examples/linden-park --barriers 5 --max-detour 1500
 
 `--barriers` is how many planters and signs the council can afford, and `--max-detour` is the most
-extra meters for any resident on one trip. `--schemes N` asks for more or fewer than three. After
-today's 24 shortcuts, the example prints this, and then the rest of each scheme:
+extra meters for any resident on one trip into or out of the neighborhood. A trip between two homes
+may grow by more. `--schemes N` asks for more or fewer than three. After today's 24 shortcuts, the
+example prints this, and then the rest of each scheme:
 
     SCHEMES with at most 5 barriers and no detour over 1500 m
 
@@ -32,8 +33,9 @@ An *entrance* is a junction where a residential street meets a main road. A *sho
 from one entrance to another that's faster through the neighborhood than by main roads alone.
 
 It exits with 0 when it has printed a report, even one with no scheme, with 2 for a mistake in the
-options or the files, and with 3 if its output was lost. On four cores, 180 blocks take 1 to 20
-seconds, and 360 blocks with 12 barriers take up to a minute.
+options or the files, and with 3 if its output was lost. On four cores, 180 blocks take 1 to 30
+seconds, and 360 blocks with 12 barriers take up to a minute. With 40 barriers they can take four
+minutes, and nothing is printed until the end.
 
 ## The council's files
 
@@ -88,6 +90,7 @@ The tests compare those with a slow model.
 These are only tested:
 
 - Opening the files and splitting them into rows and cells, and that valid input isn't refused.
+- Which junction a route means, where a step with "via" in it fits two names.
 - Putting the report together: each barrier's words, each table's rows and columns, the summary's
   figures, the street names, and the remarks on traffic that's new or has moved. On generated towns,
   the report is read back and compared with the model. On a grid of 220 blocks, a separate program
@@ -96,4 +99,5 @@ These are only tested:
 - That no proposal has an idle barrier, which schemes are preferred, the order of those that leave
   equally many shortcuts, and that a second run prints the same report.
 - That good schemes are found. The search isn't exhaustive, so a better scheme may exist, even when
-  it finds none. On 1,000 small towns it leaves as few shortcuts as trying every scheme does.
+  it finds none. On 1,000 small towns it leaves as few shortcuts as trying every scheme does. On
+  grids with one-way streets it has been seen to miss the best scheme.

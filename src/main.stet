@@ -15,7 +15,7 @@ type SchemeCount = u32 where it > 0
 data Options {
   folder: cli.File,          // has junctions.csv, streets.csv and routes.csv
   barriers: u32,             // how many planters and signs the council can afford, in all
-  max_detour: u32,           // the most extra distance for any resident on one trip
+  max_detour: u32,           // the most extra distance for any resident on one trip in or out
   schemes: SchemeCount = 3,  // how many schemes to propose
 }
 
