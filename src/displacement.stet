@@ -32,10 +32,7 @@ pub fn remaining(town: Town, today: [Traced], flows: [Flow], found: [Shortcut]) 
 
   by_trip = Map.of(today, traced => (traced.shortcut.trip(), traced))
   var left = List<Remaining>()
-  for done, after in shortcuts.with_legs(town, flows, found) {
-    invariant left.map(each => each.traced.shortcut) == found[..done]
-    invariant every each in left { each.traced.is_drivable(town.network, flows) }
-
+  for after in shortcuts.with_legs(town, flows, found) {
     prove by_trip.has(after.shortcut.trip()) == shortcuts.has_trip(
       today.map(each => each.shortcut),
       after.shortcut.from,

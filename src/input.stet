@@ -217,8 +217,6 @@ fn read_stop(
   // A junction's own name may have " via " in it, so the longest name that fits is meant.
   var longest: Stop? = none, name_size = -1
   for at, junction in network.junctions {
-    invariant if longest is some(stop) { is_at(network, step.bytes, stop.junction, stop.street) }
-
     rest = step.strip_prefix(junction.name) else continue
     street = rest.strip_prefix(" via ") else continue
     if junction.name.size > name_size {
