@@ -88,17 +88,18 @@ fn distances_with_homes(network: Network, flows: [Flow], home_block: Int) -> Lis
   least_costs(List.filled(size, 0), links)
 }
 
-// The most extra meters for any home on the block, leaving and returning, or none if one is cut
-// off.
+// The most extra meters for any home on the block, leaving for either end of any residential block
+// and returning from there, or none if one is cut off.
 pub fn detour(network: Network, flows: [Flow], block: Int) -> (Int, Int)? {
   before = distances_with_homes(network, network.blocks.map(each => each.flow), block)
   after = distances_with_homes(network, flows, block)
   var leaving = 0, returning = 0
-  for entrance in entrances(network) {
+  residential = network.blocks.filter(each => each.kind == :residential)
+  for end in residential.map(each => each.from) + residential.map(each => each.to) {
     for home in network.junctions.size..after.size {
-      if after[home][entrance] == no_way or after[entrance][home] == no_way { return none }
-      leaving = max(leaving, after[home][entrance] - before[home][entrance])
-      returning = max(returning, after[entrance][home] - before[entrance][home])
+      if after[home][end] == no_way or after[end][home] == no_way { return none }
+      leaving = max(leaving, after[home][end] - before[home][end])
+      returning = max(returning, after[end][home] - before[end][home])
     }
   }
 

@@ -80,6 +80,24 @@ pub fn Network.entrances(self) -> List<Size> {
   entrances
 }
 
+// The far ends of the trips on which a detour counts: every junction or dead end that a residential
+// block touches. The entrances are among them.
+pub fn Network.destinations(self) -> List<Size> {
+  claim every junction in result { junction < @junctions.size }
+  claim every junction in 0..@junctions.size {
+    result.has(junction) == any block in @blocks {
+      block.kind == :residential and (block.from == junction or block.to == junction)
+    }
+  }
+
+  var destinations = List<Size>()
+  for junction in 0..@junctions.size {
+    if @touches(junction, :residential) { destinations.push(junction) }
+  }
+
+  destinations
+}
+
 pub fn Network.touches(self, junction: Size, kind: Kind) -> Bool {
   @blocks.any(block => block.kind == kind and (block.from == junction or block.to == junction))
 }

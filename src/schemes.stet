@@ -32,13 +32,11 @@ pub type Refusal =
   | cuts_off_block
   | detour_too_long
 
-// Every spot on the block can be driven to and from, by every entrance, within this detour.
+// Every spot on the block can be driven to and from every destination, within this detour.
 pub spec fn is_served(town: Town, flows: [Flow], at: Size, detour: Detour) -> Bool {
-  today = town.network.flows_today()
-  all_grow_at_most(town.network, town.entrances, today, flows, :leaving, at, detour.leaving)
-    and all_grow_at_most(
-      town.network, town.entrances, today, flows, :returning, at, detour.returning,
-    )
+  (today, destinations) = (town.network.flows_today(), town.network.destinations())
+  all_grow_at_most(town.network, destinations, today, flows, :leaving, at, detour.leaving)
+    and all_grow_at_most(town.network, destinations, today, flows, :returning, at, detour.returning)
 }
 
 pub spec fn serves_every_home(

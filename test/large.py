@@ -59,12 +59,12 @@ def times_from(start, legs):
     return least_from(start, legs, "seconds", SLOW)
 
 
-# The meters between the entrance and a home at each meter of each block, with one on each side of
+# The meters between the junction and a home at each meter of each block, with one on each side of
 # the block's middle.
-def home_distances(entrance, legs, is_leaving):
+def home_distances(junction, legs, is_leaving):
     if is_leaving:
         legs = {(b, a): block for (a, b), block in legs.items()}
-    least = least_from(entrance, legs, "meters", {})
+    least = least_from(junction, legs, "meters", {})
     distances = {}
     for (a, b), block in blocks.items():
         length = block["meters"]
@@ -77,13 +77,14 @@ def home_distances(entrance, legs, is_leaving):
     return distances
 
 
-# For each scheme, the most extra meters for any home on each block.
+# For each scheme, the most extra meters for any home on each block, on a trip to or from either end
+# of any residential block.
 def worst_extras(legs_before, legs_by_scheme, is_leaving):
     worst = [dict.fromkeys(blocks, 0) for _ in legs_by_scheme]
-    for entrance in entrances:
-        before = home_distances(entrance, legs_before, is_leaving)
+    for junction in {end for ends, block in blocks.items() if block["kind"] == "residential" for end in ends}:
+        before = home_distances(junction, legs_before, is_leaving)
         for extras, legs_after in zip(worst, legs_by_scheme):
-            for ends, after in home_distances(entrance, legs_after, is_leaving).items():
+            for ends, after in home_distances(junction, legs_after, is_leaving).items():
                 extras[ends] = max(extras[ends], *map(operator.sub, after, before[ends]))
     return worst
 
