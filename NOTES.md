@@ -2,22 +2,15 @@
 
 ## Open questions about the spec
 
-- **Which trips count toward a resident's detour?** Taken here: one trip, from the home to any
-  entrance (a junction where a residential street meets a main road) or from any entrance to the
-  home, by the shortest legal way. A trip between two homes in the neighborhood has to stay
-  possible, but its length isn't limited. In examples/linden-park with `--barriers 3 --max-detour 600`,
-  scheme 1 adds 720 m to the drive from Clinic to Birch/Orchard, and the report doesn't show it.
-  Limiting those trips too would rule out such schemes.
-- **Does a one-way sign cost as much as a planter?** Taken here: each is one barrier.
-- **May an existing one-way street be turned around?** Taken here: yes, for one barrier.
-- **Can a bus or an ambulance pass a planter, or drive against a sign?** Taken here: no. So their
-  routes get no planter, and a sign only in the direction that they drive.
+None.
 
 ## Rules that must always hold
 
-1. I can still drive to and from my home, by every entrance.
+1. I can still drive to and from my home, by every entrance and every other junction or dead end of
+   the residential streets.
 2. Bus and emergency routes stay open, in every direction that they're driven.
-3. My detour is never longer than the stated limit, wherever on my block I live.
+3. Wherever on my block I live, no drive to or from any junction or dead end of the residential
+   streets grows by more than my block's figure, and no figure exceeds the stated limit.
 4. A shortcut is called cured only when no path through the neighborhood beats the main road
    between those points.
 5. The council is never asked for more barriers than it can afford, for one on a main road, or for
@@ -30,12 +23,17 @@
 - A shortcut may follow main roads for part of its way.
 - A junction's delay is the same for every turn, and isn't counted where a trip starts or ends.
   Times don't change with traffic, and no turn is banned.
+- A sign costs one barrier, as a planter does.
+- A one-way street may be turned around, for one barrier.
+- No bus or ambulance passes a planter or drives against a sign. So their routes get no planter,
+  and a sign only in the direction that they drive.
 - A planter stands halfway along its block, rounded down to a meter. Each half becomes a two-way dead
   end, even on a one-way street. A sign makes one whole block one-way.
 - A barrier on a block that's one-way today gives that direction, which tells the sides of a divided
   road apart. If it's a planter, its line also says to make both halves two-way.
 - A home may be anywhere on its block, so a block's figures are for its worst-placed home and that
-  home's worst entrance. The average detour is the average of those figures over all homes.
+  home's worst trip, by the shortest legal way. The average detour is the average of those figures
+  over all homes.
 - Homes on main roads are protected like any others.
 - A residential block with no homes has to stay reachable and leavable too, but has no detour limit.
 - A scheme is only proposed if it leaves fewer shortcuts than today, and if taking away any one of
@@ -46,6 +44,9 @@
   A junction or a street with ">" in its name can't be named in a route.
 - A route along a two-way loop keeps it open both ways round.
 - One of the three files is refused if it's a link to somewhere outside their folder.
+- The search needn't be exhaustive or quick, so long as README.md says what it may miss and how long
+  it takes.
 - The same input always gives the same report.
 - A network is refused if it has no entrance, if the main roads don't join every pair of entrances
   both ways, if a home or a residential block is already cut off, or if a route can't be driven today.
+  A junction that only main roads touch, or that no street touches, needn't be reachable.

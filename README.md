@@ -10,16 +10,15 @@ shows the shortcuts that remain, where their traffic would move, and every block
     tmp/main examples/linden-park --barriers 5 --max-detour 1500
 
 `--barriers` is how many planters and signs the council can afford, and `--max-detour` is the most
-extra meters for any resident on one trip into or out of the neighborhood. A trip between two homes
-may grow by more. `--schemes N` asks for more or fewer than three. After today's 24 shortcuts, the
-example prints this, and then the rest of each scheme:
+extra meters for any resident on one trip. `--schemes N` asks for more or fewer than three. After
+today's 24 shortcuts, the example prints this, and then the rest of each scheme:
 
     SCHEMES with at most 5 barriers and no detour over 1500 m
 
       Scheme  Planters  Signs  Shortcuts left  Longest detour  Average detour
-      1              2      3               0          1410 m           623 m
-      2              2      2               4          1080 m           531 m
-      3              2      1               6          1070 m           482 m
+      1              2      3               0          1410 m           653 m
+      2              2      2               4          1080 m           533 m
+      3              2      1               6          1070 m           497 m
 
     SCHEME 1: cures 24 of 24 shortcuts with 5 barriers
 
@@ -31,6 +30,13 @@ example prints this, and then the rest of each scheme:
 
 An *entrance* is a junction where a residential street meets a main road. A *shortcut* is a trip
 from one entrance to another that's faster through the neighborhood than by main roads alone.
+
+A *detour* counts on every trip between a home and any junction or dead end that a residential block
+touches, whether or not that block has homes. The entrances are among those, and a junction that only
+main roads touch isn't. A block's Leaving figure is the most that any such trip from its worst-placed
+home grows, and Returning is the same for trips to it. That goes for homes on main roads too. A
+detour may equal the limit. A trip from a home to a spot partway along a block stays possible, and
+has no limit of its own.
 
 It exits with 0 when it has printed a report, even one with no scheme, with 2 for a mistake in the
 options or the files, and with 3 if its output was lost. On four cores, 180 blocks take 1 to 30
@@ -56,7 +62,7 @@ are no routes, routes.csv has just its header.
 These are proved of every scheme that's handed to the report, for any network:
 
 - Every spot on a residential block, or on a main road's block with homes, can be driven to and
-  from, by every entrance.
+  from every junction and dead end of the residential streets, entrances included.
 - On a block with homes, none of those trips grows by more than the block's figure, and no figure
   exceeds the limit that was given.
 - Every block of a bus or emergency route is open in the direction that it's driven.

@@ -1,4 +1,4 @@
-// How much farther each block's residents have to drive, to or from any entrance.
+// How much farther each block's residents have to drive, to or from any destination.
 import ./network { Block, Flow, Network }
 import ./paths { Roadmap, are_opposite, is_least, some_drive_costs }
 
@@ -18,13 +18,13 @@ pub spec fn is_on(block: Block, spot: Spot) -> Bool {
 
 pub type Trip = leaving | returning
 
-// Whether a legal drive of just this length joins a spot on a block to an entrance. It runs along
+// Whether a legal drive of just this length joins a spot on a block to a destination. It runs along
 // the block between the spot and one of its ends, and along whole blocks for the rest.
 pub spec fn can_drive(
   network: Network,
   flows: [Flow],
   trip: Trip,
-  entrance: Int,
+  destination: Int,
   at: Size,
   spot: Spot,
   meters: Int,
@@ -37,16 +37,16 @@ pub spec fn can_drive(
   match trip {
     :leaving => (not is_near_blocked
         and flow != :forward
-        and some_drive_costs(network, flows, :distance, block.from, entrance, near))
+        and some_drive_costs(network, flows, :distance, block.from, destination, near))
       or (not is_far_blocked
         and flow != :backward
-        and some_drive_costs(network, flows, :distance, block.to, entrance, far))
+        and some_drive_costs(network, flows, :distance, block.to, destination, far))
     :returning => (not is_near_blocked
         and flow != :backward
-        and some_drive_costs(network, flows, :distance, entrance, block.from, near))
+        and some_drive_costs(network, flows, :distance, destination, block.from, near))
       or (not is_far_blocked
         and flow != :forward
-        and some_drive_costs(network, flows, :distance, entrance, block.to, far))
+        and some_drive_costs(network, flows, :distance, destination, block.to, far))
   }
 }
 
@@ -58,34 +58,34 @@ pub spec fn grows_at_most(
   before: [Flow],
   after: [Flow],
   trip: Trip,
-  entrance: Int,
+  destination: Int,
   at: Size,
   spot: Spot,
   extra: Int,
 ) -> Bool {
   any now: Length {
-    can_drive(network, after, trip, entrance, at, spot, now.meters) and every was: Length {
-      if can_drive(network, before, trip, entrance, at, spot, was.meters) {
+    can_drive(network, after, trip, destination, at, spot, now.meters) and every was: Length {
+      if can_drive(network, before, trip, destination, at, spot, was.meters) {
         now.meters <= was.meters + extra
       }
     }
   }
 }
 
-// That holds for every spot on the block, and every entrance.
+// That holds for every spot on the block, and every destination.
 pub spec fn all_grow_at_most(
   network: Network,
-  entrances: [Size],
+  destinations: [Size],
   before: [Flow],
   after: [Flow],
   trip: Trip,
   at: Size,
   extra: Int,
 ) -> Bool {
-  at < network.blocks.size and every entrance in entrances {
+  at < network.blocks.size and every destination in destinations {
     every spot: Spot {
       if is_on(network.blocks[at], spot) {
-        grows_at_most(network, before, after, trip, entrance, at, spot, extra)
+        grows_at_most(network, before, after, trip, destination, at, spot, extra)
       }
     }
   }
@@ -102,8 +102,8 @@ fn ends_of_halves(block: Block) -> [Spot; 4] {
   ]
 }
 
-// The meters to a spot from one entrance, given the meters from there to each junction. Each half
-// of a closed block is a two-way dead end.
+// The meters to a spot from one destination, given the meters from there to each junction. Each
+// half of a closed block is a two-way dead end.
 fn meters_to(spot: Spot, block: Block, flow: Flow, to_junctions: [Int?]) -> Int? {
   claim (result is not none) == is_reached(spot, block, flow, to_junctions)
   claim if result is some(meters) { meters == exact_meters(spot, block, flow, to_junctions) }
@@ -123,15 +123,15 @@ fn meters_to(spot: Spot, block: Block, flow: Flow, to_junctions: [Int?]) -> Int?
   shortest
 }
 
-// The meters from each entrance to each junction, under these flows.
+// The meters from each destination to each junction, under these flows.
 type Approaches { flows: List<Flow>, meters: List<List<Int?>> }
 
-fn Approaches.new(network: Network, entrances: [Size], take flows: List<Flow>) -> Approaches {
-  claim result.flows == old flows and result.are_right(network, entrances)
+fn Approaches.new(network: Network, destinations: [Size], take flows: List<Flow>) -> Approaches {
+  claim result.flows == old flows and result.are_right(network, destinations)
 
   roadmap = Roadmap(network, flows, :distance)
   var meters = List<List<Int?>>()
-  for entrance in entrances { meters.push(roadmap.drives_from(entrance).costs) }
+  for destination in destinations { meters.push(roadmap.drives_from(destination).costs) }
 
   Approaches { flows, meters }
 }
@@ -139,13 +139,13 @@ fn Approaches.new(network: Network, entrances: [Size], take flows: List<Flow>) -
 // The most that any drive to a spot on the block has grown, or none if one of them is impossible.
 fn worst_extra(network: Network, at: Size, before: Approaches, after: Approaches) -> Int? {
   claim if result is some(extra) {
-    every entrance in 0..before.meters.size {
+    every destination in 0..before.meters.size {
       is_covered(
         network.blocks[at],
         before.flows[at],
-        before.meters[entrance],
+        before.meters[destination],
         after.flows[at],
-        after.meters[entrance],
+        after.meters[destination],
         extra,
       )
     }
@@ -153,10 +153,10 @@ fn worst_extra(network: Network, at: Size, before: Approaches, after: Approaches
 
   block = network.blocks[at]
   var worst = 0
-  for entrance in 0..before.meters.size {
+  for destination in 0..before.meters.size {
     for spot in ends_of_halves(block) {
-      meters_before = try meters_to(spot, block, before.flows[at], before.meters[entrance])
-      meters_after = try meters_to(spot, block, after.flows[at], after.meters[entrance])
+      meters_before = try meters_to(spot, block, before.flows[at], before.meters[destination])
+      meters_after = try meters_to(spot, block, after.flows[at], after.meters[destination])
       worst = max(worst, meters_after - meters_before)
     }
   }
@@ -164,31 +164,31 @@ fn worst_extra(network: Network, at: Size, before: Approaches, after: Approaches
   worst
 }
 
-// A drive to an entrance is a drive from it with every one-way street turned around.
+// A drive to a destination is a drive from it with every one-way street turned around.
 pub type Access { leaving: Approaches, returning: Approaches }
 
-pub spec fn Access.describes(self, network: Network, entrances: [Size], flows: [Flow]) -> Bool {
+pub spec fn Access.describes(self, network: Network, destinations: [Size], flows: [Flow]) -> Bool {
   @returning.flows == flows
     and are_opposite(@leaving.flows, flows)
-    and @returning.are_right(network, entrances)
-    and @leaving.are_right(network, entrances)
+    and @returning.are_right(network, destinations)
+    and @leaving.are_right(network, destinations)
 }
 
-pub fn Access.new(network: Network, entrances: [Size], flows: [Flow]) -> Access {
-  claim result.describes(network, entrances, flows)
+pub fn Access.new(network: Network, destinations: [Size], flows: [Flow]) -> Access {
+  claim result.describes(network, destinations, flows)
 
   Access {
-    leaving: Approaches(network, entrances, flows.map(flow => flow.reversed())),
-    returning: Approaches(network, entrances, copy flows),
+    leaving: Approaches(network, destinations, flows.map(flow => flow.reversed())),
+    returning: Approaches(network, destinations, copy flows),
   }
 }
 
-// The extra meters for the block's worst-placed home, by the entrance that's worst for it.
+// The extra meters for the block's worst-placed home, by the destination that's worst for it.
 pub data Detour { leaving: Int, returning: Int }
 
 pub fn Detour.longest(self) -> Int { max(@leaving, @returning) }
 
-// It's none if some part of the block can't be driven to, or from, some entrance.
+// It's none if some part of the block can't be driven to, or from, some destination.
 pub fn detour(network: Network, block: Size, before: Access, after: Access) -> Detour? {
   Detour {
     leaving: try worst_extra(network, block, before.leaving, after.leaving),
@@ -199,7 +199,7 @@ pub fn detour(network: Network, block: Size, before: Access, after: Access) -> D
 // A detour is never understated, wherever on the block a home is.
 pub proof fn covers_every_home(
   network: Network,
-  entrances: [Size],
+  destinations: [Size],
   flows_before: [Flow],
   flows_after: [Flow],
   block: Size,
@@ -207,20 +207,20 @@ pub proof fn covers_every_home(
   after: Access,
   found: Detour,
 ) {
-  require before.describes(network, entrances, flows_before),
-    after.describes(network, entrances, flows_after)
+  require before.describes(network, destinations, flows_before),
+    after.describes(network, destinations, flows_after)
   require block < network.blocks.size, detour(network, block, before, after) == found
   claim all_grow_at_most(
-    network, entrances, flows_before, flows_after, :leaving, block, found.leaving,
+    network, destinations, flows_before, flows_after, :leaving, block, found.leaving,
   )
   claim all_grow_at_most(
-    network, entrances, flows_before, flows_after, :returning, block, found.returning,
+    network, destinations, flows_before, flows_after, :returning, block, found.returning,
   )
 
-  all_returns(network, entrances, block, before.returning, after.returning, found.returning)
-  all_returns(network, entrances, block, before.leaving, after.leaving, found.leaving)
+  all_returns(network, destinations, block, before.returning, after.returning, found.returning)
+  all_returns(network, destinations, block, before.leaving, after.leaving, found.leaving)
   all_turned_around(
-    network, entrances, before.leaving.flows, after.leaving.flows, flows_before, flows_after, block,
-    found.leaving,
+    network, destinations, before.leaving.flows, after.leaving.flows, flows_before, flows_after,
+    block, found.leaving,
   )
 }

@@ -13,9 +13,11 @@ type SchemeCount = u32 where it > 0
 
 // Proposes planters and one-way signs that end through traffic on residential streets.
 data Options {
-  folder: cli.File,          // has junctions.csv, streets.csv and routes.csv
-  barriers: u32,             // how many planters and signs the council can afford, in all
-  max_detour: u32,           // the most extra distance for any resident on one trip in or out
+  folder: cli.File,  // has junctions.csv, streets.csv and routes.csv
+  barriers: u32,     // how many planters and signs the council can afford, in all
+  // the most extra distance on one trip between a home and any junction or dead end of the
+  // residential streets, entrances included
+  max_detour: u32,
   schemes: SchemeCount = 3,  // how many schemes to propose
 }
 

@@ -135,7 +135,7 @@ fn bearable_detours(town: Town, flows: [Flow], limit: Int) -> List<BlockDetour> 
   claim if succeeds { serves_every_home(town, flows, result, limit) }
   claim if succeeds { has_no_trap(town, flows) }
 
-  access = Access(town.network, town.entrances, flows)
+  access = Access(town.network, town.destinations, flows)
   var found = List<BlockDetour>()
   for at, block in town.network.blocks {
     invariant every each in found { each.block < at }
@@ -145,7 +145,7 @@ fn bearable_detours(town: Town, flows: [Flow], limit: Int) -> List<BlockDetour> 
       detours.detour(town.network, at, town.access_today, access) else fail Refusal.cuts_off_block
     proof detours.covers_every_home(
       town.network,
-      town.entrances,
+      town.destinations,
       town.network.flows_today(),
       flows,
       at,

@@ -7,13 +7,15 @@ pub type Town {
   pub readonly network: Network,
   pub readonly routes: List<Route>,
   pub readonly entrances: List<Size>,
+  pub readonly destinations: List<Size>,
 
   // The best time between each pair of entrances by main roads alone, by their places in the list.
   pub readonly main_times: List<List<Int>>,
   pub readonly access_today: Access,
 }
   claim @entrances == @network.entrances()
-  claim @access_today.describes(@network, @entrances, @network.flows_today())
+  claim @destinations == @network.destinations()
+  claim @access_today.describes(@network, @destinations, @network.flows_today())
   claim @main_times.size == @entrances.size
   claim every row, times in @main_times {
     are_main_times(@network, @entrances, @entrances[row], times)
@@ -76,14 +78,18 @@ pub fn Town.new(take network: Network, take routes: List<Route> = []) -> Town {
     main_times.push(main_times_from(network, entrances, from))
   }
 
-  access_today = Access(network, entrances, network.flows_today())
+  // The entrances are enough to find a block that's cut off. With every destination, that block's
+  // own junctions would put all the others at fault too.
+  by_entrances = Access(network, entrances, network.flows_today())
   for at, block in network.blocks {
-    if block.needs_access() and detours.detour(network, at, access_today, access_today) is none {
+    if block.needs_access() and detours.detour(network, at, by_entrances, by_entrances) is none {
       fail Unfit.cut_off(network.block_name(block))
     }
   }
 
-  Town { network, routes, entrances, main_times, access_today }
+  destinations = network.destinations()
+  access_today = Access(network, destinations, network.flows_today())
+  Town { network, routes, entrances, destinations, main_times, access_today }
 }
 
 pub fn Town.route_along(self, leg: Leg) -> read Route? {

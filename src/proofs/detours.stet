@@ -1,15 +1,17 @@
 // Why four spots on a block are enough to bound the detour of every home on it.
 part of detours
 
-spec fn are_shortest(network: Network, flows: [Flow], entrance: Size, meters: [Int?]) -> Bool {
+spec fn are_shortest(network: Network, flows: [Flow], destination: Size, meters: [Int?]) -> Bool {
   meters.size == network.junctions.size
-    and every end, cost in meters { is_least(network, flows, :distance, entrance, end, cost) }
+    and every end, cost in meters { is_least(network, flows, :distance, destination, end, cost) }
 }
 
-spec fn Approaches.are_right(self, network: Network, entrances: [Size]) -> Bool {
+spec fn Approaches.are_right(self, network: Network, destinations: [Size]) -> Bool {
   @flows.size == network.blocks.size
-    and @meters.size == entrances.size
-    and every at in 0..entrances.size { are_shortest(network, @flows, entrances[at], @meters[at]) }
+    and @meters.size == destinations.size
+    and every at in 0..destinations.size {
+      are_shortest(network, @flows, destinations[at], @meters[at])
+    }
 }
 
 spec fn by_near_end(spot: Spot, block: Block, flow: Flow, known: [Int?]) -> Bool {
@@ -91,16 +93,16 @@ proof fn ends_are_worst(
 
 proof fn all_returns(
   network: Network,
-  entrances: [Size],
+  destinations: [Size],
   at: Size,
   before: Approaches,
   after: Approaches,
   extra: Int,
 ) {
   require at < network.blocks.size,
-    before.are_right(network, entrances),
-    after.are_right(network, entrances)
-  require every row in 0..entrances.size {
+    before.are_right(network, destinations),
+    after.are_right(network, destinations)
+  require every row in 0..destinations.size {
     is_covered(
       network.blocks[at],
       before.flows[at],
@@ -111,10 +113,10 @@ proof fn all_returns(
     )
   }
 
-  claim all_grow_at_most(network, entrances, before.flows, after.flows, :returning, at, extra)
+  claim all_grow_at_most(network, destinations, before.flows, after.flows, :returning, at, extra)
 
   // The bound on the four spots carries over to every other spot.
-  prove every row in 0..entrances.size {
+  prove every row in 0..destinations.size {
     every spot: Spot {
       if is_on(network.blocks[at], spot) {
         is_within(
@@ -145,27 +147,27 @@ proof fn leaving_is_returning(
   network: Network,
   opposite: [Flow],
   flows: [Flow],
-  entrance: Int,
+  destination: Int,
   at: Size,
   spot: Spot,
 ) {
   require at < network.blocks.size, are_opposite(opposite, flows)
   claim every way: Length {
-    can_drive(network, flows, :leaving, entrance, at, spot, way.meters)
-      == can_drive(network, opposite, :returning, entrance, at, spot, way.meters)
+    can_drive(network, flows, :leaving, destination, at, spot, way.meters)
+      == can_drive(network, opposite, :returning, destination, at, spot, way.meters)
   } by {
     block = network.blocks[at]
     (near, far) = (way.meters - spot.along, way.meters - (block.meters - spot.along))
-    paths.turned_around(network, opposite, flows, entrance, block.from, near)
-    paths.turned_around(network, opposite, flows, entrance, block.to, far)
-    paths.turned_around(network, flows, opposite, block.from, entrance, near)
-    paths.turned_around(network, flows, opposite, block.to, entrance, far)
+    paths.turned_around(network, opposite, flows, destination, block.from, near)
+    paths.turned_around(network, opposite, flows, destination, block.to, far)
+    paths.turned_around(network, flows, opposite, block.from, destination, near)
+    paths.turned_around(network, flows, opposite, block.to, destination, far)
   }
 }
 
 proof fn all_turned_around(
   network: Network,
-  entrances: [Size],
+  destinations: [Size],
   opposite_before: [Flow],
   opposite_after: [Flow],
   before: [Flow],
@@ -175,17 +177,17 @@ proof fn all_turned_around(
 ) {
   require are_opposite(opposite_before, before), are_opposite(opposite_after, after)
   require all_grow_at_most(
-    network, entrances, opposite_before, opposite_after, :returning, at, extra,
+    network, destinations, opposite_before, opposite_after, :returning, at, extra,
   )
-  claim all_grow_at_most(network, entrances, before, after, :leaving, at, extra)
-  prove every entrance in entrances {
+  claim all_grow_at_most(network, destinations, before, after, :leaving, at, extra)
+  prove every destination in destinations {
     every spot: Spot {
       if is_on(network.blocks[at], spot) {
-        grows_at_most(network, before, after, :leaving, entrance, at, spot, extra)
+        grows_at_most(network, before, after, :leaving, destination, at, spot, extra)
       }
     }
   } by {
-    leaving_is_returning(network, opposite_before, before, entrance, at, spot)
-    leaving_is_returning(network, opposite_after, after, entrance, at, spot)
+    leaving_is_returning(network, opposite_before, before, destination, at, spot)
+    leaving_is_returning(network, opposite_after, after, destination, at, spot)
   }
 }
