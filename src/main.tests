@@ -376,6 +376,51 @@ test "missing or mistaken input exits with 2" with scenarios {
   })
 }
 
+// The bus takes Elm Street, but its route also reads as the three blocks of Oak Street.
+test "a junction with \">\" in its name is refused" with scenarios {
+  with_tool(() => {
+    write_file(
+      "town/junctions.csv",
+      "name,delay_seconds\nWest,0\nLights,60\nEast,0\nNorth,0\nSouth,0\nNorth > South,0\n",
+    )
+    write_file(
+      "town/streets.csv",
+      """
+        street,from,to,kind,meters,seconds,homes,one_way
+        High Road,West,Lights,main,200,20,0,no
+        High Road,Lights,East,main,200,20,0,no
+        Elm Street,West,North > South,residential,130,20,10,no
+        Elm Street,North > South,East,residential,150,20,10,no
+        Oak Street,West,North,residential,100,40,5,no
+        Oak Street,North,South,residential,100,40,5,no
+        Oak Street,South,East,residential,100,40,5,no
+        """,
+    )
+    write_file("town/routes.csv", no_routes + "Bus 9,no,West > North > South > East\n")
+    expect run_command("town --barriers 1 --max-detour 900 --schemes 1") == refusal(
+      `junctions.csv: "North > South" can't hold ">", which separates a route's steps, on line 7`
+    )
+  })
+}
+
+test "a street with \">\" in its name is refused, even if no route uses it" with scenarios {
+  with_tool(() => {
+    write_file("town/junctions.csv", "name,delay_seconds\nWest,0\nLights,60\nEast,0\n")
+    write_file(
+      "town/streets.csv",
+      """
+        street,from,to,kind,meters,seconds,homes,one_way
+        High Road,West,Lights,main,200,20,0,no
+        High Road,Lights,East,main,200,20,0,no
+        Elm>Oak Link,West,East,residential,260,40,10,no
+        """,
+    )
+    expect run_command("town --barriers 1 --max-detour 900 --schemes 1") == refusal(
+      `streets.csv: "Elm>Oak Link" can't hold ">", which separates a route's steps, on line 4`
+    )
+  })
+}
+
 test "a network that can't be planned for is refused, with the reason" with scenarios {
   (rows, reason) = each(
     (streets.replace("residential", "main"), "no residential street meets a main road"),
