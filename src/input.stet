@@ -110,6 +110,12 @@ pub fn read_network(junctions_csv: Str, streets_csv: Str) -> Network {
       and are_blocks_of(rows, result.junctions, result.blocks)
   }
 
+  // A route can name any junction or street, without the name being taken for several steps.
+  claim if succeeds {
+    (every junction in result.junctions { stays_in_one_step(junction.name.bytes) })
+      and every block in result.blocks { stays_in_one_step(block.street.bytes) }
+  }
+
   var junctions = List<Junction>(), numbers = Map<Text, Size>()
   junction_rows = read_rows<JunctionRow>("junctions.csv", junctions_csv)
   for (place, row) in junction_rows {

@@ -170,6 +170,36 @@ test "a route is read as it was meant, whatever its junctions and streets are ca
   expect read_routes(network, "name,one_way,junctions\nBus,yes,{steps}")[0].legs == meant
 }
 
+// The bus has one block to drive, and a second leads to a junction that no route uses.
+test "whatever sign a name has in it, the name is refused or the route is read as it was meant" {
+  sign = each(" !#$%&'()*+-./:;<=>?@[\\]^_`\{|}~→＞".char_list())
+  (before, after) = each(("", "X"), ("X", ""), ("X", "Y"), ("X ", " Y"))
+  odd = "{before}{sign}{after}".trim()
+  (at, file, line) = each(
+    (0, "junctions", 2),
+    (1, "junctions", 3),
+    (2, "junctions", 4),
+    (3, "streets", 2),
+    (4, "streets", 3),
+  )
+  var names: List<Text> = ["A", "B", "C", "Elm", "Oak"]
+  names[at] = odd
+  [a, b, c, elm, oak] = names else panic("there are five names")
+  network = read_network(
+    "name,delay_seconds\n{a},0\n{b},0\n{c},0\n",
+    street_header + "{elm},{a},{b},main,1,1,0,no\n{oak},{b},{c},main,1,1,0,no\n",
+  ) catch bad {
+    expect sign == '>'
+    expect bad.message.starts_with("{file}.csv: \"{odd}\" ")
+      and bad.message.ends_with(" line {line}")
+    return
+  }
+
+  expect read_routes(network, "name,one_way,junctions\n{odd},yes,{a} > {b} via {elm}")
+    == [Route { name: odd, legs: [Leg { block: 0, is_forward: true }] }]
+  expect sign != '>'
+}
+
 test "a route that's unclear, or can't be driven today, is refused" {
   expect route_complaint("Bus,no,A > B")
     == `routes.csv: several blocks lead from A to B, so add "via" and the street's name, on line 2`

@@ -49,6 +49,8 @@ spec fn has_one_block(network: Network, from: Int, to: Int, street: Str?) -> Boo
   }
 }
 
+spec fn stays_in_one_step(name: [u8]) -> Bool { name.parts('>') == [name] }
+
 spec fn are_written_as(network: Network, stops: [Stop], text: [u8]) -> Bool {
   steps = text.parts('>')
   stops.size == steps.size
