@@ -8,7 +8,8 @@ None.
 
 1. I can still drive to and from my home, by every entrance and every other junction or dead end of
    the residential streets.
-2. Bus and emergency routes stay open, in every direction that they're driven.
+2. Bus and emergency routes stay open, in every direction that they're driven. A route is never
+   misread because of a ">" in a name.
 3. Wherever on my block I live, no drive to or from any junction or dead end of the residential
    streets grows by more than my block's figure, and no figure exceeds the stated limit.
 4. A shortcut is called cured only when no path through the neighborhood beats the main road
@@ -41,7 +42,6 @@ None.
 - Schemes are listed by fewest shortcuts left, then fewest barriers, then least detour for residents.
   One that another beats on one of those and at least matches on the rest only makes up the number.
 - A junction's name may have " via " in it, so a step of a route means the longest name that fits.
-  A junction or a street with ">" in its name can't be named in a route.
 - A route along a two-way loop keeps it open both ways round.
 - One of the three files is refused if it's a link to somewhere outside their folder.
 - The search needn't be exhaustive or quick, so long as README.md says what it may miss and how long

@@ -57,6 +57,9 @@ ignored. examples/linden-park has a set to start from.
 Where two blocks join the same junctions, a route says which, as in `A > B via Elm Street`. If there
 are no routes, routes.csv has just its header.
 
+A junction's or a street's name can't have ">" in it, even if no route uses it, and a file with one
+is refused. A route's own name may, and so may a column that isn't read.
+
 ## What's proved, and what's tested
 
 These are proved of every scheme that's handed to the report, for any network:
@@ -84,6 +87,7 @@ These are proved of the shortcuts, both today's and each scheme's:
 These are proved of input that's accepted, starting from the rows that the CSV reader returns:
 
 - There's one junction, block or route for each row, with that row's names, numbers and direction.
+- No junction's or street's name has ">" in it, so splitting a route into steps never splits a name.
 - A route has just the blocks and directions that its row names, including the way back unless it's
   one-way. Each step can be driven today.
 - That network and those routes are the ones that the report is about.

@@ -94,6 +94,15 @@ fn decode_rows<Row: csv.Csv + Owned>(file: Str, text: Str) -> List<(Place, Row)>
   rows
 }
 
+// With a junction called "A > B", a route through it couldn't be told from one through A and B.
+fn check_name(name: Str, place: Place) {
+  claim succeeds == stays_in_one_step(name.bytes)
+
+  if name.has('>') {
+    fail place.mistake("\"{name}\" can't hold \">\", which separates a route's steps")
+  }
+}
+
 fn junction_named(numbers: Map<Text, Size>, name: Str, place: Place) -> Size {
   numbers.get(name) else fail place.unknown_junction(name)
 }
@@ -121,6 +130,7 @@ pub fn read_network(junctions_csv: Str, streets_csv: Str) -> Network {
   for (place, row) in junction_rows {
     invariant is_index_of(numbers, junctions)
 
+    check_name(row.name, place)
     if numbers.has(row.name) { fail place.mistake("\"{row.name}\" is listed twice") }
     numbers[row.name] = junctions.size
     junctions.push(Junction { name: row.name, delay: row.delay_seconds })
@@ -131,6 +141,7 @@ pub fn read_network(junctions_csv: Str, streets_csv: Str) -> Network {
   for done, (place, row) in street_rows {
     invariant are_blocks_of(street_rows[..done], junctions, blocks)
 
+    check_name(row.street, place)
     from = junction_named(numbers, row.from, place)
     to = junction_named(numbers, row.to, place)
     is_two_way = row.one_way == :no
