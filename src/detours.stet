@@ -1,8 +1,10 @@
 // How much farther each block's residents have to drive, to or from any destination.
-import ./network { Block, Flow, Network }
-import ./paths { Roadmap, are_opposite, is_least, some_drive_costs }
+import ./network { Block, Flow, Leg, Network }
+import ./paths {
+  Drive, Roadmap, are_opposite, is_least, is_open, leads, some_drive_costs, total_cost,
+}
 
-part proofs/detours
+part proofs/destinations, proofs/detours
 
 // A place on a block, `along` meters from its `from`. A planter stands halfway along, so the places
 // just before and just after it differ only in `is_in_first_half`.
@@ -91,6 +93,40 @@ pub spec fn all_grow_at_most(
   }
 }
 
+// Every spot on the block can be driven to and from every destination.
+pub spec fn is_accessible(network: Network, destinations: [Size], flows: [Flow], at: Size) -> Bool {
+  at < network.blocks.size and every destination in destinations {
+    every spot: Spot {
+      every trip: Trip {
+        if is_on(network.blocks[at], spot) {
+          any way: Length {
+            can_drive(network, flows, trip, destination, at, spot, way.meters)
+          }
+        }
+      }
+    }
+  }
+}
+
+pub spec fn has_access(network: Network, destinations: [Size], flows: [Flow]) -> Bool {
+  every at, block in network.blocks {
+    if block.needs_access() { is_accessible(network, destinations, flows, at) }
+  }
+}
+
+pub spec fn has_changed_ends(
+  network: Network,
+  before: [Flow],
+  after: [Flow],
+  ends: [Size],
+) -> Bool {
+  before.size == network.blocks.size
+    and after.size == network.blocks.size
+    and every at, block in network.blocks {
+      before[at] == after[at] or (ends.has(block.from) and ends.has(block.to))
+    }
+}
+
 // A detour is longest at one end of a half of the block.
 fn ends_of_halves(block: Block) -> [Spot; 4] {
   middle = Int(block.meters) / 2
@@ -138,6 +174,7 @@ fn Approaches.new(network: Network, destinations: [Size], take flows: List<Flow>
 
 // The most that any drive to a spot on the block has grown, or none if one of them is impossible.
 fn worst_extra(network: Network, at: Size, before: Approaches, after: Approaches) -> Int? {
+  claim if result is some(extra) { extra >= 0 }
   claim if result is some(extra) {
     every destination in 0..before.meters.size {
       is_covered(
@@ -183,6 +220,23 @@ pub fn Access.new(network: Network, destinations: [Size], flows: [Flow]) -> Acce
   }
 }
 
+// Only these destinations need measuring. A drive that has to change passes one of them, and the
+// way between there and its own destination is still open, so it grows no more than the drive
+// there.
+pub fn ends_of_changed_blocks(network: Network, flows: [Flow]) -> List<Size> {
+  require flows.size == network.blocks.size
+  claim has_changed_ends(network, network.flows_today(), flows, result)
+
+  var ends = List<Size>()
+  for at, block in network.blocks {
+    if flows[at] == block.flow { continue }
+    ends.push_unique(block.from)
+    ends.push_unique(block.to)
+  }
+
+  ends
+}
+
 // The extra meters for the block's worst-placed home, by the destination that's worst for it.
 pub data Detour { leaving: Int, returning: Int }
 
@@ -222,5 +276,37 @@ pub proof fn covers_every_home(
   all_turned_around(
     network, destinations, before.leaving.flows, after.leaving.flows, flows_before, flows_after,
     block, found.leaving,
+  )
+}
+
+// What's measured at the ends of the changed blocks holds for every destination.
+pub proof fn covers_every_destination(
+  network: Network,
+  destinations: [Size],
+  ends: [Size],
+  flows_before: [Flow],
+  flows_after: [Flow],
+  block: Size,
+  before: Access,
+  after: Access,
+  found: Detour,
+) {
+  require before.describes(network, ends, flows_before), after.describes(network, ends, flows_after)
+  require has_changed_ends(network, flows_before, flows_after, ends)
+  require is_accessible(network, destinations, flows_before, block)
+  require detour(network, block, before, after) == found
+  claim all_grow_at_most(
+    network, destinations, flows_before, flows_after, :leaving, block, found.leaving,
+  )
+  claim all_grow_at_most(
+    network, destinations, flows_before, flows_after, :returning, block, found.returning,
+  )
+
+  covers_every_home(network, ends, flows_before, flows_after, block, before, after, found)
+  bounds_every_destination(
+    network, destinations, ends, flows_before, flows_after, :leaving, block, found.leaving,
+  )
+  bounds_every_destination(
+    network, destinations, ends, flows_before, flows_after, :returning, block, found.returning,
   )
 }

@@ -2,9 +2,9 @@ import ./model
 import ./samples
 
 fn detour_under(network: Network, flows: [Flow], block: Size) -> Detour? {
-  destinations = network.destinations()
-  today = Access(network, destinations, network.flows_today())
-  detour(network, block, today, Access(network, destinations, flows))
+  ends = ends_of_changed_blocks(network, flows)
+  today = Access(network, ends, network.flows_today())
+  detour(network, block, today, Access(network, ends, flows))
 }
 
 test "matches a model that has a home at every meter" (seed: u64, changes: u64) {

@@ -135,22 +135,24 @@ fn bearable_detours(town: Town, flows: [Flow], limit: Int) -> List<BlockDetour> 
   claim if succeeds { serves_every_home(town, flows, result, limit) }
   claim if succeeds { has_no_trap(town, flows) }
 
-  access = Access(town.network, town.destinations, flows)
+  ends = detours.ends_of_changed_blocks(town.network, flows)
+  before = Access(town.network, ends, town.network.flows_today())
+  after = Access(town.network, ends, flows)
   var found = List<BlockDetour>()
   for at, block in town.network.blocks {
     invariant every each in found { each.block < at }
 
     if not block.needs_access() { continue }
-    detour =
-      detours.detour(town.network, at, town.access_today, access) else fail Refusal.cuts_off_block
-    proof detours.covers_every_home(
+    detour = detours.detour(town.network, at, before, after) else fail Refusal.cuts_off_block
+    proof detours.covers_every_destination(
       town.network,
-      town.destinations,
+      town.network.destinations(),
+      ends,
       town.network.flows_today(),
       flows,
       at,
-      town.access_today,
-      access,
+      before,
+      after,
       detour,
     )
     if block.homes == 0 { continue }

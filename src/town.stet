@@ -1,5 +1,5 @@
 // A network that's fit to plan for, with the facts about it that no scheme changes.
-import ./detours { Access }
+import ./detours { Access, has_access }
 import ./network { Flow, Leg, Network, Route }
 import ./paths { Roadmap, is_least }
 
@@ -7,15 +7,12 @@ pub type Town {
   pub readonly network: Network,
   pub readonly routes: List<Route>,
   pub readonly entrances: List<Size>,
-  pub readonly destinations: List<Size>,
 
   // The best time between each pair of entrances by main roads alone, by their places in the list.
   pub readonly main_times: List<List<Int>>,
-  pub readonly access_today: Access,
 }
   claim @entrances == @network.entrances()
-  claim @destinations == @network.destinations()
-  claim @access_today.describes(@network, @destinations, @network.flows_today())
+  claim has_access(@network, @network.destinations(), @network.flows_today())
   claim @main_times.size == @entrances.size
   claim every row, times in @main_times {
     are_main_times(@network, @entrances, @entrances[row], times)
@@ -63,6 +60,32 @@ fn main_times_from(network: Network, entrances: [Size], from: Size) -> List<Int>
   times
 }
 
+// The entrances are enough to find a block that's cut off. With every destination, that block's own
+// junctions would put all the others at fault too.
+fn check_access(network: Network, entrances: [Size]) {
+  require entrances.size > 0
+  claim if succeeds {
+    has_access(network, network.destinations(), network.flows_today())
+  }
+
+  flows = network.flows_today()
+  access = Access(network, entrances, flows)
+  for at, block in network.blocks {
+    invariant every done in 0..at {
+      if network.blocks[done].needs_access() {
+        detours.is_accessible(network, entrances, flows, done)
+      }
+    }
+
+    if not block.needs_access() { continue }
+    found =
+      detours.detour(network, at, access, access) else fail Unfit.cut_off(network.block_name(block))
+    proof detours.covers_every_home(network, entrances, flows, flows, at, access, access, found)
+  }
+
+  proof detours.entrances_are_enough(network, entrances, flows)
+}
+
 pub fn Town.new(take network: Network, take routes: List<Route> = []) -> Town {
   claim if succeeds {
     result.network == old network and result.routes == old routes
@@ -78,18 +101,8 @@ pub fn Town.new(take network: Network, take routes: List<Route> = []) -> Town {
     main_times.push(main_times_from(network, entrances, from))
   }
 
-  // The entrances are enough to find a block that's cut off. With every destination, that block's
-  // own junctions would put all the others at fault too.
-  by_entrances = Access(network, entrances, network.flows_today())
-  for at, block in network.blocks {
-    if block.needs_access() and detours.detour(network, at, by_entrances, by_entrances) is none {
-      fail Unfit.cut_off(network.block_name(block))
-    }
-  }
-
-  destinations = network.destinations()
-  access_today = Access(network, destinations, network.flows_today())
-  Town { network, routes, entrances, destinations, main_times, access_today }
+  check_access(network, entrances)
+  Town { network, routes, entrances, main_times }
 }
 
 pub fn Town.route_along(self, leg: Leg) -> read Route? {

@@ -61,7 +61,7 @@ spec fn are_last_legs(roadmap: Roadmap, start: Size, costs: [Int?], last_legs: [
     and every end, last in last_legs { has_last_leg(roadmap, start, costs, end, last) }
 }
 
-proof fn staying_put(network: Network, flows: [Flow], measure: Measure, start: Int) {
+pub proof fn staying_put(network: Network, flows: [Flow], measure: Measure, start: Int) {
   claim some_drive_costs(network, flows, measure, start, start, 0)
 
   drive_is_witness(network, flows, measure, start, start, Drive { legs: [] })
@@ -241,4 +241,99 @@ pub proof fn turned_around(
   } by {
     drive_backwards(network, flows, opposite, drive.legs, from, to)
   }
+}
+
+pub proof fn one_leg(network: Network, flows: [Flow], leg: Leg) {
+  require is_open(network, flows, leg)
+
+  spec meters = network.blocks[leg.block].meters
+  claim some_drive_costs(
+    network,
+    flows,
+    :distance,
+    network.start_of(leg),
+    network.end_of(leg),
+    meters,
+  )
+
+  staying_put(network, flows, :distance, network.start_of(leg))
+  one_more_leg(network, flows, :distance, network.start_of(leg), 0, leg)
+}
+
+pub proof fn first_leg(network: Network, flows: [Flow], legs: [Leg], from: Int, to: Int) {
+  require legs.size > 0, leads(network, flows, legs, from, to)
+  claim is_open(network, flows, legs[0]) and network.start_of(legs[0]) == from
+  claim leads(network, flows, legs[1..], network.end_of(legs[0]), to)
+  claim total_cost(network, legs, :distance)
+    == network.blocks[legs[0].block].meters + total_cost(network, legs[1..], :distance)
+
+  if legs.size > 1 {
+    first_leg(network, flows, legs[..legs.size - 1], from, network.start_of(legs[legs.size - 1]))
+    prove legs[..legs.size - 1][1..] == legs[1..][..legs.size - 2]
+  }
+}
+
+proof fn more_legs(
+  network: Network,
+  flows: [Flow],
+  from: Int,
+  via: Int,
+  to: Int,
+  meters: Int,
+  legs: [Leg],
+) {
+  require some_drive_costs(network, flows, :distance, from, via, meters),
+    leads(network, flows, legs, via, to)
+  claim some_drive_costs(
+    network,
+    flows,
+    :distance,
+    from,
+    to,
+    meters + total_cost(network, legs, :distance),
+  )
+
+  if legs.last() is some(last) {
+    earlier = legs[..legs.size - 1]
+    more_legs(network, flows, from, via, network.start_of(last), meters, earlier)
+    one_more_leg(
+      network,
+      flows,
+      :distance,
+      from,
+      meters + total_cost(network, earlier, :distance),
+      last,
+    )
+  }
+}
+
+// Two drives that meet make a drive.
+pub proof fn joined(
+  network: Network,
+  flows: [Flow],
+  from: Int,
+  via: Int,
+  to: Int,
+  first: Int,
+  second: Int,
+) {
+  claim if some_drive_costs(network, flows, :distance, from, via, first)
+      and some_drive_costs(network, flows, :distance, via, to, second) {
+    some_drive_costs(network, flows, :distance, from, to, first + second)
+  }
+
+  if some_drive_costs(network, flows, :distance, from, via, first) {
+    prove every drive: Drive {
+      if leads(network, flows, drive.legs, via, to)
+          and total_cost(network, drive.legs, :distance) == second {
+        some_drive_costs(network, flows, :distance, from, to, first + second)
+      }
+    } by {
+      more_legs(network, flows, from, via, to, first, drive.legs)
+    }
+  }
+}
+
+pub proof fn never_negative(network: Network, legs: [Leg]) {
+  claim total_cost(network, legs, :distance) >= 0
 }
