@@ -64,20 +64,6 @@ spec fn links(
   }
 }
 
-proof fn is_a_way(
-  network: Network,
-  flows: [Flow],
-  home: Home,
-  junction: Int,
-  way: Length,
-  most: Int,
-) {
-  claim if home.drives(network, flows, junction, way.meters) {
-    home.reaches(network, flows, junction)
-      and (way.meters > most or home.reaches_within(network, flows, junction, most))
-  }
-}
-
 proof fn drives_on(
   network: Network,
   flows: [Flow],
@@ -120,7 +106,6 @@ proof fn reaches_on(
     }
   } by {
     drives_on(network, flows, home, near, far, way.meters, more)
-    is_a_way(network, flows, home, far, Length { meters: way.meters + more }, most + more)
   }
 }
 
@@ -175,28 +160,13 @@ proof fn matched_past_leg(
   spec more = network.blocks[leg.block].meters
   claim home.is_matched(network, before, after, far, meters + more, extra)
 
+  // The old drive goes on along the leg, and so does the new one if it can.
   paths.one_leg(network, before, leg)
   drives_on(network, before, home, near, far, meters, more)
   if before[leg.block] == after[leg.block] {
     paths.one_leg(network, after, leg)
     reaches_on(network, after, home, near, far, meters + extra, more)
-  } else {
-    was_matched(network, before, after, home, extra, far, Length { meters: meters + more })
   }
-}
-
-proof fn was_matched(
-  network: Network,
-  before: [Flow],
-  after: [Flow],
-  home: Home,
-  extra: Int,
-  junction: Int,
-  was: Length,
-) {
-  require home.keeps_up(network, before, after, junction, extra),
-    home.drives(network, before, junction, was.meters)
-  claim home.reaches_within(network, after, junction, was.meters + extra)
 }
 
 proof fn matched_past_legs(
@@ -331,14 +301,7 @@ proof fn matched_by_own_end(
   if home.may_use(before[home.at], is_from)
       and links(network, before, home.trip, end, far, meters - own) {
     paths.staying_put(network, before, :distance, end)
-    prove home.drives(network, before, end, own)
-    if before[home.at] == after[home.at] {
-      paths.staying_put(network, after, :distance, end)
-      prove home.drives(network, after, end, own)
-      is_a_way(network, after, home, end, Length { meters: own }, own + extra)
-    } else {
-      was_matched(network, before, after, home, extra, end, Length { meters: own })
-    }
+    if before[home.at] == after[home.at] { paths.staying_put(network, after, :distance, end) }
 
     matched_past_drive(network, before, after, home, extra, end, far, own, meters - own)
   }
@@ -375,9 +338,7 @@ proof fn shortest_exists(network: Network, flows: [Flow], home: Home, junction: 
   if most >= 0 {
     shortest_exists(network, flows, home, junction, most - 1)
   } else {
-    prove every drive: Drive { total_cost(network, drive.legs, :distance) >= 0 } by {
-      paths.never_negative(network, drive.legs)
-    }
+    prove every drive: Drive { total_cost(network, drive.legs, :distance) >= 0 }
   }
 }
 
@@ -426,10 +387,6 @@ proof fn bounds_every_destination(
     }
   } by {
     home = Home { trip, at, spot }
-    prove every end in ends { home.keeps_up(network, before, after, end, extra) } by {
-      prove grows_at_most(network, before, after, trip, end, at, spot, extra)
-    }
-
     grows_anywhere(network, before, after, home, extra, destination)
   }
 }
@@ -481,10 +438,6 @@ proof fn reaches_by_entrance(
 
   spot = Spot { along: if is_from { 0 } else { block.meters }, is_in_first_half: is_from }
   opposite: Trip = if home.trip == :leaving { :returning } else { :leaving }
-  prove is_on(block, spot)
-  prove any second: Length {
-    can_drive(network, flows, opposite, entrances[0], other, spot, second.meters)
-  }
 
   prove every first: Length {
     every second: Length {
@@ -496,7 +449,6 @@ proof fn reaches_by_entrance(
   } by {
     links_own_end(network, flows, opposite, other, is_from, entrances[0], second.meters)
     drives_on(network, flows, home, entrances[0], end, first.meters, second.meters)
-    is_a_way(network, flows, home, end, Length { meters: first.meters + second.meters }, 0)
   }
 }
 
@@ -509,7 +461,6 @@ pub proof fn entrances_are_enough(network: Network, entrances: [Size], flows: [F
   prove every at, block in network.blocks {
     if block.needs_access() { is_accessible(network, destinations, flows, at) }
   } by {
-    prove is_accessible(network, entrances, flows, at)
     prove every destination in destinations {
       every spot: Spot {
         every trip: Trip {
@@ -522,7 +473,6 @@ pub proof fn entrances_are_enough(network: Network, entrances: [Size], flows: [F
       }
     } by {
       home = Home { trip, at, spot }
-      prove home.reaches(network, flows, entrances[0])
       prove every other, street in network.blocks {
         if street.kind == :residential
             and (street.from == destination or street.to == destination) {

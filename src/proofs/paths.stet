@@ -269,7 +269,6 @@ pub proof fn first_leg(network: Network, flows: [Flow], legs: [Leg], from: Int, 
 
   if legs.size > 1 {
     first_leg(network, flows, legs[..legs.size - 1], from, network.start_of(legs[legs.size - 1]))
-    prove legs[..legs.size - 1][1..] == legs[1..][..legs.size - 2]
   }
 }
 
@@ -332,8 +331,4 @@ pub proof fn joined(
       more_legs(network, flows, from, via, to, first, drive.legs)
     }
   }
-}
-
-pub proof fn never_negative(network: Network, legs: [Leg]) {
-  claim total_cost(network, legs, :distance) >= 0
 }
