@@ -39,9 +39,18 @@ detour may equal the limit. A trip from a home to a spot partway along a block s
 has no limit of its own.
 
 It exits with 0 when it has printed a report, even one with no scheme, with 2 for a mistake in the
-options or the files, and with 3 if its output was lost. On four cores, 180 blocks take 1 to 30
-seconds, and 360 blocks with 12 barriers take up to a minute. With 40 barriers they can take four
-minutes, and nothing is printed until the end.
+options or the files, and with 3 if its output was lost.
+
+Nothing is printed until the end. These times are for grids of streets, on four cores. A tight detour
+limit can make a run longer, and a neighborhood with few entrances is quicker.
+
+| Blocks | Barriers | Time |
+|-|-|-|
+| 180 | up to 12 | up to 10 seconds |
+| 180 | 40 | 15 seconds to 3 minutes |
+| 360 | 12 | 20 to 40 seconds |
+| 360 | 40 | 3 to 8 minutes |
+| 840 | 8 | about 70 seconds |
 
 ## The council's files
 
@@ -110,4 +119,4 @@ These are only tested:
   equally many shortcuts, and that a second run prints the same report.
 - That good schemes are found. The search isn't exhaustive, so a better scheme may exist, even when
   it finds none. On 1,000 small towns it leaves as few shortcuts as trying every scheme does. On
-  grids with one-way streets it has been seen to miss the best scheme.
+  about 1,500 small grids with one-way streets it missed the best scheme 9 times, by 1 to 4 shortcuts.
