@@ -82,7 +82,7 @@ pub fn Network.entrances(self) -> List<Size> {
 
 // The far ends of the trips on which a detour counts: every junction or dead end that a residential
 // block touches. The entrances are among them.
-pub fn Network.destinations(self) -> List<Size> {
+pub spec fn Network.destinations(self) -> List<Size> {
   claim every junction in result { junction < @junctions.size }
   claim every junction in 0..@junctions.size {
     result.has(junction) == any block in @blocks {
