@@ -2,7 +2,10 @@
 
 ## Open questions about the spec
 
-None.
+- May counted drivers take a residential way that exactly ties with the main road? Rule 6 speaks of
+  "whichever fastest ways" they choose, but the ticket also says that none cut through unless their
+  trip is a shortcut, and a tie isn't one. The program takes it that they keep to the main road, so
+  they're in no block's figure.
 
 ## Rules that must always hold
 
@@ -16,11 +19,26 @@ None.
    between those points.
 5. The council is never asked for more barriers than it can afford, for one on a main road, or for
    two on one block.
+6. Whichever fastest ways the counted drivers choose, my residential block carries no more of them
+   than its figure, and a block that isn't listed carries none. No figure rises by more than the
+   limit that was given.
+7. Counts never loosen rules 1 to 5. A shortcut with no vehicles isn't called cured while a path
+   still beats the main road.
 
 ## Other rules
 
-- Each direction of a trip is a shortcut of its own, and all count the same, since there are no
-  traffic counts. A path that only ties with the main road isn't a shortcut.
+- Each direction of a trip is a shortcut of its own. Without counts.csv, all count the same. A path
+  that only ties with the main road isn't a shortcut.
+- A row of counts.csv gives the vehicles a day from one entrance to another, in that direction, and
+  a trip with no row has 0. So a counts.csv with just its header isn't the same as having none.
+- counts.csv is refused for a name that isn't an entrance, a trip that ends where it starts, a trip
+  listed twice or a bad number. One that can't be read, even a broken link, is never taken as absent.
+- All of a trip's vehicles cut through when it's a shortcut, by a fastest way. Otherwise none do.
+- A residential block's through traffic adds up the counts of the shortcuts that use it, in either
+  direction. Where ways tie for fastest, the trip counts in full, once, on every block of any of them.
+- `--max-gain` rules out a scheme in which a residential block, with homes or not, gains more through
+  traffic than that. A gain may equal it. A scheme is judged whole, so it may pass though part of it
+  alone wouldn't. Giving it without counts.csv is a mistake.
 - A shortcut may follow main roads for part of its way.
 - A junction's delay is the same for every turn, and isn't counted where a trip starts or ends.
   Times don't change with traffic, and no turn is banned.
@@ -41,9 +59,14 @@ None.
   its barriers would leave more, or break a rule. A shortcut that it opens is marked as new.
 - Schemes are listed by fewest shortcuts left, then fewest barriers, then least detour for residents.
   One that another beats on one of those and at least matches on the rest only makes up the number.
+- With counts, vehicles left takes the place of shortcuts left in those two rules, and in the search.
+  It adds up the counts of a scheme's shortcuts, new ones included. The gain limit is one of the rules
+  that a barrier may be needed for.
+- With counts, shortcuts are listed by most vehicles, then by most time saved, and those with none
+  are still listed. With no shortcuts today, the report says nothing of vehicles.
 - A junction's name may have " via " in it, so a step of a route means the longest name that fits.
 - A route along a two-way loop keeps it open both ways round.
-- One of the three files is refused if it's a link to somewhere outside their folder.
+- One of the council's files is refused if it's a link to somewhere outside their folder.
 - The search needn't be exhaustive or quick, so long as README.md says what it may miss and how long
   it takes.
 - The same input always gives the same report.
