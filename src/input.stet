@@ -1,6 +1,6 @@
 // Reads the council's CSV files, and says where any mistake in them is.
 import csv
-import ./network { Block, Flow, Junction, Kind, Leg, Meters, Network, Route, Seconds }
+import ./network { Block, Count, Flow, Junction, Kind, Leg, Meters, Network, Route, Seconds }
 
 part proofs/input
 
@@ -30,6 +30,9 @@ StreetRow is csv.Csv
 
 data RouteRow { name: Name, one_way: Answer, junctions: Name }
 RouteRow is csv.Csv
+
+data CountRow { from: Name, to: Name, vehicles: u32 }
+CountRow is csv.Csv
 
 data Place { file: Str, line: Int }
 
@@ -293,4 +296,27 @@ fn legs_between(network: Network, from: Size, to: Size, street: Str?, place: Pla
   }
 
   legs
+}
+
+pub fn read_counts(network: Network, counts_csv: Str) -> List<Count> {
+  entrances = network.entrances()
+  var counts = List<Count>(), trips = Set<(Size, Size)>()
+  for (place, row) in read_rows<CountRow>("counts.csv", counts_csv) {
+    from = entrance_named(network, entrances, row.from, place)
+    to = entrance_named(network, entrances, row.to, place)
+    trip = "the trip from \"{row.from}\" to \"{row.to}\""
+    if from == to { fail place.mistake("{trip} ends where it starts") }
+    if trips.has((from, to)) { fail place.mistake("{trip} is listed twice") }
+    trips.add((from, to))
+    counts.push(Count { from, to, vehicles: row.vehicles })
+  }
+
+  counts
+}
+
+fn entrance_named(network: Network, entrances: [Size], name: Str, place: Place) -> Size {
+  entrances.first_where(entrance => network.junctions[entrance].name == name)
+    else fail place.mistake(
+      "\"{name}\" isn't an entrance, where a residential street meets a main road"
+    )
 }

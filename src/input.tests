@@ -212,3 +212,41 @@ test "a route that's unclear, or can't be driven today, is refused" {
   expect route_complaint("Bus,no,A")
     == "routes.csv: a route needs two or more junctions, as in A > B, on line 2"
 }
+
+// West (0) and East (2) are the entrances. Only main roads touch Lights, and none touches Green.
+fn counts_in(rows: Str) -> List<Count> {
+  network = read_network(
+    "name,delay_seconds\nWest,0\nLights,60\nEast,0\nGreen,0\n",
+    street_header + """
+      High,West,Lights,main,1,1,0,no
+      High,Lights,East,main,1,1,0,no
+      Elm,West,Green,residential,1,1,0,no
+      Elm,Green,East,residential,1,1,0,no
+      """,
+  )
+  read_counts(network, "from,to,vehicles\n{rows}")
+}
+
+test "each direction of a trip has a count of its own" {
+  expect counts_in("") == []
+  expect counts_in(" East , West ,4294967295\nWest,East,0\n")
+    == [Count { from: 2, to: 0, vehicles: 4294967295 }, Count { from: 0, to: 2, vehicles: 0 }]
+}
+
+test "a mistaken count is reported with its file, line and reason" {
+  no_entrance = "isn't an entrance, where a residential street meets a main road"
+  (row, reason) = each(
+    ("Lights,East,1", "\"Lights\" {no_entrance}"),
+    ("West,Green,1", "\"Green\" {no_entrance}"),
+    ("West,Nowhere,0", "\"Nowhere\" {no_entrance}"),
+    ("East,East,0", "the trip from \"East\" to \"East\" ends where it starts"),
+    ("West,East,0", "the trip from \"West\" to \"East\" is listed twice"),
+    ("East,West,-1", "vehicles: must be from 0 to 4294967295"),
+    ("East,West,4294967296", "vehicles: must be from 0 to 4294967295"),
+    ("East,West,1.5", "vehicles: must be a whole number"),
+    ("East,West,", "vehicles: is empty, but must be a whole number"),
+  )
+  expect counts_in("West,East,0\n{row}\n") fails BadInput {
+    message: "counts.csv: {reason}, on line 3",
+  }
+}

@@ -3,6 +3,7 @@ import cli
 import io
 import system
 import ./input
+import ./network { Count, Network }
 import ./proposals
 import ./report
 import ./schemes { Limits }
@@ -13,7 +14,7 @@ type SchemeCount = u32 where it > 0
 
 // Proposes planters and one-way signs that end through traffic on residential streets.
 data Options {
-  folder: cli.File,  // has junctions.csv, streets.csv and routes.csv
+  folder: cli.File,  // has junctions.csv, streets.csv, routes.csv and perhaps counts.csv
   barriers: u32,     // how many planters and signs the council can afford, in all
   // the most extra distance on one trip between a home and any junction or dead end of the
   // residential streets, entrances included
@@ -22,6 +23,11 @@ data Options {
 }
 
 Options is cli.Cli { folder as "FOLDER", max_detour as "--max-detour METERS" }
+
+// A link that leads nowhere exists too, so it's refused and not taken for a folder without counts.
+fn counts_if_given(network: Network, file: Path) -> List<Count>? {
+  if io.exists(file) { input.read_counts(network, io.read_text(file)) } else { none }
+}
 
 fn run(options: Options) -> Text {
   // The report is about the network and routes that were read, and the council's own limits.
@@ -39,7 +45,7 @@ fn run(options: Options) -> Text {
     input.read_network(io.read_text("{folder}/junctions.csv"), io.read_text("{folder}/streets.csv"))
 
   routes = input.read_routes(network, io.read_text("{folder}/routes.csv"))
-  town = Town(network, routes)
+  town = Town(network, routes, counts_if_given(network, "{folder}/counts.csv"))
   limits = Limits { barriers: options.barriers, detour_meters: options.max_detour }
   proposed = proposals.choose(town, limits, search.explore(town, limits), options.schemes)
   report.write(town, limits, proposed)

@@ -578,3 +578,53 @@ test "reports with every kind of line agree with the model" with scenarios {
     }
   })
 }
+
+const no_counts = "from,to,vehicles\n"
+
+// Elm Street passes the first of two slow junctions, and Oak Street passes both.
+fn write_two_lights() {
+  write_file(
+    "town/junctions.csv",
+    "name,delay_seconds\nWest,0\nLights,60\nMiddle,0\nCross,60\nEast,0\n",
+  )
+  write_file(
+    "town/streets.csv",
+    two_lights_streets + "Oak Street,West,East,residential,900,180,30,no\n",
+  )
+  write_file("town/counts.csv", two_lights_counts)
+}
+
+const two_lights_streets = """
+  street,from,to,kind,meters,seconds,homes,one_way
+  High Road,West,Lights,main,200,20,0,no
+  High Road,Lights,Middle,main,200,20,0,no
+  High Road,Middle,Cross,main,200,20,0,no
+  High Road,Cross,East,main,200,20,0,no
+  Elm Street,West,Middle,residential,300,30,20,no
+
+  """
+
+const two_lights_counts =
+  no_counts + "West,Middle,500\nMiddle,West,300\nWest,East,80\nEast,West,40\n"
+
+const one_barrier = "town --barriers 1 --max-detour 1500 --schemes 1"
+
+test "a count to a junction that isn't an entrance is refused" with scenarios {
+  with_tool(() => {
+    write_two_lights()
+    write_file("town/counts.csv", two_lights_counts + "West,Lights,25\n")
+    expect run_command(one_barrier) == refusal(
+      `counts.csv: "Lights" isn't an entrance, where a residential street meets a main road, on line 6`
+    )
+  })
+}
+
+test "counts that are empty, or aren't text, aren't taken as absent" with scenarios {
+  with_tool(() => {
+    write_file("town/counts.csv", "")
+    expect run_command("town {limits}")
+      == refusal("counts.csv: the first line has no column called from")
+    write_file("town/counts.csv", [u8(0xff)])
+    expect run_command("town {limits}") == refusal(`"town/counts.csv": it isn't UTF-8 text`)
+  })
+}

@@ -47,6 +47,11 @@ pub data Leg { block: Size, is_forward: Bool }
 // A bus or emergency route. One that's driven both ways has its legs in both directions.
 pub data Route { name: Text, legs: List<Leg> }
 
+// The vehicles a day that drive from one entrance to another, in that direction.
+pub data Count { from: Size, to: Size, vehicles: u32 }
+
+pub fn Count.trip(self) -> (Size, Size) { (@from, @to) }
+
 pub data Network { junctions: List<Junction>, blocks: List<Block> }
   where every block in blocks { block.from < junctions.size and block.to < junctions.size }
 

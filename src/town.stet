@@ -1,11 +1,12 @@
 // A network that's fit to plan for, with the facts about it that no scheme changes.
 import ./detours { Access, has_access }
-import ./network { Flow, Leg, Network, Route }
+import ./network { Count, Flow, Leg, Network, Route }
 import ./paths { Roadmap, is_least }
 
 pub type Town {
   pub readonly network: Network,
   pub readonly routes: List<Route>,
+  pub readonly counts: List<Count>?,  // none if the council has no traffic counts
   pub readonly entrances: List<Size>,
 
   // The best time between each pair of entrances by main roads alone, by their places in the list.
@@ -86,9 +87,13 @@ fn check_access(network: Network, entrances: [Size]) {
   proof detours.entrances_are_enough(network, entrances, flows)
 }
 
-pub fn Town.new(take network: Network, take routes: List<Route> = []) -> Town {
+pub fn Town.new(
+  take network: Network,
+  take routes: List<Route> = [],
+  take counts: List<Count>? = none,
+) -> Town {
   claim if succeeds {
-    result.network == old network and result.routes == old routes
+    result.network == old network and result.routes == old routes and result.counts == old counts
   }
 
   entrances = network.entrances()
@@ -102,7 +107,7 @@ pub fn Town.new(take network: Network, take routes: List<Route> = []) -> Town {
   }
 
   check_access(network, entrances)
-  Town { network, routes, entrances, main_times }
+  Town { network, routes, counts, entrances, main_times }
 }
 
 pub fn Town.route_along(self, leg: Leg) -> read Route? {

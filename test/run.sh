@@ -33,3 +33,19 @@ if [ -c /dev/full ]; then
   expect_exit 3 sh -c '"$PROGRAM" . --barriers 1 --max-detour 9 > /dev/full'
   expect_text err 'the output is incomplete'
 fi
+
+# A counts.csv that's there but can't be read is never taken as absent.
+mkdir town
+printf 'name,delay_seconds\nA,0\nB,0\n' > town/junctions.csv
+printf 'street,from,to,kind,meters,seconds,homes,one_way\n' > town/streets.csv
+printf 'High,A,B,main,9,9,0,no\nElm,A,B,residential,9,1,1,no\n' >> town/streets.csv
+printf 'name,one_way,junctions\n' > town/routes.csv
+printf 'from,to,vehicles\n' > outside.csv
+expect_exit 0 "$PROGRAM" town --barriers 1 --max-detour 9
+for make_unreadable in mkdir 'ln -s nowhere.csv' 'ln -s counts.csv' 'ln -s ../outside.csv'; do
+  $make_unreadable town/counts.csv
+  expect_exit 2 "$PROGRAM" town --barriers 1 --max-detour 9
+  expect_text err counts.csv
+  [ ! -s out ]
+  rm -r town/counts.csv
+done
