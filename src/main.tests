@@ -628,3 +628,27 @@ test "counts that are empty, or aren't text, aren't taken as absent" with scenar
     expect run_command("town {limits}") == refusal(`"town/counts.csv": it isn't UTF-8 text`)
   })
 }
+
+test "the busiest shortcut comes first, and one with no vehicles is still listed" with scenarios {
+  stdout = """
+    TODAY: 2 shortcuts between the neighborhood's 2 entrances, taken by 1 vehicle a day
+
+      From  To    Shortcut  Main road  Saves  Vehicles  Through
+      East  West      40 s      100 s   60 s         1  Elm Street
+      West  East      40 s      100 s   60 s         0  Elm Street
+
+    """
+  with_tool(() => {
+    write_file("town/counts.csv", no_counts + "East,West,1\n")
+    expect run_command("town {limits}").stdout.starts_with(stdout)
+  })
+}
+
+test "with nothing to cure, counts don't change the report" with scenarios {
+  with_tool(() => {
+    write_file("town/junctions.csv", junctions.replace("Lights,60", "Lights,0"))
+    write_file("town/counts.csv", no_counts + "East,West,500\n")
+    stdout = "TODAY: no path between the neighborhood's 2 entrances beats the main road\n"
+    expect run_command("town {limits}") == CommandResult { stdout }
+  })
+}

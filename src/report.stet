@@ -5,6 +5,7 @@ import ./network { Flow, Leg, Network }
 import ./schemes { Barrier, Limits, Scheme }
 import ./shortcuts { Shortcut, Traced }
 import ./town { Town }
+import ./traffic
 
 const all_cured = "  No path through the neighborhood beats the main road.\n"
 
@@ -45,8 +46,14 @@ fn today_heading(town: Town, today: [Traced]) -> Text {
   if today.is_empty() {
     "TODAY: no path between the neighborhood's {entrances} beats the main road\n"
   } else {
-    "TODAY: {counted(today.size, "shortcut")} between the neighborhood's {entrances}\n"
+    "TODAY: {counted(today.size, "shortcut")} between the neighborhood's {entrances}{taken_by(town, today)}\n"
   }
+}
+
+fn taken_by(town: Town, today: [Traced]) -> Text {
+  if not town.has_counts() { return "" }
+  vehicles = traffic.vehicles(town, today.map(each => each.shortcut))
+  ", taken by {counted(vehicles, "vehicle")} a day"
 }
 
 fn summary(network: Network, limits: Limits, proposed: [Scheme]) -> Text {
@@ -150,22 +157,35 @@ fn describe(network: Network, barrier: Barrier) -> Text {
 fn shortcut_table(town: Town, flows: [Flow], listed: [Remaining]) -> Text {
   proved require are_left(town, flows, listed)
 
-  var rows: List<List<Text>> = [["From", "To", "Shortcut", "Main road", "Saves", "Through"]]
-  for each in listed.sorted_by(
-    each => (-each.traced.shortcut.saving(), each.traced.shortcut.seconds)
-  ) {
+  var header: List<Text> = ["From", "To", "Shortcut", "Main road", "Saves"]
+  if town.has_counts() { header.push("Vehicles") }
+
+  vehicles = town.vehicles_by_trip()
+  busiest_first = listed.sorted_by(each => {
     shortcut = each.traced.shortcut
-    rows.push([
+    (-Int(vehicles.get(shortcut.trip()) else 0), -shortcut.saving(), shortcut.seconds)
+  })
+
+  var rows: List<List<Text>> = [header + ["Through"]]
+  for each in busiest_first {
+    shortcut = each.traced.shortcut
+    var row: List<Text> = [
       town.network.junctions[shortcut.from].name,
       town.network.junctions[shortcut.to].name,
       "{shortcut.seconds} s",
       "{shortcut.main_seconds} s",
       "{shortcut.saving()} s",
-      residential_streets(town.network, each.traced.legs) + remarks(town, each),
-    ])
+    ]
+    if town.has_counts() { row.push("{vehicles.get(shortcut.trip()) else 0}") }
+    row.push(residential_streets(town.network, each.traced.legs) + remarks(town, each))
+    rows.push(row)
   }
 
-  indented_table(rows, [:left, :left, :right, :right, :right])
+  indented_table(rows, List.filled_by(header.size, column => if column < 2 {
+    unicode.Align.left
+  } else {
+    :right
+  }))
 }
 
 fn remarks(town: Town, listed: Remaining) -> Text {

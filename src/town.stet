@@ -110,6 +110,14 @@ pub fn Town.new(
   Town { network, routes, counts, entrances, main_times }
 }
 
+pub fn Town.has_counts(self) -> Bool { @counts is not none }
+
+// A trip that isn't in the map has no vehicles.
+pub fn Town.vehicles_by_trip(self) -> Map<(Size, Size), u32> {
+  counts = @counts else return Map()
+  Map.of(counts, count => (count.trip(), count.vehicles))
+}
+
 pub fn Town.route_along(self, leg: Leg) -> read Route? {
   @routes.first_where(route => route.legs.has(leg))
 }
