@@ -652,3 +652,14 @@ test "with nothing to cure, counts don't change the report" with scenarios {
     expect run_command("town {limits}") == CommandResult { stdout }
   })
 }
+
+test "where no vehicles cut through, there's nothing for a scheme to gain" with scenarios {
+  with_tool(() => {
+    write_file("town/counts.csv", no_counts)
+    stdout = run_command(one_barrier).stdout
+    expect stdout.contains("2 entrances, taken by 0 vehicles a day\n")
+    expect stdout.ends_with(
+      "NO SCHEME was found that leaves less through traffic with at most 1 barrier and no detour over 1500 m\n"
+    )
+  })
+}

@@ -1,5 +1,5 @@
 // A slow and obvious model of the spec, which calls none of the program's functions.
-import ./network { Flow, Network, Route }
+import ./network { Count, Flow, Network, Route }
 
 pub const no_way = 1_000_000_000
 
@@ -57,6 +57,18 @@ pub fn shortcuts(network: Network, flows: [Flow]) -> List<(Size, Size, Int, Int)
   }
 
   found
+}
+
+// The counts of the trips that are shortcuts.
+fn cutting_through(network: Network, counts: [Count], flows: [Flow]) -> List<Count> {
+  found = shortcuts(network, flows)
+  counts.filter(count => found.any(((from, to, _, _)) => from == count.from and to == count.to))
+}
+
+// The vehicles that cut through, or without counts, the number of shortcuts.
+pub fn traffic_left(network: Network, counts: List<Count>?, flows: [Flow]) -> Int {
+  given = counts else return shortcuts(network, flows).size
+  cutting_through(network, given, flows).sum(count => Int(count.vehicles))
 }
 
 // The meters between all points, with a home at every meter of one block. The points are the

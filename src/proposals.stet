@@ -3,13 +3,14 @@ import ./network { Network }
 import ./schemes { Limits, Scheme }
 import ./shortcuts
 import ./town { Town }
+import ./traffic
 
 // The three things that a council trades against each other. Lower is better.
-data Standing { shortcuts: Int, barriers: Int, burden: i128 }
+data Standing { traffic_left: Int, barriers: Int, burden: i128 }
 
 fn Standing.of(network: Network, scheme: Scheme) -> Standing {
   Standing {
-    shortcuts: scheme.shortcuts.size,
+    traffic_left: scheme.traffic_left,
     barriers: scheme.barriers.size,
     burden: scheme.burden(network),
   }
@@ -17,34 +18,33 @@ fn Standing.of(network: Network, scheme: Scheme) -> Standing {
 
 fn Standing.outclasses(self, other: Standing) -> Bool {
   self != other
-    and @shortcuts <= other.shortcuts
+    and @traffic_left <= other.traffic_left
     and @barriers <= other.barriers
     and @burden <= other.burden
 }
 
-// Returns up to `count` schemes, best first. Each leaves fewer shortcuts than there are today. One
-// that another outclasses is only used to make up the number.
+// Returns up to `count` schemes, best first. Each leaves less traffic than there is today. One that
+// another outclasses is only used to make up the number.
 pub fn choose(town: Town, limits: Limits, found: [Scheme], count: Size) -> List<Scheme> {
   proved require every scheme in found { scheme.keeps_rules(town, limits) }
-  spec today = shortcuts.find(town, town.network.flows_today()).size
+  spec today = traffic.amount(town, shortcuts.find(town, town.network.flows_today()))
   claim every scheme in result { scheme.keeps_rules(town, limits) }
-  claim every scheme in result { scheme.shortcuts.size < today }
+  claim every scheme in result { scheme.traffic_left < today }
   claim result.size <= count
-  claim result.is_empty()
-    == (count == 0 or every scheme in found { scheme.shortcuts.size >= today })
-  claim every at in 1..result.size { result[at - 1].shortcuts.size <= result[at].shortcuts.size }
+  claim result.is_empty() == (count == 0 or every scheme in found { scheme.traffic_left >= today })
+  claim every at in 1..result.size { result[at - 1].traffic_left <= result[at].traffic_left }
 
-  shortcuts_today = shortcuts.find(town, town.network.flows_today()).size
+  traffic_today = traffic.amount(town, shortcuts.find(town, town.network.flows_today()))
   var useful = List<Scheme>()
   for done, scheme in found {
     invariant every each in useful {
-      each.keeps_rules(town, limits) and each.shortcuts.size < shortcuts_today
+      each.keeps_rules(town, limits) and each.traffic_left < traffic_today
     }
 
     invariant useful.is_empty()
-      == every each in found[..done] { each.shortcuts.size >= shortcuts_today }
+      == every each in found[..done] { each.traffic_left >= traffic_today }
 
-    if scheme.shortcuts.size >= shortcuts_today { continue }
+    if scheme.traffic_left >= traffic_today { continue }
     trimmed = without_idle_barriers(town, limits, scheme)
     if not useful.any(other => other.barriers == trimmed.barriers) { useful.push(trimmed) }
   }
@@ -62,18 +62,18 @@ pub fn choose(town: Town, limits: Limits, found: [Scheme], count: Size) -> List<
 
 fn rank(network: Network, scheme: Scheme) -> (Int, Int, i128, i128) {
   saving = shortcuts.total_saving(scheme.shortcuts)
-  (scheme.shortcuts.size, scheme.barriers.size, scheme.burden(network), saving)
+  (scheme.traffic_left, scheme.barriers.size, scheme.burden(network), saving)
 }
 
-// A barrier is idle if no more shortcuts would be left without it: at most it moves the traffic.
+// A barrier is idle if the scheme would keep the rules without it, and leave no more traffic.
 fn without_idle_barriers(town: Town, limits: Limits, scheme: Scheme) -> Scheme {
   claim if scheme.keeps_rules(town, limits) { result.keeps_rules(town, limits) }
-  claim result.shortcuts.size <= scheme.shortcuts.size
+  claim result.traffic_left <= scheme.traffic_left
 
   for barrier in scheme.barriers {
     others = scheme.barriers.filter(other => other != barrier)
     smaller = schemes.assess(town, limits, others) catch _ { continue }
-    if smaller.shortcuts.size <= scheme.shortcuts.size {
+    if smaller.traffic_left <= scheme.traffic_left {
       return without_idle_barriers(town, limits, smaller)
     }
   }

@@ -1,4 +1,5 @@
 import ./model
+import ./network { Count }
 import ./samples
 import ./schemes { Barrier, Device }
 import ./search
@@ -21,6 +22,30 @@ test "an idle barrier is taken out" {
   town = Town(samples.two_streets(oak_seconds: 100))
   expect chosen(town, [[on_elm(:planter), on_oak(:planter)], [on_elm(:planter)]], 3)
     == [[on_elm(:planter)]]
+}
+
+test "with counts, a scheme that only cures an empty shortcut isn't proposed" {
+  town = Town(samples.two_streets(oak_seconds: 50), counts: [Count { from: 0, to: 2, vehicles: 9 }])
+  expect chosen(town, [[on_elm(:sign_forward), on_oak(:sign_forward)]], 3) == []
+  expect chosen(town, [[on_elm(:planter), on_oak(:sign_backward)]], 3)
+    == [[on_elm(:planter), on_oak(:sign_backward)]]
+}
+
+test "with counts, a scheme may swap a shortcut for a quieter one, but not for one as busy" {
+  network = samples.from_rows(
+    "West,0\nLights,60\nEast,0",
+    """
+      High Road,West,Lights,main,200,20,0,no
+      High Road,Lights,East,main,200,20,0,no
+      Elm Street,West,East,residential,260,40,10,yes
+      """,
+  )
+  (westward, is_proposed) = each((u32(8), true), (u32(9), false))
+  town = Town(network, counts: [
+    Count { from: 0, to: 2, vehicles: 9 },
+    Count { from: 2, to: 0, vehicles: westward },
+  ])
+  expect chosen(town, [[on_elm(:sign_backward)]], 3).size == if is_proposed { 1 } else { 0 }
 }
 
 test "a cheaper scheme is offered ahead of an outclassed one" {
@@ -49,30 +74,31 @@ test "by the model, every proposal is lawful, cures something and needs all its 
   budget: u8,
   detour: u8,
 ) {
-  town = samples.tangled_town(seed)
+  town = if each(false, true) { samples.counted_town(seed) } else { samples.tangled_town(seed) }
   network = town.network
   asked = Limits { barriers: budget % 5, detour_meters: 4 + detour % 20 }
   found = search.explore(town, asked)
   proposed = choose(town, asked, found, 3)
-  today = model.shortcuts(network, network.flows_today()).size
-  fewest = found.map(scheme => scheme.shortcuts.size).min() else panic("no barriers is lawful")
-  expect if proposed.is_empty() { fewest == today } else { proposed[0].shortcuts.size <= fewest }
+  today = model.traffic_left(network, town.counts, network.flows_today())
+  fewest = found.map(scheme => scheme.traffic_left).min() else panic("no barriers is lawful")
+  expect if proposed.is_empty() { fewest == today } else { proposed[0].traffic_left <= fewest }
   for scheme in proposed {
     flows = schemes.flows_with(network, scheme.barriers)
-    left = model.shortcuts(network, flows).size
+    left = model.traffic_left(network, town.counts, flows)
     expect scheme.barriers.size <= asked.barriers and left < today
     expect model.is_lawful(network, town.routes, flows, asked.detour_meters)
     for barrier in scheme.barriers {
       var without = copy flows
       without[barrier.block] = network.blocks[barrier.block].flow
-      expect model.shortcuts(network, without).size > left
+      expect model.traffic_left(network, town.counts, without) > left
         or not model.is_lawful(network, town.routes, without, asked.detour_meters)
     }
   }
 }
 
-// The shortcuts left, the barriers, and the meters of all homes' detours.
-fn model_standing(network: Network, scheme: Scheme) -> (Int, Int, Int) {
+// The traffic left, the barriers, and the meters of all homes' detours.
+fn model_standing(town: Town, scheme: Scheme) -> (Int, Int, Int) {
+  network = town.network
   flows = schemes.flows_with(network, scheme.barriers)
   var meters = 0
   for at, block in network.blocks {
@@ -81,16 +107,21 @@ fn model_standing(network: Network, scheme: Scheme) -> (Int, Int, Int) {
     meters += block.homes * (leaving + returning)
   }
 
-  (model.shortcuts(network, flows).size, scheme.barriers.size, meters)
+  (model.traffic_left(network, town.counts, flows), scheme.barriers.size, meters)
 }
 
 test "schemes are listed best first, and an outclassed one only makes up the number" {
   set_time_limit(120s)
+  has_counts = each(false, true)
   for seed in 0..200 {
-    town = samples.tangled_town(u64(seed))
+    town = if has_counts {
+      samples.counted_town(u64(seed))
+    } else {
+      samples.tangled_town(u64(seed))
+    }
+
     found = search.explore(town, limits)
-    every_one =
-      choose(town, limits, found, found.size).map(each => model_standing(town.network, each))
+    every_one = choose(town, limits, found, found.size).map(each => model_standing(town, each))
     expect every_one.is_sorted()
 
     is_outclassed =
@@ -101,7 +132,7 @@ test "schemes are listed best first, and an outclassed one only makes up the num
     }
 
     for count in 1..4 {
-      few = choose(town, limits, found, count).map(each => model_standing(town.network, each))
+      few = choose(town, limits, found, count).map(each => model_standing(town, each))
       expect (seed, few) == (seed, (preferred + others).first_items(count).sorted())
     }
   }

@@ -19,7 +19,7 @@ pub fn write(town: Town, limits: Limits, proposed: [Scheme]) -> Text {
   var sections: List<Text> = [
     today_heading(town, today),
     shortcut_table(town, flows, today.map(traced => Remaining { traced, outcome: :unchanged })),
-    summary(town.network, limits, proposed),
+    summary(town, limits, proposed),
   ]
 
   for at, scheme in proposed {
@@ -56,29 +56,34 @@ fn taken_by(town: Town, today: [Traced]) -> Text {
   ", taken by {counted(vehicles, "vehicle")} a day"
 }
 
-fn summary(network: Network, limits: Limits, proposed: [Scheme]) -> Text {
+fn summary(town: Town, limits: Limits, proposed: [Scheme]) -> Text {
   terms =
     "at most {counted(limits.barriers, "barrier")} and no detour over {limits.detour_meters} m"
   if proposed.is_empty() {
-    return "NO SCHEME was found that leaves fewer shortcuts with {terms}\n"
+    aim = if town.has_counts() { "less through traffic" } else { "fewer shortcuts" }
+    return "NO SCHEME was found that leaves {aim} with {terms}\n"
   }
 
-  var rows: List<List<Text>> = [
-    ["Scheme", "Planters", "Signs", "Shortcuts left", "Longest detour", "Average detour"],
-  ]
+  var header: List<Text> = ["Scheme", "Planters", "Signs", "Shortcuts left"]
+  if town.has_counts() { header.append(["Vehicles left"]) }
+  header.append(["Longest detour", "Average detour"])
+
+  var rows: List<List<Text>> = [header]
   for at, scheme in proposed {
     planters = scheme.barriers.count(barrier => barrier.device == :planter)
-    rows.push([
+    var row: List<Text> = [
       "{at + 1}",
       "{planters}",
       "{scheme.barriers.size - planters}",
       "{scheme.shortcuts.size}",
-      extra_meters(scheme.detours.map(each => each.detour.longest()).max() else 0),
-      extra_meters(average_detour(network, scheme)),
-    ])
+    ]
+    if town.has_counts() { row.push("{scheme.traffic_left}") }
+    row.push(extra_meters(scheme.detours.map(each => each.detour.longest()).max() else 0))
+    row.push(extra_meters(average_detour(town.network, scheme)))
+    rows.push(row)
   }
 
-  "SCHEMES with {terms}\n\n" + indented_table(rows, [:left, :right, :right, :right, :right, :right])
+  "SCHEMES with {terms}\n\n" + indented_table(rows, left_then_right(1, header.size))
 }
 
 // Each home counts its block's two figures. It's rounded up, so "none" means that nobody has one.
@@ -181,11 +186,7 @@ fn shortcut_table(town: Town, flows: [Flow], listed: [Remaining]) -> Text {
     rows.push(row)
   }
 
-  indented_table(rows, List.filled_by(header.size, column => if column < 2 {
-    unicode.Align.left
-  } else {
-    :right
-  }))
+  indented_table(rows, left_then_right(2, header.size))
 }
 
 fn remarks(town: Town, listed: Remaining) -> Text {
@@ -233,6 +234,11 @@ fn extra_meters(meters: Int) -> Text {
 fn counted(count: Int, noun: Str) -> Text { count.with_noun(noun, "{noun}s") }
 
 fn indented(lines: [Text]) -> Text { lines.map(line => "  {line}\n").join("") }
+
+// Names go on the left of their columns, and the figures after them on the right.
+fn left_then_right(names: Int, columns: Size) -> List<unicode.Align> {
+  List.filled_by(columns, column => if column < names { unicode.Align.left } else { :right })
+}
 
 fn indented_table(rows: [List<Text>], alignments: [unicode.Align]) -> Text {
   indented(unicode.format_table(rows, alignments).lines().map(line => "{line}"))

@@ -1,7 +1,8 @@
 // Networks for the tests.
 import random
 import ./input
-import ./network { Block, Flow, Junction, Kind, Leg, Network, Route }
+import ./model
+import ./network { Block, Count, Flow, Junction, Kind, Leg, Network, Route }
 import ./town { Town }
 
 // A ring of main road with a tangle of residential streets, which may be one-way, run side by side
@@ -90,6 +91,26 @@ pub fn tangled_town(seed: u64) -> Town {
   }
 
   Town(network, [Route { name: "Bus", legs }])
+}
+
+// Small counts, some of them 0, for about two in three of the trips between entrances.
+pub fn random_counts(network: Network, seed: u64) -> List<Count> {
+  var rng = random.new(seed ^ 0x5555), counts = List<Count>()
+  entrances = model.entrances(network)
+  for from in entrances {
+    for to in entrances {
+      if from == to or rng.below(3) == 0 { continue }
+      counts.push(Count { from, to, vehicles: u32(rng.below(4) * (1 + rng.below(4))) })
+    }
+  }
+
+  rng.shuffle(edit counts)
+  counts
+}
+
+pub fn counted_town(seed: u64) -> Town {
+  town = tangled_town(seed)
+  Town(town.network, town.routes, random_counts(town.network, seed))
 }
 
 // Side-by-side streets of four equal blocks from West (0) to East (2), with lanes between them.

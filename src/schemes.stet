@@ -5,6 +5,7 @@ import ./network { Flow, Network }
 import ./paths
 import ./shortcuts { Shortcut }
 import ./town { Town }
+import ./traffic
 
 pub data Limits { barriers: Size, detour_meters: Size }
 
@@ -21,6 +22,7 @@ pub data BlockDetour { block: Size, detour: Detour }
 pub type Scheme {
   pub readonly barriers: List<Barrier>,
   pub readonly shortcuts: List<Shortcut>,   // those that remain
+  pub readonly traffic_left: Int,           // their vehicles, or without counts, their number
   pub readonly detours: List<BlockDetour>,  // for each block that has homes
 }
 
@@ -124,7 +126,13 @@ pub fn assess(town: Town, limits: Limits, take barriers: List<Barrier>) -> Schem
   flows = flows_with(town.network, barriers)
   if not keeps_routes_open(town, flows) { fail Refusal.closes_route }
   block_detours = bearable_detours(town, flows, limits.detour_meters)
-  Scheme { barriers, shortcuts: shortcuts.find(town, flows), detours: block_detours }
+  left = shortcuts.find(town, flows)
+  Scheme {
+    barriers,
+    traffic_left: traffic.amount(town, left),
+    shortcuts: left,
+    detours: block_detours,
+  }
 }
 
 fn keeps_routes_open(town: Town, flows: [Flow]) -> Bool {

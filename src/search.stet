@@ -7,6 +7,7 @@ import ./network { Flow, Leg, Network }
 import ./schemes { Barrier, Device, Limits, Scheme }
 import ./shortcuts { Shortcut, Traced }
 import ./town { Town }
+import ./traffic
 
 const shortlist_size = 16
 
@@ -15,14 +16,20 @@ type Plan = List<Barrier>
 
 // Cures are what count, but the time that drivers save often falls well before a cure shows. So
 // schemes are ranked both ways.
-type Goal = fewest_shortcuts | least_saving
+type Goal = least_traffic | least_saving
+
+// What a plan's remaining shortcuts add up to.
+data Totals { traffic: Int, saving: i128 }
+
+fn Totals.of(town: Town, found: [Shortcut]) -> Totals {
+  Totals { traffic: traffic.amount(town, found), saving: traffic.time_saved(town, found) }
+}
 
 // Lower is better.
-fn Goal.score(self, found: [Shortcut]) -> (i128, i128) {
-  saving = shortcuts.total_saving(found)
+fn Goal.score(self, totals: Totals) -> (i128, i128) {
   match self {
-    :fewest_shortcuts => (found.size, saving)
-    :least_saving => (saving, found.size)
+    :least_traffic => (totals.traffic, totals.saving)
+    :least_saving => (totals.saving, totals.traffic)
   }
 }
 
@@ -31,18 +38,18 @@ data Entry { plan: Plan, score: (i128, i128), burden: i128 }
 // The best lawful plans so far, best first, for each number of barriers and each goal.
 type Shortlists { lists: Map<(Size, Goal), List<Entry>> = Map() }
 
-fn Shortlists.has_room_for(self, size: Size, found: [Shortcut]) -> Bool {
+fn Shortlists.has_room_for(self, size: Size, totals: Totals) -> Bool {
   Goal.all.any(goal => {
     entries = @lists.get((size, goal)) else return true
-    entries.size < shortlist_size or goal.score(found) <= entries[shortlist_size - 1].score
+    entries.size < shortlist_size or goal.score(totals) <= entries[shortlist_size - 1].score
   })
 }
 
-fn Shortlists.offer(edit self, network: Network, scheme: Scheme) {
-  burden = scheme.burden(network)
+fn Shortlists.offer(edit self, town: Town, scheme: Scheme) {
+  (totals, burden) = (Totals.of(town, scheme.shortcuts), scheme.burden(town.network))
   for goal in Goal.all {
     edit entries = @lists.get_or_insert((scheme.barriers.size, goal), [])
-    entries.push(Entry { plan: scheme.barriers, score: goal.score(scheme.shortcuts), burden })
+    entries.push(Entry { plan: scheme.barriers, score: goal.score(totals), burden })
     entries.sort_by(entry => (entry.score, entry.burden))
     entries.truncate(shortlist_size)
   }
@@ -62,7 +69,7 @@ pub fn explore(town: Town, limits: Limits) -> List<Scheme> {
     plans.retain(plan => not tried.has(plan))
     tried.extend(plans)
     for scheme in parallel.map(plans, plan => try_plan(town, limits, shortlists, plan)) {
-      if scheme is some(lawful) { shortlists.offer(town.network, lawful) }
+      if scheme is some(lawful) { shortlists.offer(town, lawful) }
     }
 
     // Smaller plans go first, so that a shortlist has settled before it's explored.
@@ -80,7 +87,7 @@ pub fn explore(town: Town, limits: Limits) -> List<Scheme> {
 // Working out the detours costs the most, so that's left until a plan looks good enough to keep.
 fn try_plan(town: Town, limits: Limits, shortlists: Shortlists, plan: Plan) -> Scheme? {
   found = shortcuts.find(town, schemes.flows_with(town.network, plan))
-  if not shortlists.has_room_for(plan.size, found) { return none }
+  if not shortlists.has_room_for(plan.size, Totals.of(town, found)) { return none }
   schemes.assess(town, limits, plan) catch _ { none }
 }
 

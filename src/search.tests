@@ -1,8 +1,8 @@
 import ./samples
 
-// The fewest shortcuts that any lawful scheme leaves, by trying every barrier on every block.
+// The least traffic that any lawful scheme leaves, by trying every barrier on every block.
 fn fewest_possible(town: Town, limits: Limits, plan: Plan = [], first_block: Int = 0) -> Int {
-  var fewest = schemes.assess(town, limits, plan).shortcuts.size catch _ { Int.max_value() }
+  var fewest = schemes.assess(town, limits, plan).traffic_left catch _ { Int.max_value() }
   if plan.size == limits.barriers { return fewest }
   for block in first_block..town.network.blocks.size {
     if town.network.blocks[block].kind == :main { continue }
@@ -16,8 +16,7 @@ fn fewest_possible(town: Town, limits: Limits, plan: Plan = [], first_block: Int
 }
 
 fn fewest_found(town: Town, limits: Limits) -> Int {
-  explore(town, limits).map(scheme => scheme.shortcuts.size).min()
-    else panic("no barriers is lawful")
+  explore(town, limits).map(scheme => scheme.traffic_left).min() else panic("no barriers is lawful")
 }
 
 test "it follows the traffic to the next street" {
@@ -43,6 +42,15 @@ test "in small towns it does as well as trying everything" {
   set_time_limit(120s)
   for seed in 0..1000 {
     town = samples.tangled_town(u64(seed))
+    limits = Limits { barriers: 1 + seed % 3, detour_meters: 4 + seed % 17 }
+    expect (seed, fewest_found(town, limits)) == (seed, fewest_possible(town, limits))
+  }
+}
+
+test "with counts, it leaves as few vehicles in small towns as trying everything" {
+  set_time_limit(120s)
+  for seed in 0..1000 {
+    town = samples.counted_town(u64(seed))
     limits = Limits { barriers: 1 + seed % 3, detour_meters: 4 + seed % 17 }
     expect (seed, fewest_found(town, limits)) == (seed, fewest_possible(town, limits))
   }
