@@ -71,6 +71,59 @@ pub fn traffic_left(network: Network, counts: List<Count>?, flows: [Flow]) -> In
   cutting_through(network, given, flows).sum(count => Int(count.vehicles))
 }
 
+// The blocks of each way that gets from one junction to another in just this time.
+fn ways_taking(
+  network: Network,
+  flows: [Flow],
+  from: Int,
+  to: Int,
+  seconds: Int,
+) -> List<List<Int>> {
+  var ways = List<List<Int>>()
+  for at, block in network.blocks {
+    var ends = List<Int>()
+    if block.from == from and flows[at] is :two_way | :forward { ends.push(block.to) }
+    if block.to == from and flows[at] is :two_way | :backward { ends.push(block.from) }
+    for end in ends {
+      left = seconds - block.seconds
+      if end == to and left == 0 { ways.push([at]) }
+      if left <= 0 { continue }
+      for rest in ways_taking(network, flows, end, to, left - network.junctions[end].delay) {
+        ways.push([at] + rest)
+      }
+    }
+  }
+
+  ways
+}
+
+// Each residential block's through traffic, by listing every fastest way. A main road has none.
+pub fn through_traffic(network: Network, counts: [Count], flows: [Flow]) -> List<Int> {
+  times = travel_times(network, flows)
+  var totals = List.filled(network.blocks.size, 0)
+  for count in cutting_through(network, counts, flows) {
+    ways = ways_taking(network, flows, count.from, count.to, times[count.from][count.to])
+    for at, block in network.blocks {
+      if block.kind == :residential and ways.any(way => way.has(at)) {
+        totals[at] += count.vehicles
+      }
+    }
+  }
+
+  totals
+}
+
+// The most that any block gains, or 0.
+pub fn largest_gain(network: Network, counts: [Count], flows: [Flow]) -> Int {
+  today = through_traffic(network, counts, network.blocks.map(block => block.flow))
+  var largest = 0
+  for at, after in through_traffic(network, counts, flows) {
+    largest = max(largest, after - today[at])
+  }
+
+  largest
+}
+
 // The meters between all points, with a home at every meter of one block. The points are the
 // junctions, and then those homes in order. There's a home on each side of the block's middle.
 fn distances_with_homes(network: Network, flows: [Flow], home_block: Int) -> List<List<Int>> {

@@ -5,7 +5,7 @@ import ./network { Flow, Leg, Network }
 import ./schemes { Barrier, Limits, Scheme }
 import ./shortcuts { Shortcut, Traced }
 import ./town { Town }
-import ./traffic
+import ./traffic { Change }
 
 const all_cured = "  No path through the neighborhood beats the main road.\n"
 
@@ -53,7 +53,7 @@ fn today_heading(town: Town, today: [Traced]) -> Text {
 fn taken_by(town: Town, today: [Traced]) -> Text {
   if not town.has_counts() { return "" }
   vehicles = traffic.vehicles(town, today.map(each => each.shortcut))
-  ", taken by {counted(vehicles, "vehicle")} a day"
+  ", taken by {vehicle_count(vehicles)} a day"
 }
 
 fn summary(town: Town, limits: Limits, proposed: [Scheme]) -> Text {
@@ -65,7 +65,7 @@ fn summary(town: Town, limits: Limits, proposed: [Scheme]) -> Text {
   }
 
   var header: List<Text> = ["Scheme", "Planters", "Signs", "Shortcuts left"]
-  if town.has_counts() { header.append(["Vehicles left"]) }
+  if town.has_counts() { header.append(["Vehicles left", "Largest gain"]) }
   header.append(["Longest detour", "Average detour"])
 
   var rows: List<List<Text>> = [header]
@@ -77,7 +77,11 @@ fn summary(town: Town, limits: Limits, proposed: [Scheme]) -> Text {
       "{scheme.barriers.size - planters}",
       "{scheme.shortcuts.size}",
     ]
-    if town.has_counts() { row.push("{scheme.traffic_left}") }
+    if town.has_counts() {
+      gain = traffic.largest_gain(scheme.traffic_changes(town))
+      row.append(["{scheme.traffic_left}", if gain == 0 { "none" } else { "{gain}" }])
+    }
+
     row.push(extra_meters(scheme.detours.map(each => each.detour.longest()).max() else 0))
     row.push(extra_meters(average_detour(town.network, scheme)))
     rows.push(row)
@@ -110,10 +114,15 @@ fn scheme_sections(town: Town, today: [Traced], number: Int, scheme: Scheme) -> 
     what_remains(town, flows, left),
   ]
 
-  newly_used = displacement.newly_used_blocks(town, today, left)
-  if not newly_used.is_empty() {
+  if town.has_counts() {
+    changes = scheme.traffic_changes(town)
+    sections.push("  Through traffic, in vehicles a day:\n" + traffic_table(network, changes))
+  } else {
+    newly_used = displacement.newly_used_blocks(town, today, left)
     names = newly_used.map(block => network.block_name(network.blocks[block]))
-    sections.push("  Through traffic would move to:\n" + indented(names))
+    if not names.is_empty() {
+      sections.push("  Through traffic would move to:\n" + indented(names))
+    }
   }
 
   if not scheme.detours.is_empty() {
@@ -212,6 +221,21 @@ fn residential_streets(network: Network, legs: [Leg]) -> Text {
   names.join(", ")
 }
 
+fn traffic_table(network: Network, changes: [Change]) -> Text {
+  var rows: List<List<Text>> = [["Block", "Today", "After", "Change"]]
+  for change in changes {
+    gain = change.gain()
+    rows.push([
+      network.block_name(network.blocks[change.block]),
+      "{change.today}",
+      "{change.after}",
+      if gain == 0 { "none" } else if gain > 0 { "+{gain}" } else { "{gain}" },
+    ])
+  }
+
+  indented_table(rows, [:left, :right, :right, :right])
+}
+
 fn detour_table(network: Network, scheme: Scheme) -> Text {
   var rows: List<List<Text>> = [["Block", "Homes", "Leaving", "Returning"]]
   for each in scheme.detours {
@@ -232,6 +256,11 @@ fn extra_meters(meters: Int) -> Text {
 }
 
 fn counted(count: Int, noun: Str) -> Text { count.with_noun(noun, "{noun}s") }
+
+// Unlike `counted`, it writes 2140 as the tables do, with no comma.
+fn vehicle_count(count: Int) -> Text {
+  if count == 1 { "1 vehicle" } else { "{count} vehicles" }
+}
 
 fn indented(lines: [Text]) -> Text { lines.map(line => "  {line}\n").join("") }
 

@@ -5,7 +5,7 @@ import ./network { Flow, Network }
 import ./paths
 import ./shortcuts { Shortcut }
 import ./town { Town }
-import ./traffic
+import ./traffic { Change }
 
 pub data Limits { barriers: Size, detour_meters: Size }
 
@@ -176,4 +176,9 @@ pub fn Scheme.burden(self, network: Network) -> i128 {
   @detours.sum(each => {
     i128(network.blocks[each.block].homes) * (each.detour.leaving + each.detour.returning)
   })
+}
+
+pub fn Scheme.traffic_changes(self, town: Town) -> List<Change> {
+  after = traffic.by_block(town, flows_with(town.network, @barriers), @shortcuts)
+  traffic.changes(town.network, traffic.by_block_today(town), after)
 }
