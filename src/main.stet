@@ -19,10 +19,15 @@ data Options {
   // the most extra distance on one trip between a home and any junction or dead end of the
   // residential streets, entrances included
   max_detour: u32,
+  // the most through traffic that any residential block may gain, in vehicles a day. It needs
+  // counts.csv, with the columns from, to and vehicles
+  max_gain: Size?,
   schemes: SchemeCount = 3,  // how many schemes to propose
 }
 
-Options is cli.Cli { folder as "FOLDER", max_detour as "--max-detour METERS" }
+Options is cli.Cli {
+  folder as "FOLDER", max_detour as "--max-detour METERS", max_gain as "--max-gain VEHICLES"
+}
 
 // A link that leads nowhere exists too, so it's refused and not taken for a folder without counts.
 fn counts_if_given(network: Network, file: Path) -> List<Count>? {
@@ -38,6 +43,7 @@ fn run(options: Options) -> Text {
       })
       and kept.barriers == options.barriers
       and kept.detour_meters == options.max_detour
+      and kept.gain_vehicles == options.max_gain
   }
 
   folder = options.folder.path()
@@ -45,8 +51,18 @@ fn run(options: Options) -> Text {
     input.read_network(io.read_text("{folder}/junctions.csv"), io.read_text("{folder}/streets.csv"))
 
   routes = input.read_routes(network, io.read_text("{folder}/routes.csv"))
-  town = Town(network, routes, counts_if_given(network, "{folder}/counts.csv"))
-  limits = Limits { barriers: options.barriers, detour_meters: options.max_detour }
+  counts = counts_if_given(network, "{folder}/counts.csv")
+  if options.max_gain is not none and counts is none {
+    fail input.BadInput { message: "--max-gain needs counts.csv, and the folder has none" }
+  }
+
+  town = Town(network, routes, counts)
+  limits = Limits {
+    barriers: options.barriers,
+    detour_meters: options.max_detour,
+    gain_vehicles: options.max_gain,
+  }
+
   proposed = proposals.choose(town, limits, search.explore(town, limits), options.schemes)
   report.write(town, limits, proposed)
 }

@@ -124,6 +124,16 @@ pub fn largest_gain(network: Network, counts: [Count], flows: [Flow]) -> Int {
   largest
 }
 
+pub fn keeps_gain_limit(
+  network: Network,
+  counts: List<Count>?,
+  flows: [Flow],
+  limit: Size?,
+) -> Bool {
+  most = limit else return true
+  largest_gain(network, counts else panic("a gain limit needs counts"), flows) <= most
+}
+
 // The meters between all points, with a home at every meter of one block. The points are the
 // junctions, and then those homes in order. There's a home on each side of the block's middle.
 fn distances_with_homes(network: Network, flows: [Flow], home_block: Int) -> List<List<Int>> {

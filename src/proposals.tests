@@ -73,10 +73,16 @@ test "by the model, every proposal is lawful, cures something and needs all its 
   seed: u64,
   budget: u8,
   detour: u8,
+  gain: u8?,
 ) {
   town = if each(false, true) { samples.counted_town(seed) } else { samples.tangled_town(seed) }
   network = town.network
-  asked = Limits { barriers: budget % 5, detour_meters: 4 + detour % 20 }
+  asked = Limits {
+    barriers: budget % 5,
+    detour_meters: 4 + detour % 20,
+    gain_vehicles: if town.has_counts() and gain is some(most) { most % 8 } else { none },
+  }
+
   found = search.explore(town, asked)
   proposed = choose(town, asked, found, 3)
   today = model.traffic_left(network, town.counts, network.flows_today())
@@ -87,11 +93,13 @@ test "by the model, every proposal is lawful, cures something and needs all its 
     left = model.traffic_left(network, town.counts, flows)
     expect scheme.barriers.size <= asked.barriers and left < today
     expect model.is_lawful(network, town.routes, flows, asked.detour_meters)
+    expect model.keeps_gain_limit(network, town.counts, flows, asked.gain_vehicles)
     for barrier in scheme.barriers {
       var without = copy flows
       without[barrier.block] = network.blocks[barrier.block].flow
       expect model.traffic_left(network, town.counts, without) > left
         or not model.is_lawful(network, town.routes, without, asked.detour_meters)
+        or not model.keeps_gain_limit(network, town.counts, without, asked.gain_vehicles)
     }
   }
 }

@@ -57,8 +57,7 @@ fn taken_by(town: Town, today: [Traced]) -> Text {
 }
 
 fn summary(town: Town, limits: Limits, proposed: [Scheme]) -> Text {
-  terms =
-    "at most {counted(limits.barriers, "barrier")} and no detour over {limits.detour_meters} m"
+  terms = describe_limits(limits)
   if proposed.is_empty() {
     aim = if town.has_counts() { "less through traffic" } else { "fewer shortcuts" }
     return "NO SCHEME was found that leaves {aim} with {terms}\n"
@@ -88,6 +87,13 @@ fn summary(town: Town, limits: Limits, proposed: [Scheme]) -> Text {
   }
 
   "SCHEMES with {terms}\n\n" + indented_table(rows, left_then_right(1, header.size))
+}
+
+fn describe_limits(limits: Limits) -> Text {
+  barriers = "at most {counted(limits.barriers, "barrier")}"
+  detour = "no detour over {limits.detour_meters} m"
+  gain = limits.gain_vehicles else return "{barriers} and {detour}"
+  "{barriers}, {detour} and no block gaining over {vehicle_count(gain)}"
 }
 
 // Each home counts its block's two figures. It's rounded up, so "none" means that nobody has one.

@@ -7,7 +7,8 @@ import ./shortcuts { Shortcut }
 import ./town { Town }
 import ./traffic { Change }
 
-pub data Limits { barriers: Size, detour_meters: Size }
+// `gain_vehicles` is the most through traffic that a residential block may gain, if that's limited.
+pub data Limits { barriers: Size, detour_meters: Size, gain_vehicles: Size? = none }
 
 pub table Device | flow: Flow {
   planter        | :closed
@@ -33,6 +34,7 @@ pub type Refusal =
   | closes_route
   | cuts_off_block
   | detour_too_long
+  | gain_too_large
 
 // Every spot on the block can be driven to and from every destination, within this detour.
 pub spec fn is_served(town: Town, flows: [Flow], at: Size, detour: Detour) -> Bool {
@@ -127,6 +129,11 @@ pub fn assess(town: Town, limits: Limits, take barriers: List<Barrier>) -> Schem
   if not keeps_routes_open(town, flows) { fail Refusal.closes_route }
   block_detours = bearable_detours(town, flows, limits.detour_meters)
   left = shortcuts.find(town, flows)
+  if limits.gain_vehicles is some(limit)
+      and traffic.largest_gain(traffic.changes_under(town, flows, left)) > limit {
+    fail Refusal.gain_too_large
+  }
+
   Scheme {
     barriers,
     traffic_left: traffic.amount(town, left),
@@ -179,6 +186,5 @@ pub fn Scheme.burden(self, network: Network) -> i128 {
 }
 
 pub fn Scheme.traffic_changes(self, town: Town) -> List<Change> {
-  after = traffic.by_block(town, flows_with(town.network, @barriers), @shortcuts)
-  traffic.changes(town.network, traffic.by_block_today(town), after)
+  traffic.changes_under(town, flows_with(town.network, @barriers), @shortcuts)
 }

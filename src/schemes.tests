@@ -1,13 +1,13 @@
 import random
 import ./model
-import ./network { Leg, Route }
+import ./network { Count, Leg, Route }
 import ./samples
 
 const generous = Limits { barriers: 9, detour_meters: 9999 }
 const planter_on_elm = Barrier { block: 2, device: :planter }
 
 test "accepts just the schemes that the model does" (seed: u64, choices: u64) {
-  town = samples.tangled_town(seed)
+  town = if each(false, true) { samples.counted_town(seed) } else { samples.tangled_town(seed) }
   var rng = random.new(choices), barriers = List<Barrier>(), flows = town.network.flows_today()
   for at, block in town.network.blocks {
     if block.kind == :main or rng.below(4) > 0 { continue }
@@ -16,9 +16,15 @@ test "accepts just the schemes that the model does" (seed: u64, choices: u64) {
     flows[at] = [Flow.closed, Flow.forward, Flow.backward][choice]
   }
 
-  limits = Limits { barriers: rng.below(4), detour_meters: rng.below(20) }
+  limits = Limits {
+    barriers: rng.below(4),
+    detour_meters: rng.below(20),
+    gain_vehicles: if town.has_counts() and rng.below(3) > 0 { rng.below(6) } else { none },
+  }
+
   is_lawful = barriers.size <= limits.barriers
     and model.is_lawful(town.network, town.routes, flows, limits.detour_meters)
+    and model.keeps_gain_limit(town.network, town.counts, flows, limits.gain_vehicles)
   scheme = assess(town, limits, barriers) catch _ {
     expect not is_lawful
     return
@@ -36,6 +42,29 @@ test "a detour may equal the limit, but not exceed it" {
   expect assess(town, Limits { barriers: 1, detour_meters: 299 }, [
     planter_on_elm,
   ]) fails :detour_too_long
+}
+
+test "a block with no homes may gain the limit, but no more" {
+  town = Town(
+    samples.from_rows(
+      "West,0\nLights,60\nEast,0",
+      """
+        High Road,West,Lights,main,200,20,0,no
+        High Road,Lights,East,main,200,20,0,no
+        Elm Street,West,East,residential,260,40,10,no
+        Oak Street,West,East,residential,300,50,0,no
+        """,
+    ),
+    counts: [Count { from: 0, to: 2, vehicles: 30 }, Count { from: 2, to: 0, vehicles: 5 }],
+  )
+  expect assess(town, Limits { ..generous, gain_vehicles: 35 }, [planter_on_elm]).traffic_left == 35
+  expect assess(town, Limits { ..generous, gain_vehicles: 34 }, [
+    planter_on_elm,
+  ]) fails :gain_too_large
+
+  // It's the whole scheme that's judged.
+  both: List<Barrier> = [planter_on_elm, Barrier { block: 3, device: :planter }]
+  expect assess(town, Limits { ..generous, gain_vehicles: 0 }, both).traffic_left == 0
 }
 
 test "a route's block may only get a sign that points its way" {

@@ -108,6 +108,10 @@ pub fn changes(network: Network, today: [Int], after: [Int]) -> List<Change> {
   listed
 }
 
+pub fn changes_under(town: Town, flows: [Flow], found: [Shortcut]) -> List<Change> {
+  changes(town.network, by_block_today(town), by_block(town, flows, found))
+}
+
 // It's 0 if no block gains.
 pub fn largest_gain(listed: [Change]) -> Int {
   var largest = 0
