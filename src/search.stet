@@ -35,60 +35,93 @@ fn Goal.score(self, totals: Totals) -> (i128, i128) {
 
 data Entry { plan: Plan, score: (i128, i128), burden: i128 }
 
-// The best lawful plans so far, best first, for each number of barriers and each goal.
-type Shortlists { lists: Map<(Size, Goal), List<Entry>> = Map() }
+// A plan that breaks only the gain limit is worth going on from, since another barrier may stop the
+// traffic that it moves. Such plans have shortlists of their own, so they crowd out no lawful one.
+type Status = lawful | gains_too_much
 
-fn Shortlists.has_room_for(self, size: Size, totals: Totals) -> Bool {
+// The best plans so far, best first, for each number of barriers, each status and each goal.
+type Shortlists { lists: Map<(Size, Status, Goal), List<Entry>> = Map() }
+
+fn Shortlists.has_room_for(self, size: Size, status: Status, totals: Totals) -> Bool {
   Goal.all.any(goal => {
-    entries = @lists.get((size, goal)) else return true
+    entries = @lists.get((size, status, goal)) else return true
     entries.size < shortlist_size or goal.score(totals) <= entries[shortlist_size - 1].score
   })
 }
 
-fn Shortlists.offer(edit self, town: Town, scheme: Scheme) {
+fn Shortlists.offer(edit self, town: Town, scheme: Scheme, status: Status) {
   (totals, burden) = (Totals.of(town, scheme.shortcuts), scheme.burden(town.network))
   for goal in Goal.all {
-    edit entries = @lists.get_or_insert((scheme.barriers.size, goal), [])
+    edit entries = @lists.get_or_insert((scheme.barriers.size, status, goal), [])
     entries.push(Entry { plan: scheme.barriers, score: goal.score(totals), burden })
     entries.sort_by(entry => (entry.score, entry.burden))
     entries.truncate(shortlist_size)
   }
 }
 
-fn Shortlists.plans(self) -> List<Plan> {
-  @lists.values().flat_map(entries => entries.map(entry => entry.plan))
+fn Shortlists.plans(self, statuses: [Status]) -> List<Plan> {
+  var plans = List<Plan>()
+  for (_, status, _), entries in @lists {
+    if statuses.has(status) { plans.append(entries.map(entry => entry.plan)) }
+  }
+
+  plans
 }
 
 // Returns lawful schemes of various sizes, including the one with no barriers.
 pub fn explore(town: Town, limits: Limits) -> List<Scheme> {
   claim every scheme in result { scheme.keeps_rules(town, limits) }
 
+  today = traffic.by_block_today(town)
   var shortlists = Shortlists {}, tried = Set<Plan>(), explored = Set<Plan>()
   var plans: List<Plan> = [[]]
   loop {
     plans.retain(plan => not tried.has(plan))
     tried.extend(plans)
-    for scheme in parallel.map(plans, plan => try_plan(town, limits, shortlists, plan)) {
-      if scheme is some(lawful) { shortlists.offer(town, lawful) }
+    for outcome in parallel.map(plans, plan => try_plan(town, limits, today, shortlists, plan)) {
+      if outcome is some((scheme, status)) { shortlists.offer(town, scheme, status) }
     }
 
     // Smaller plans go first, so that a shortlist has settled before it's explored.
-    unexplored = shortlists.plans().filter(plan => not explored.has(plan))
+    unexplored = shortlists.plans(Status.all).filter(plan => not explored.has(plan))
     next = unexplored.min_by(plan => plan.size) else break
     explored.add(next)
     plans = variations(town, limits, next)
   }
 
-  Set.of(shortlists.plans()).map(plan => {
+  Set.of(shortlists.plans([:lawful])).map(plan => {
     schemes.assess(town, limits, plan) catch _ { panic("a shortlisted plan is lawful") }
   })
 }
 
-// Working out the detours costs the most, so that's left until a plan looks good enough to keep.
-fn try_plan(town: Town, limits: Limits, shortlists: Shortlists, plan: Plan) -> Scheme? {
-  found = shortcuts.find(town, schemes.flows_with(town.network, plan))
-  if not shortlists.has_room_for(plan.size, Totals.of(town, found)) { return none }
-  schemes.assess(town, limits, plan) catch _ { none }
+// Working out the gains and the detours costs the most, so that's left until a plan looks good
+// enough to keep. `today` is each block's through traffic.
+fn try_plan(
+  town: Town,
+  limits: Limits,
+  today: [Int],
+  shortlists: Shortlists,
+  plan: Plan,
+) -> (Scheme, Status)? {
+  flows = schemes.flows_with(town.network, plan)
+  found = shortcuts.find(town, flows)
+  totals = Totals.of(town, found)
+  var status = Status.lawful
+  if limits.gain_vehicles is some(limit) {
+    if not Status.all.any(either => shortlists.has_room_for(plan.size, either, totals)) {
+      return none
+    }
+
+    changes = traffic.changes(town.network, today, traffic.by_block(town, flows, found))
+    if traffic.largest_gain(changes) > limit { status = :gains_too_much }
+  }
+
+  if not shortlists.has_room_for(plan.size, status, totals) { return none }
+  scheme = schemes.assess(town, Limits { ..limits, gain_vehicles: none }, plan) catch _ {
+    return none
+  }
+
+  (scheme, status)
 }
 
 // Taking a barrier away lets a later step put it somewhere better.

@@ -1,3 +1,4 @@
+import ./network { Count }
 import ./samples
 
 // The least traffic that any lawful scheme leaves, by trying every barrier on every block.
@@ -49,11 +50,37 @@ test "in small towns it does as well as trying everything" {
 
 test "with counts, it leaves as few vehicles in small towns as trying everything" {
   set_time_limit(120s)
+  has_gain_limit = each(false, true)
   for seed in 0..1000 {
     town = samples.counted_town(u64(seed))
-    limits = Limits { barriers: 1 + seed % 3, detour_meters: 4 + seed % 17 }
+    limits = Limits {
+      barriers: 1 + seed % 3,
+      detour_meters: 4 + seed % 17,
+      gain_vehicles: if has_gain_limit { seed % 5 } else { none },
+    }
+
     expect (seed, fewest_found(town, limits)) == (seed, fewest_possible(town, limits))
   }
+}
+
+// Oak Street is reached by a main road, so no single cut takes in both streets.
+test "it goes on from a plan that gains too much, to one that doesn't" {
+  town = Town(
+    samples.from_rows(
+      "West,0\nCorner,0\nLights,60\nEast,0",
+      """
+        High Road,West,Corner,main,100,10,0,no
+        High Road,Corner,Lights,main,100,10,0,no
+        High Road,Lights,East,main,200,20,0,no
+        Elm Street,West,East,residential,260,40,10,no
+        Oak Street,Corner,East,residential,260,40,10,no
+        """,
+    ),
+    counts: [Count { from: 0, to: 3, vehicles: 70 }],
+  )
+  limits = Limits { barriers: 2, detour_meters: 9999, gain_vehicles: 0 }
+  expect fewest_found(town, Limits { ..limits, barriers: 1 }) == 70
+  expect fewest_found(town, limits) == 0
 }
 
 test "it closes six equal streets at once, though closing any five cures nothing" {
