@@ -1,9 +1,16 @@
 // Reads a printed report as a councillor would, and checks every line of it against the model.
 import ./model
-import ./network { Block, Flow, Network, Route }
+import ./network { Block, Count, Flow, Network, Route }
 
 // Each block needs a street name of its own, so that a name in the report means one block.
-pub data Request { network: Network, routes: List<Route>, barriers: Int, max_detour: Int }
+pub data Request {
+  network: Network,
+  routes: List<Route>,
+  counts: List<Count>?,
+  barriers: Int,
+  max_detour: Int,
+  max_gain: Size?,
+}
 
 // `streets` and `remarks` are the two parts of the last column.
 data Row { trip: (Size, Size), streets: Text, remarks: Text }
@@ -19,21 +26,35 @@ pub fn check(request: Request, report: Str) {
     return
   }
 
-  expect sections[0] == ["TODAY: {count.with_noun("shortcut")} between {entrances}"]
+  has_counts = request.counts is not none
+  taken = if has_counts {
+    ", taken by {vehicles(model.traffic_left(network, request.counts, flows))} a day"
+  } else {
+    ""
+  }
+
+  expect sections[0] == ["TODAY: {count.with_noun("shortcut")} between {entrances}{taken}"]
   today = check_shortcuts(request, flows, sections[1])
   expect today.all(row => row.remarks == "")
 
-  terms =
-    "at most {request.barriers.with_noun("barrier")} and no detour over {request.max_detour} m"
+  barriers = "at most {request.barriers.with_noun("barrier")}"
+  terms = match request.max_gain {
+    none => "{barriers} and no detour over {request.max_detour} m"
+    some(gain) =>
+      "{barriers}, no detour over {request.max_detour} m and no block gaining over {vehicles(gain)}"
+  }
+
   if sections.size == 3 {
-    expect sections[2] == ["NO SCHEME was found that leaves fewer shortcuts with {terms}"]
+    aim = if has_counts { "less through traffic" } else { "fewer shortcuts" }
+    expect sections[2] == ["NO SCHEME was found that leaves {aim} with {terms}"]
     return
   }
 
   expect sections[2] == ["SCHEMES with {terms}"]
   summary = sections[3].map(line => cells(line))
-  expect summary[0]
-    == ["Scheme", "Planters", "Signs", "Shortcuts left", "Longest detour", "Average detour"]
+  counted = if has_counts { "Vehicles left, Largest gain, " } else { "" }
+  expect summary[0].join(", ")
+    == "Scheme, Planters, Signs, Shortcuts left, {counted}Longest detour, Average detour"
   var rest = copy sections[4..]
   for number in 1..summary.size {
     expect summary[number] == check_scheme(request, today, number, edit rest)
@@ -55,6 +76,7 @@ fn check_scheme(
   flows = flows_after(network, barriers)
   expect barriers.size <= request.barriers
   expect model.is_lawful(network, request.routes, flows, request.max_detour)
+  expect model.keeps_gain_limit(network, request.counts, flows, request.max_gain)
 
   remaining = sections.remove(0)
   var left = List<Row>()
@@ -70,27 +92,44 @@ fn check_scheme(
   opens = if opened > 0 { ", and opens {opened}," } else { "" }
   cures = "cures {cured} of {today.size.with_noun("shortcut")}{opens}"
   expect heading == ["SCHEME {number}: {cures} with {barriers.size.with_noun("barrier")}"]
-  expect left.size < today.size
+  traffic_left = model.traffic_left(network, request.counts, flows)
+  expect traffic_left
+    < model.traffic_left(network, request.counts, network.blocks.map(block => block.flow))
 
   for row in left { check_remarks(today, row) }
   newly_used = network.blocks.filter(
     block => uses_street(left, block.street) and not uses_street(today, block.street)
   )
-  if not newly_used.is_empty() {
+  var counted = List<Text>()
+  if request.counts is some(counts) {
+    check_through_traffic(network, counts, flows, sections.remove(0))
+    gain = model.largest_gain(network, counts, flows)
+    counted = ["{traffic_left}", if gain > 0 { "{gain}" } else { "none" }]
+  } else if not newly_used.is_empty() {
     expect sections.remove(0)
       == ["Through traffic would move to:"] + newly_used.map(block => name_of(network, block))
   }
 
   (longest, average) = check_detours(network, flows, edit sections)
   planters = flows.count(flow => flow == :closed)
-  [
-    "{number}",
-    "{planters}",
-    "{barriers.size - planters}",
-    "{left.size}",
-    meters(longest),
-    meters(average),
+  row: List<Text> = ["{number}", "{planters}", "{barriers.size - planters}", "{left.size}"]
+  row + counted + [meters(longest), meters(average)]
+}
+
+fn check_through_traffic(network: Network, counts: [Count], flows: [Flow], lines: [Text]) {
+  today = model.through_traffic(network, counts, network.blocks.map(block => block.flow))
+  var expected: List<List<Text>> = [
+    ["Through traffic, in vehicles a day:"],
+    ["Block", "Today", "After", "Change"],
   ]
+  for at, after in model.through_traffic(network, counts, flows) {
+    if today[at] + after == 0 { continue }
+    sign = if after > today[at] { "+" } else { "-" }
+    change = if after == today[at] { "none" } else { "{sign}{(after - today[at]).abs()}" }
+    expected.push([name_of(network, network.blocks[at]), "{today[at]}", "{after}", change])
+  }
+
+  expect lines.map(line => cells(line)) == expected
 }
 
 // The block that a road crew would change, and how, if it knew only the streets and this line.
@@ -142,13 +181,20 @@ fn flows_after(network: Network, barriers: [Text]) -> List<Flow> {
 
 fn check_shortcuts(request: Request, flows: [Flow], lines: [Text]) -> List<Row> {
   network = request.network
-  expected = model.shortcuts(network, flows).sorted_by(((_, _, time, main)) => (time - main, time))
-  expect cells(lines[0]) == ["From", "To", "Shortcut", "Main road", "Saves", "Through"]
+  expected = model.shortcuts(network, flows)
+    .sorted_by(((from, to, time, main)) => (-count_for(request, from, to), time - main, time))
+  counted = if request.counts is none { "" } else { "Vehicles, " }
+  expect cells(lines[0]).join(", ") == "From, To, Shortcut, Main road, Saves, {counted}Through"
   expect lines.size == 1 + expected.size
 
   var rows = List<Row>()
   for at, (from, to, time, main) in expected {
-    row = cells(lines[at + 1])
+    var row = cells(lines[at + 1])
+    if request.counts is not none {
+      cell = row.remove(5)
+      expect cell == "{count_for(request, from, to)}"
+    }
+
     names = [from, to].map(junction => network.junctions[junction].name)
     expect row[..5] == names + ["{time} s", "{main} s", "{main - time} s"]
 
@@ -172,6 +218,11 @@ fn check_shortcuts(request: Request, flows: [Flow], lines: [Text]) -> List<Row> 
   }
 
   rows
+}
+
+fn count_for(request: Request, from: Size, to: Size) -> Int {
+  counts = request.counts else return 0
+  counts.first_where(count => count.from == from and count.to == to)?.vehicles else 0
 }
 
 fn check_remarks(today: [Row], row: Row) {
@@ -210,6 +261,8 @@ fn uses_street(rows: [Row], street: Str) -> Bool {
 fn name_of(network: Network, block: Block) -> Text {
   "{block.street} ({network.junctions[block.from].name} - {network.junctions[block.to].name})"
 }
+
+fn vehicles(count: Int) -> Text { "{count} vehicle{if count == 1 { "" } else { "s" }}" }
 
 fn meters(extra: Int) -> Text {
   if extra == 0 { "none" } else { "{extra} m" }

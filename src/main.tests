@@ -2,7 +2,7 @@
 import random
 import server/scenarios { CommandResult, run_command, write_file }
 import ./audit
-import ./network { Leg, Network, Route }
+import ./network { Count, Leg, Network, Route }
 import ./samples
 
 const junctions = "name,delay_seconds\nWest,0\nLights,60\nEast,0\nGreen,0\n"
@@ -545,7 +545,7 @@ fn wandering_route(network: Network, edit rng: random.Rng) -> (Route, Text) {
 }
 
 // Runs the command on a generated town, checks the whole report, and returns it.
-fn audited_report(seed: u64) -> Text {
+fn audited_report(seed: u64, has_counts: Bool) -> Text {
   tangle = samples.tangle(seed)
   var blocks = copy tangle.blocks, rng = random.new(~seed)
   for at, edit block in blocks { block.street = "Street {at}" }
@@ -555,24 +555,65 @@ fn audited_report(seed: u64) -> Text {
   write_file("town/routes.csv", no_routes + routes.map(route => route.1).join(""))
 
   (barriers, max_detour) = (rng.below(5), rng.below(25))
-  result = run_command("town --barriers {barriers} --max-detour {max_detour}")
+  var command = "town --barriers {barriers} --max-detour {max_detour}"
+  var counts: List<Count>? = none, max_gain: Size? = none
+  if has_counts {
+    drawn = samples.random_counts(network, seed)
+    rows = drawn.map(count => "J{count.from},J{count.to},{count.vehicles}\n")
+    write_file("town/counts.csv", no_counts + rows.join(""))
+    counts = drawn
+    if rng.below(2) == 0 { max_gain = rng.below(6) }
+  }
+
+  if max_gain is some(gain) { command.add(" --max-gain {gain}") }
+  result = run_command(command)
   expect result.exit_code == 0 and result.stderr == ""
-  request = audit.Request { network, routes: routes.map(route => route.0), barriers, max_detour }
+  request = audit.Request {
+    network,
+    routes: routes.map(route => route.0),
+    counts,
+    barriers,
+    max_detour,
+    max_gain,
+  }
+
   audit.check(request, result.stdout)
   result.stdout
 }
 
 test "every line of the report agrees with the model" (seed: u64) with scenarios {
-  with_tool(() => { _ = audited_report(seed) })
+  has_counts = each(false, true)
+  with_tool(() => { _ = audited_report(seed, has_counts) })
 }
 
 test "reports with every kind of line agree with the model" with scenarios {
   set_time_limit(120s)
   with_tool(() => {
-    reports = List.filled_by(300, seed => audited_report(u64(seed))).join("")
+    reports = List.filled_by(300, seed => audited_report(u64(seed), has_counts: false)).join("")
     for words in [
       "TODAY: no path", "NO SCHEME", "SCHEME 3", "No path through", "Planter on", "sign on",
       "(new)", "(moved from", "(kept open for", "would move to",
+    ] {
+      expect (words, reports.contains(words)) == (words, true)
+    }
+  })
+}
+
+test "reports with counts, and every kind of line, agree with the model" with scenarios {
+  set_time_limit(120s)
+  with_tool(() => {
+    reports = List.filled_by(300, seed => audited_report(u64(seed), has_counts: true)).join("")
+    for words in [
+      "TODAY: no path",
+      "by 0 vehicles",
+      "NO SCHEME",
+      "SCHEME 3",
+      "No path through",
+      "(new)",
+      "(moved from",
+      "gaining over 0 vehicles",
+      "gaining over 1 vehicle\n",
+      "  +",
     ] {
       expect (words, reports.contains(words)) == (words, true)
     }
@@ -972,5 +1013,21 @@ test "a gain limit needs counts, and can't be negative" with scenarios {
     write_two_lights()
     result = run_command("{one_barrier} --max-gain -1")
     expect result.exit_code == 2 and result.stdout == ""
+  })
+}
+
+test "the largest counts add up to more than one count can hold" with scenarios {
+  with_tool(() => {
+    write_two_lights()
+    write_file(
+      "town/counts.csv",
+      no_counts
+        + ["West,Middle", "Middle,West", "West,East", "East,West"]
+          .map(trip => "{trip},4294967295\n")
+          .join(""),
+    )
+    stdout = run_command("{one_barrier} --max-gain 8589934590").stdout
+    expect stdout.contains("taken by 17179869180 vehicles a day\n")
+    expect stdout.contains("  Oak Street (West - East)              0  8589934590   +8589934590\n")
   })
 }
