@@ -1,7 +1,7 @@
 // The fastest and the shortest drives from a junction, by Dijkstra's algorithm.
 import ./network { Flow, Leg, Network }
 
-part proofs/paths
+part proofs/fastest, proofs/paths
 
 pub type Measure = time | distance
 
@@ -84,6 +84,30 @@ pub spec fn is_least(
     } else {
       true
     }
+}
+
+pub spec fn is_fastest(network: Network, flows: [Flow], legs: [Leg], from: Int, to: Int) -> Bool {
+  leads(network, flows, legs, from, to)
+    and no_drive_beats(network, flows, :time, from, to, total_cost(network, legs, :time))
+}
+
+pub spec fn is_on_a_fastest_drive(
+  network: Network,
+  flows: [Flow],
+  leg: Leg,
+  from: Int,
+  to: Int,
+) -> Bool {
+  opaque
+  any drive: Drive {
+    is_fastest(network, flows, drive.legs, from, to) and drive.legs.has(leg)
+  }
+}
+
+// These are the best times from `start` to each junction.
+pub spec fn are_times_from(network: Network, flows: [Flow], start: Int, times: [Int?]) -> Bool {
+  times.size == network.junctions.size
+    and every end, time in times { is_least(network, flows, :time, start, end, time) }
 }
 
 data Exit { leg: Leg, to: Size, cost: Int }

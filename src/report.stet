@@ -57,6 +57,8 @@ fn taken_by(town: Town, today: [Traced]) -> Text {
 }
 
 fn summary(town: Town, limits: Limits, proposed: [Scheme]) -> Text {
+  proved require every scheme in proposed { scheme.keeps_rules(town, limits) }
+
   terms = describe_limits(limits)
   if proposed.is_empty() {
     aim = if town.has_counts() { "less through traffic" } else { "fewer shortcuts" }

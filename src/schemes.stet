@@ -186,5 +186,8 @@ pub fn Scheme.burden(self, network: Network) -> i128 {
 }
 
 pub fn Scheme.traffic_changes(self, town: Town) -> List<Change> {
+  proved require are_well_placed(town.network, @barriers),
+    shortcuts.are_all(town, flows_with(town.network, @barriers), @shortcuts)
+
   traffic.changes_under(town, flows_with(town.network, @barriers), @shortcuts)
 }

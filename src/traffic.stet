@@ -1,8 +1,44 @@
 // Works out from the council's counts how many vehicles cut through, and on which blocks.
 import ./network { Count, Flow, Leg, Network }
-import ./paths { Roadmap }
-import ./shortcuts { Shortcut }
+import ./paths { Roadmap, are_times_from, is_on_a_fastest_drive }
+import ./shortcuts { Shortcut, are_all, beats_main_road }
 import ./town { Town }
+
+// The counts of the trips that are shortcuts under these flows.
+pub spec fn tempted(town: Town, flows: [Flow]) -> [Count] {
+  counts = town.counts else return []
+  counts.filter(
+    count => town.entrances.has(count.from)
+      and town.entrances.has(count.to)
+      and beats_main_road(town.network, flows, count.from, count.to)
+  )
+}
+
+// Drivers may take any of the ways that tie for fastest, so a trip counts in full, once, on every
+// block of any of them.
+spec fn share(network: Network, flows: [Flow], count: Count, block: Size) -> Int {
+  is_used = is_on_a_fastest_drive(
+    network,
+    flows,
+    Leg { block, is_forward: true },
+    count.from,
+    count.to,
+  ) or is_on_a_fastest_drive(network, flows, Leg { block, is_forward: false }, count.from, count.to)
+  if is_used { count.vehicles } else { 0 }
+}
+
+spec fn load(network: Network, flows: [Flow], counts: [Count], block: Size) -> Int {
+  counts.sum(count => share(network, flows, count, block))
+}
+
+pub spec fn through_traffic(town: Town, flows: [Flow], block: Size) -> Int {
+  load(town.network, flows, tempted(town, flows), block)
+}
+
+pub spec fn are_by_block(town: Town, flows: [Flow], totals: [Int]) -> Bool {
+  totals.size == town.network.blocks.size
+    and every block, total in totals { total == through_traffic(town, flows, block) }
+}
 
 // The counts of the trips that are among these shortcuts.
 fn cutting_through(town: Town, found: [Shortcut]) -> List<Count> {
@@ -27,32 +63,39 @@ pub fn time_saved(town: Town, found: [Shortcut]) -> i128 {
   counts.sum(count => i128(count.vehicles) * (savings.get(count.trip()) else 0))
 }
 
-// Each block's through traffic, given the shortcuts that these flows leave. Drivers may take any of
-// the ways that tie for fastest, so a trip counts in full on every block of any of them.
+// Each block's through traffic, given the shortcuts that these flows leave.
 pub fn by_block(town: Town, flows: [Flow], found: [Shortcut]) -> List<Int> {
-  network = town.network
-  counts = cutting_through(town, found)
-  from_starts = times_from(network, flows, counts.map(count => count.from))
+  proved require are_all(town, flows, found)
+  claim are_by_block(town, flows, result)
+
+  proof finds_the_tempted(town, flows, found)
+  on_fastest_ways(town.network, flows, cutting_through(town, found))
+}
+
+pub fn by_block_today(town: Town) -> List<Int> {
+  claim are_by_block(town, town.network.flows_today(), result)
+
+  flows = town.network.flows_today()
+  by_block(town, flows, shortcuts.find(town, flows))
+}
+
+fn on_fastest_ways(network: Network, flows: [Flow], counts: [Count]) -> List<Int> {
+  claim result.size == network.blocks.size
+  claim every block, total in result { total == load(network, flows, counts, block) }
 
   // A drive to a junction is a drive from it with every one-way street turned around.
-  to_ends = times_from(network, flows.map(flow => flow.reversed()), counts.map(count => count.to))
+  opposite = flows.map(flow => flow.reversed())
+  from_starts = times_from(network, flows, counts.map(count => count.from))
+  to_ends = times_from(network, opposite, counts.map(count => count.to))
 
   var totals = List.filled(network.blocks.size, 0)
-  for count in counts {
+  for done, count in counts {
+    invariant totals.size == network.blocks.size
+    invariant every block, total in totals { total == load(network, flows, counts[..done], block) }
+
     from_start = from_starts.get(count.from) else panic("every trip's start was measured")
     to_end = to_ends.get(count.to) else panic("every trip's end was measured")
-    for block in 0..totals.size {
-      if is_fastest_by(network, flows, from_start, to_end, count.to, Leg {
-        block,
-        is_forward: true,
-      })
-          or is_fastest_by(network, flows, from_start, to_end, count.to, Leg {
-            block,
-            is_forward: false,
-          }) {
-        totals[block] += count.vehicles
-      }
-    }
+    add_trip(edit totals, network, flows, count, from_start, to_end)
   }
 
   totals
@@ -60,6 +103,10 @@ pub fn by_block(town: Town, flows: [Flow], found: [Shortcut]) -> List<Int> {
 
 // The best time to every junction, from each of these.
 fn times_from(network: Network, flows: [Flow], starts: [Size]) -> Map<Size, List<Int?>> {
+  claim every start, times in result {
+    start < network.junctions.size and are_times_from(network, flows, start, times)
+  }
+
   roadmap = Roadmap(network, flows, :time)
   var times = Map<Size, List<Int?>>()
   for start in starts {
@@ -69,26 +116,75 @@ fn times_from(network: Network, flows: [Flow], starts: [Size]) -> Map<Size, List
   times
 }
 
-// Whether the best drive by way of this leg is as fast as any. The times on either side of the leg
-// include the delays at its ends, and leave out the one at `to`.
-fn is_fastest_by(
+fn add_trip(
+  edit totals: List<Int>,
   network: Network,
   flows: [Flow],
+  count: Count,
   from_start: [Int?],
   to_end: [Int?],
-  to: Size,
-  leg: Leg,
-) -> Bool {
-  before = from_start[network.start_of(leg)] else return false
-  after = to_end[network.end_of(leg)] else return false
-  flows[leg.block].allows(leg.is_forward)
-    and from_start[to]
-      == before + network.blocks[leg.block].seconds + after + network.junctions[to].delay
+) {
+  proved require totals.size == network.blocks.size,
+    are_trip_times(network, flows, count, from_start, to_end)
+  claim totals.size == old totals.size
+  claim every block, total in totals {
+    total == (old totals)[block] + share(network, flows, count, block)
+  }
+
+  for block in 0..totals.size {
+    invariant totals.size == old totals.size
+    invariant every at, total in totals {
+      total == (old totals)[at] + if at < block { share(network, flows, count, at) } else { 0 }
+    }
+
+    (forward, backward) = (Leg { block, is_forward: true }, Leg { block, is_forward: false })
+    if is_fastest_by(forward, network, flows, count, from_start, to_end)
+        or is_fastest_by(backward, network, flows, count, from_start, to_end) {
+      totals[block] += count.vehicles
+    }
+  }
 }
 
-pub fn by_block_today(town: Town) -> List<Int> {
-  flows = town.network.flows_today()
-  by_block(town, flows, shortcuts.find(town, flows))
+// Whether the best drive by way of this leg is as fast as any. The times on either side of the leg
+// include the delays at its ends, and leave out the one where the trip ends.
+fn is_fastest_by(
+  leg: Leg,
+  network: Network,
+  flows: [Flow],
+  count: Count,
+  from_start: [Int?],
+  to_end: [Int?],
+) -> Bool {
+  proved require leg.block < network.blocks.size,
+    are_trip_times(network, flows, count, from_start, to_end)
+  claim result == is_on_a_fastest_drive(network, flows, leg, count.from, count.to)
+
+  proof paths.fastest_just_if_times_add_up(
+    network,
+    flows,
+    flows.map(flow => flow.reversed()),
+    leg,
+    count.from,
+    count.to,
+    from_start,
+    to_end,
+  )
+  before = from_start[network.start_of(leg)] else return false
+  after = to_end[network.end_of(leg)] else return false
+  time = before + network.blocks[leg.block].seconds + after + network.junctions[count.to].delay
+  flows[leg.block].allows(leg.is_forward) and from_start[count.to] == time
+}
+
+spec fn are_trip_times(
+  network: Network,
+  flows: [Flow],
+  count: Count,
+  from_start: [Int?],
+  to_end: [Int?],
+) -> Bool {
+  count.to < network.junctions.size
+    and are_times_from(network, flows, count.from, from_start)
+    and are_times_from(network, flows.map(flow => flow.reversed()), count.to, to_end)
 }
 
 // A residential block's through traffic, today and under a scheme.
@@ -109,6 +205,8 @@ pub fn changes(network: Network, today: [Int], after: [Int]) -> List<Change> {
 }
 
 pub fn changes_under(town: Town, flows: [Flow], found: [Shortcut]) -> List<Change> {
+  proved require are_all(town, flows, found)
+
   changes(town.network, by_block_today(town), by_block(town, flows, found))
 }
 
@@ -117,4 +215,23 @@ pub fn largest_gain(listed: [Change]) -> Int {
   var largest = 0
   for change in listed { largest = max(largest, change.gain()) }
   largest
+}
+
+proof fn finds_the_tempted(town: Town, flows: [Flow], found: [Shortcut]) {
+  require are_all(town, flows, found)
+  claim cutting_through(town, found) == tempted(town, flows)
+
+  trips = Set.of(found.map(shortcut => shortcut.trip()))
+  if town.counts is some(counts) {
+    prove every count in counts {
+      trips.has(count.trip()) == shortcuts.has_trip(found, count.from, count.to)
+    }
+
+    prove every count in counts {
+      shortcuts.has_trip(found, count.from, count.to)
+        == (town.entrances.has(count.from)
+          and town.entrances.has(count.to)
+          and beats_main_road(town.network, flows, count.from, count.to))
+    }
+  }
 }

@@ -190,6 +190,10 @@ spec fn backwards(legs: [Leg]) -> [Leg] {
   [Leg { block: last.block, is_forward: not last.is_forward }] + backwards(legs[..legs.size - 1])
 }
 
+spec fn delay_at(network: Network, junction: Int) -> Int {
+  network.junctions.get(junction)?.delay else 0
+}
+
 proof fn drive_backwards(
   network: Network,
   flows: [Flow],
@@ -201,17 +205,14 @@ proof fn drive_backwards(
   require are_opposite(flows, opposite), leads(network, flows, legs, from, to)
   claim leads(network, opposite, backwards(legs), to, from)
   claim total_cost(network, backwards(legs), :distance) == total_cost(network, legs, :distance)
+  claim total_cost(network, backwards(legs), :time) + delay_at(network, to)
+    == total_cost(network, legs, :time) + delay_at(network, from)
 
   if legs.last() is some(last) {
     drive_backwards(network, flows, opposite, legs[..legs.size - 1], from, network.start_of(last))
-    leg_in_front(
-      network,
-      opposite,
-      :distance,
-      Leg { block: last.block, is_forward: not last.is_forward },
-      backwards(legs[..legs.size - 1]),
-      from,
-    )
+    turned = Leg { block: last.block, is_forward: not last.is_forward }
+    leg_in_front(network, opposite, :distance, turned, backwards(legs[..legs.size - 1]), from)
+    leg_in_front(network, opposite, :time, turned, backwards(legs[..legs.size - 1]), from)
   }
 }
 
