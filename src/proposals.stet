@@ -27,7 +27,8 @@ fn Standing.outclasses(self, other: Standing) -> Bool {
 // another outclasses is only used to make up the number.
 pub fn choose(town: Town, limits: Limits, found: [Scheme], count: Size) -> List<Scheme> {
   proved require every scheme in found { scheme.keeps_rules(town, limits) }
-  spec today = traffic.amount(town, shortcuts.find(town, town.network.flows_today()))
+  spec flows = town.network.flows_today()
+  spec today = traffic.amount_under(town, flows, shortcuts.find(town, flows))
   claim every scheme in result { scheme.keeps_rules(town, limits) }
   claim every scheme in result { scheme.traffic_left < today }
   claim result.size <= count
@@ -35,6 +36,7 @@ pub fn choose(town: Town, limits: Limits, found: [Scheme], count: Size) -> List<
   claim every at in 1..result.size { result[at - 1].traffic_left <= result[at].traffic_left }
 
   traffic_today = traffic.amount(town, shortcuts.find(town, town.network.flows_today()))
+  proof traffic.amount_is_right(town, flows, shortcuts.find(town, flows))
   var useful = List<Scheme>()
   for done, scheme in found {
     invariant every each in useful {

@@ -79,7 +79,7 @@ pub spec fn are_well_placed(network: Network, barriers: [Barrier]) -> Bool {
   }
 }
 
-// The five rules in NOTES.md.
+// The rules in NOTES.md that must always hold.
 pub spec fn Scheme.keeps_rules(self, town: Town, limits: Limits) -> Bool {
   opaque
   network = town.network
@@ -94,6 +94,8 @@ pub spec fn Scheme.keeps_rules(self, town: Town, limits: Limits) -> Bool {
     and serves_every_home(town, flows, @detours, limits.detour_meters)
     and has_no_trap(town, flows)
     and shortcuts.are_all(town, flows, @shortcuts)
+    and @traffic_left == traffic.amount_under(town, flows, @shortcuts)
+    and if limits.gain_vehicles is some(limit) { traffic.gains_at_most(town, flows, limit) }
 }
 
 pub fn flows_with(network: Network, barriers: [Barrier]) -> List<Flow> {
@@ -130,10 +132,11 @@ pub fn assess(town: Town, limits: Limits, take barriers: List<Barrier>) -> Schem
   block_detours = bearable_detours(town, flows, limits.detour_meters)
   left = shortcuts.find(town, flows)
   if limits.gain_vehicles is some(limit)
-      and traffic.largest_gain(traffic.changes_under(town, flows, left)) > limit {
+      and not traffic.keeps_gain_limit(town, flows, left, limit) {
     fail Refusal.gain_too_large
   }
 
+  proof traffic.amount_is_right(town, flows, left)
   Scheme {
     barriers,
     traffic_left: traffic.amount(town, left),
@@ -188,6 +191,7 @@ pub fn Scheme.burden(self, network: Network) -> i128 {
 pub fn Scheme.traffic_changes(self, town: Town) -> List<Change> {
   proved require are_well_placed(town.network, @barriers),
     shortcuts.are_all(town, flows_with(town.network, @barriers), @shortcuts)
+  claim traffic.are_changes(town, flows_with(town.network, @barriers), result)
 
   traffic.changes_under(town, flows_with(town.network, @barriers), @shortcuts)
 }

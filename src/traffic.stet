@@ -1,8 +1,10 @@
 // Works out from the council's counts how many vehicles cut through, and on which blocks.
 import ./network { Count, Flow, Leg, Network }
-import ./paths { Roadmap, are_times_from, is_on_a_fastest_drive }
+import ./paths { Drive, Roadmap, are_times_from, is_on_a_fastest_drive }
 import ./shortcuts { Shortcut, are_all, beats_main_road }
 import ./town { Town }
+
+part proofs/traffic
 
 // The counts of the trips that are shortcuts under these flows.
 pub spec fn tempted(town: Town, flows: [Flow]) -> [Count] {
@@ -12,6 +14,10 @@ pub spec fn tempted(town: Town, flows: [Flow]) -> [Count] {
       and town.entrances.has(count.to)
       and beats_main_road(town.network, flows, count.from, count.to)
   )
+}
+
+pub spec fn amount_under(town: Town, flows: [Flow], found: [Shortcut]) -> Int {
+  if town.counts is none { found.size } else { tempted(town, flows).sum(count => count.vehicles) }
 }
 
 // Drivers may take any of the ways that tie for fastest, so a trip counts in full, once, on every
@@ -28,6 +34,8 @@ spec fn share(network: Network, flows: [Flow], count: Count, block: Size) -> Int
 }
 
 spec fn load(network: Network, flows: [Flow], counts: [Count], block: Size) -> Int {
+  claim result >= 0
+
   counts.sum(count => share(network, flows, count, block))
 }
 
@@ -175,25 +183,52 @@ fn is_fastest_by(
   flows[leg.block].allows(leg.is_forward) and from_start[count.to] == time
 }
 
-spec fn are_trip_times(
-  network: Network,
-  flows: [Flow],
-  count: Count,
-  from_start: [Int?],
-  to_end: [Int?],
-) -> Bool {
-  count.to < network.junctions.size
-    and are_times_from(network, flows, count.from, from_start)
-    and are_times_from(network, flows.map(flow => flow.reversed()), count.to, to_end)
-}
-
 // A residential block's through traffic, today and under a scheme.
 pub data Change { block: Size, today: Int, after: Int }
 
 pub fn Change.gain(self) -> Int { @after - @today }
 
-// Lists the residential blocks that have through traffic today or after, in order.
+// The list has each residential block with through traffic today or under these flows, in order,
+// and no other block.
+pub spec fn are_changes(town: Town, flows: [Flow], listed: [Change]) -> Bool {
+  today = town.network.flows_today()
+  (every at in 1..listed.size { listed[at - 1].block < listed[at].block })
+    and (every change in listed {
+      change.block < town.network.blocks.size
+        and change.today == through_traffic(town, today, change.block)
+        and change.after == through_traffic(town, flows, change.block)
+    })
+    and every at, block in town.network.blocks {
+      (any change in listed { change.block == at })
+        == (block.kind == :residential
+          and (through_traffic(town, today, at) > 0 or through_traffic(town, flows, at) > 0))
+    }
+}
+
+// Homes or no homes, no residential block's through traffic rises by more than the limit.
+pub spec fn gains_at_most(town: Town, flows: [Flow], limit: Int) -> Bool {
+  every at, block in town.network.blocks {
+    if block.kind == :residential {
+      through_traffic(town, flows, at) - through_traffic(town, town.network.flows_today(), at)
+        <= limit
+    }
+  }
+}
+
 pub fn changes(network: Network, today: [Int], after: [Int]) -> List<Change> {
+  require today.size == network.blocks.size, after.size == network.blocks.size
+  claim every at in 1..result.size { result[at - 1].block < result[at].block }
+  claim every change in result {
+    change.block < today.size
+      and change.today == today[change.block]
+      and change.after == after[change.block]
+  }
+
+  claim every at, block in network.blocks {
+    (any change in result { change.block == at })
+      == (block.kind == :residential and (today[at] > 0 or after[at] > 0))
+  }
+
   var listed = List<Change>()
   for at, block in network.blocks {
     if block.kind == :residential and (today[at] > 0 or after[at] > 0) {
@@ -206,32 +241,24 @@ pub fn changes(network: Network, today: [Int], after: [Int]) -> List<Change> {
 
 pub fn changes_under(town: Town, flows: [Flow], found: [Shortcut]) -> List<Change> {
   proved require are_all(town, flows, found)
+  claim are_changes(town, flows, result)
 
   changes(town.network, by_block_today(town), by_block(town, flows, found))
 }
 
 // It's 0 if no block gains.
 pub fn largest_gain(listed: [Change]) -> Int {
+  claim result >= 0 and every change in listed { change.after - change.today <= result }
+  claim result == 0 or any change in listed { change.after - change.today == result }
+
   var largest = 0
   for change in listed { largest = max(largest, change.gain()) }
   largest
 }
 
-proof fn finds_the_tempted(town: Town, flows: [Flow], found: [Shortcut]) {
-  require are_all(town, flows, found)
-  claim cutting_through(town, found) == tempted(town, flows)
+pub fn keeps_gain_limit(town: Town, flows: [Flow], found: [Shortcut], limit: Size) -> Bool {
+  proved require are_all(town, flows, found)
+  claim result == gains_at_most(town, flows, limit)
 
-  trips = Set.of(found.map(shortcut => shortcut.trip()))
-  if town.counts is some(counts) {
-    prove every count in counts {
-      trips.has(count.trip()) == shortcuts.has_trip(found, count.from, count.to)
-    }
-
-    prove every count in counts {
-      shortcuts.has_trip(found, count.from, count.to)
-        == (town.entrances.has(count.from)
-          and town.entrances.has(count.to)
-          and beats_main_road(town.network, flows, count.from, count.to))
-    }
-  }
+  largest_gain(changes_under(town, flows, found)) <= limit
 }

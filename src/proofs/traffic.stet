@@ -1,0 +1,142 @@
+// Why the figures follow from the list of shortcuts, and why no choice of ways can exceed them.
+part of traffic
+
+spec fn are_trip_times(
+  network: Network,
+  flows: [Flow],
+  count: Count,
+  from_start: [Int?],
+  to_end: [Int?],
+) -> Bool {
+  count.to < network.junctions.size
+    and are_times_from(network, flows, count.from, from_start)
+    and are_times_from(network, flows.map(flow => flow.reversed()), count.to, to_end)
+}
+
+proof fn finds_the_tempted(town: Town, flows: [Flow], found: [Shortcut]) {
+  require are_all(town, flows, found)
+  claim cutting_through(town, found) == tempted(town, flows)
+
+  trips = Set.of(found.map(shortcut => shortcut.trip()))
+  if town.counts is some(counts) {
+    prove every count in counts {
+      trips.has(count.trip()) == shortcuts.has_trip(found, count.from, count.to)
+    }
+
+    prove every count in counts {
+      shortcuts.has_trip(found, count.from, count.to)
+        == (town.entrances.has(count.from)
+          and town.entrances.has(count.to)
+          and beats_main_road(town.network, flows, count.from, count.to))
+    }
+  }
+}
+
+pub proof fn amount_is_right(town: Town, flows: [Flow], found: [Shortcut]) {
+  require are_all(town, flows, found)
+  claim amount(town, found) == amount_under(town, flows, found)
+
+  finds_the_tempted(town, flows, found)
+}
+
+// The way that each driver takes, on one trip.
+pub spec data Drivers { ways: List<Drive> }
+
+spec fn Drivers.along(self, block: Size) -> Int {
+  @ways.count(way => way.legs.any(leg => leg.block == block))
+}
+
+// Each trip's drivers take fastest ways, and needn't all take the same one.
+spec fn take_fastest_ways(
+  network: Network,
+  flows: [Flow],
+  counts: [Count],
+  drivers: [Drivers],
+) -> Bool {
+  drivers.size == counts.size and every at, count in counts {
+    drivers[at].ways.size == count.vehicles and every way in drivers[at].ways {
+      paths.is_fastest(network, flows, way.legs, count.from, count.to)
+    }
+  }
+}
+
+proof fn within_load(
+  network: Network,
+  flows: [Flow],
+  counts: [Count],
+  drivers: [Drivers],
+  block: Size,
+) {
+  require take_fastest_ways(network, flows, counts, drivers)
+  claim drivers.sum(each => each.along(block)) <= load(network, flows, counts, block)
+
+  if counts.last() is some(count) {
+    last = counts.size - 1
+    within_load(network, flows, counts[..last], drivers[..last], block)
+    prove every way in drivers[last].ways {
+      if way.legs.any(leg => leg.block == block) {
+        share(network, flows, count, block) == count.vehicles
+      }
+    } by {
+      paths.fastest_is_witness(
+        network,
+        flows,
+        way,
+        Leg { block, is_forward: true },
+        count.from,
+        count.to,
+      )
+      paths.fastest_is_witness(
+        network,
+        flows,
+        way,
+        Leg { block, is_forward: false },
+        count.from,
+        count.to,
+      )
+    }
+
+    prove drivers[last].along(block) <= share(network, flows, count, block)
+  }
+}
+
+// Whichever fastest ways the drivers who cut through choose, my block carries no more of them than
+// its figure, and none if it isn't listed. That goes for today, and under the scheme.
+pub proof fn no_block_carries_more(
+  town: Town,
+  flows: [Flow],
+  listed: [Change],
+  block: Size,
+  today: [Drivers],
+  after: [Drivers],
+) {
+  require are_changes(town, flows, listed)
+  require block < town.network.blocks.size, town.network.blocks[block].kind == :residential
+  require take_fastest_ways(
+    town.network,
+    town.network.flows_today(),
+    tempted(town, town.network.flows_today()),
+    today,
+  )
+  require take_fastest_ways(town.network, flows, tempted(town, flows), after)
+
+  spec carried_today = today.sum(each => each.along(block))
+  spec carried_after = after.sum(each => each.along(block))
+  claim every change in listed {
+    if change.block == block {
+      carried_today <= change.today and carried_after <= change.after
+    }
+  }
+
+  claim (any change in listed { change.block == block })
+    or (carried_today == 0 and carried_after == 0)
+
+  within_load(
+    town.network,
+    town.network.flows_today(),
+    tempted(town, town.network.flows_today()),
+    today,
+    block,
+  )
+  within_load(town.network, flows, tempted(town, flows), after, block)
+}
