@@ -299,6 +299,20 @@ fn legs_between(network: Network, from: Size, to: Size, street: Str?, place: Pla
 }
 
 pub fn read_counts(network: Network, counts_csv: Str) -> List<Count> {
+  claim if succeeds {
+    read_rows<CountRow>("counts.csv", counts_csv) returns rows
+      and result.size == rows.size
+      and every at, count in result { rows[at].1.describes(network, count) }
+  }
+
+  claim if succeeds {
+    result.all_distinct(count => (count.from, count.to)) and every count in result {
+      count.from != count.to
+        and network.entrances().has(count.from)
+        and network.entrances().has(count.to)
+    }
+  }
+
   entrances = network.entrances()
   var counts = List<Count>(), trips = Set<(Size, Size)>()
   for (place, row) in read_rows<CountRow>("counts.csv", counts_csv) {

@@ -31,19 +31,33 @@ Options is cli.Cli {
 
 // A link that leads nowhere exists too, so it's refused and not taken for a folder without counts.
 fn counts_if_given(network: Network, file: Path) -> List<Count>? {
+  claim if succeeds {
+    match result {
+      none => io.exists(file) returned false
+      some(counts) => any input.read_counts(on, _) returned counts_read {
+        on == network and counts == counts_read
+      }
+    }
+  }
+
   if io.exists(file) { input.read_counts(network, io.read_text(file)) } else { none }
 }
 
 fn run(options: Options) -> Text {
-  // The report is about the network and routes that were read, and the council's own limits.
+  // The report is about the network, routes and counts that were read, and the council's own
+  // limits.
   claim before report.write(planned, kept, _) {
     (any input.read_network(_, _) returned network_read { planned.network == network_read })
       and (any input.read_routes(on, _) returned routes_read {
         on == planned.network and planned.routes == routes_read
       })
+      and (any counts_if_given(on, _) returned counts_read {
+        on == planned.network and planned.counts == counts_read
+      })
       and kept.barriers == options.barriers
       and kept.detour_meters == options.max_detour
       and kept.gain_vehicles == options.max_gain
+      and (kept.gain_vehicles is none or planned.has_counts())
   }
 
   folder = options.folder.path()

@@ -85,6 +85,12 @@ spec fn RouteRow.describes(self, network: Network, route: Route) -> Bool {
   }
 }
 
+spec fn CountRow.describes(self, network: Network, count: Count) -> Bool {
+  from = network.junctions.get(count.from) else return false
+  to = network.junctions.get(count.to) else return false
+  from.name == @from and to.name == @to and count.vehicles == @vehicles
+}
+
 spec fn is_index_of(numbers: Map<Text, Size>, junctions: [Junction]) -> Bool {
   (every junction in junctions { numbers.has(junction.name) })
     and every name, at in numbers { at < junctions.size and junctions[at].name == name }
