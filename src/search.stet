@@ -15,14 +15,27 @@ const shortlist_size = 16
 type Plan = List<Barrier>
 
 // Cures are what count, but the time that drivers save often falls well before a cure shows. So
-// schemes are ranked both ways.
-type Goal = least_traffic | least_saving
+// lawful schemes are ranked both ways.
+type Goal = least_traffic | least_saving | least_traffic_and_excess
 
-// What a plan's remaining shortcuts add up to.
-data Totals { traffic: Int, saving: i128 }
+// A plan that breaks only the gain limit is worth going on from, since another barrier may stop the
+// traffic that it moves. Such plans have shortlists of their own, so they crowd out no lawful one.
+type Status = lawful | gains_too_much
 
-fn Totals.of(town: Town, found: [Shortcut]) -> Totals {
-  Totals { traffic: traffic.amount(town, found), saving: traffic.time_saved(town, found) }
+// The plans that cure the most are often far over the limit, so a third ranking counts the excess
+// against them.
+fn Status.goals(self) -> List<Goal> {
+  match self {
+    :lawful => [:least_traffic, :least_saving]
+    :gains_too_much => [:least_traffic, :least_saving, :least_traffic_and_excess]
+  }
+}
+
+// What a plan's remaining shortcuts add up to, and how far its largest gain is over the limit.
+data Totals { traffic: Int, saving: i128, excess: Int = 0 }
+
+fn Totals.status(self) -> Status {
+  if @excess > 0 { :gains_too_much } else { :lawful }
 }
 
 // Lower is better.
@@ -30,29 +43,26 @@ fn Goal.score(self, totals: Totals) -> (i128, i128) {
   match self {
     :least_traffic => (totals.traffic, totals.saving)
     :least_saving => (totals.saving, totals.traffic)
+    :least_traffic_and_excess => (totals.traffic + totals.excess, totals.saving)
   }
 }
 
 data Entry { plan: Plan, score: (i128, i128), burden: i128 }
 
-// A plan that breaks only the gain limit is worth going on from, since another barrier may stop the
-// traffic that it moves. Such plans have shortlists of their own, so they crowd out no lawful one.
-type Status = lawful | gains_too_much
-
 // The best plans so far, best first, for each number of barriers, each status and each goal.
 type Shortlists { lists: Map<(Size, Status, Goal), List<Entry>> = Map() }
 
-fn Shortlists.has_room_for(self, size: Size, status: Status, totals: Totals) -> Bool {
-  Goal.all.any(goal => {
-    entries = @lists.get((size, status, goal)) else return true
+fn Shortlists.has_room_for(self, size: Size, totals: Totals) -> Bool {
+  totals.status().goals().any(goal => {
+    entries = @lists.get((size, totals.status(), goal)) else return true
     entries.size < shortlist_size or goal.score(totals) <= entries[shortlist_size - 1].score
   })
 }
 
-fn Shortlists.offer(edit self, town: Town, scheme: Scheme, status: Status) {
-  (totals, burden) = (Totals.of(town, scheme.shortcuts), scheme.burden(town.network))
-  for goal in Goal.all {
-    edit entries = @lists.get_or_insert((scheme.barriers.size, status, goal), [])
+fn Shortlists.offer(edit self, network: Network, scheme: Scheme, totals: Totals) {
+  burden = scheme.burden(network)
+  for goal in totals.status().goals() {
+    edit entries = @lists.get_or_insert((scheme.barriers.size, totals.status(), goal), [])
     entries.push(Entry { plan: scheme.barriers, score: goal.score(totals), burden })
     entries.sort_by(entry => (entry.score, entry.burden))
     entries.truncate(shortlist_size)
@@ -79,7 +89,7 @@ pub fn explore(town: Town, limits: Limits) -> List<Scheme> {
     plans.retain(plan => not tried.has(plan))
     tried.extend(plans)
     for outcome in parallel.map(plans, plan => try_plan(town, limits, today, shortlists, plan)) {
-      if outcome is some((scheme, status)) { shortlists.offer(town, scheme, status) }
+      if outcome is some((scheme, totals)) { shortlists.offer(town.network, scheme, totals) }
     }
 
     // Smaller plans go first, so that a shortlist has settled before it's explored.
@@ -94,34 +104,33 @@ pub fn explore(town: Town, limits: Limits) -> List<Scheme> {
   })
 }
 
-// Working out the gains and the detours costs the most, so that's left until a plan looks good
-// enough to keep. `today` is each block's through traffic.
+// Working out the detours costs the most, so that's left until a plan looks good enough to keep.
+// `today` is each block's through traffic.
 fn try_plan(
   town: Town,
   limits: Limits,
   today: [Int],
   shortlists: Shortlists,
   plan: Plan,
-) -> (Scheme, Status)? {
+) -> (Scheme, Totals)? {
   flows = schemes.flows_with(town.network, plan)
   found = shortcuts.find(town, flows)
-  totals = Totals.of(town, found)
-  var status = Status.lawful
-  if limits.gain_vehicles is some(limit) {
-    if not Status.all.any(either => shortlists.has_room_for(plan.size, either, totals)) {
-      return none
-    }
-
-    changes = traffic.changes(town.network, today, traffic.by_block(town, flows, found))
-    if traffic.largest_gain(changes) > limit { status = :gains_too_much }
+  var totals = Totals {
+    traffic: traffic.amount(town, found),
+    saving: traffic.time_saved(town, found),
   }
 
-  if not shortlists.has_room_for(plan.size, status, totals) { return none }
+  if limits.gain_vehicles is some(limit) {
+    changes = traffic.changes(town.network, today, traffic.by_block(town, flows, found))
+    totals.excess = max(traffic.largest_gain(changes) - limit, 0)
+  }
+
+  if not shortlists.has_room_for(plan.size, totals) { return none }
   scheme = schemes.assess(town, Limits { ..limits, gain_vehicles: none }, plan) catch _ {
     return none
   }
 
-  (scheme, status)
+  (scheme, totals)
 }
 
 // Taking a barrier away lets a later step put it somewhere better.

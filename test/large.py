@@ -1,5 +1,6 @@
 #!/usr/bin/env python3
-# Runs the built program on a grid of 220 blocks, and checks its report with separate code.
+# Runs the built program on a grid of 220 blocks, without counts and with them, and checks its
+# reports with separate code.
 import heapq
 import math
 import operator
@@ -8,7 +9,7 @@ import random
 import re
 import subprocess
 
-SIZE, BARRIERS, MAX_DETOUR = 10, 6, 1500
+SIZE, BARRIERS, MAX_DETOUR, MAX_GAIN = 10, 6, 1500, 100
 SLOW = {"0/10": 90, "10/0": 90}
 BUS = ["0/3", "1/3", "2/3", "2/2", "2/1", "2/0"]
 rng = random.Random(1)
@@ -112,6 +113,33 @@ def listed_shortcuts(text):
     return sorted((a, b, int(seconds), int(main_seconds)) for a, b, seconds, main_seconds in rows)
 
 
+# The legs that a scheme's barriers stop.
+def stopped_by(scheme):
+    planters = re.findall(r"halfway between (\S+) and (\S+)", scheme)
+    signs = re.findall(r"only runs from (\S+) to (\S+)", scheme)
+    return set(planters) | {(b, a) for a, b in planters + signs}
+
+
+# Each block's through traffic, by following every fastest way back from the end of each shortcut.
+def through_traffic(legs, found, vehicles):
+    totals = dict.fromkeys(blocks, 0)
+    for start, end, _, _ in found:
+        if (start, end) not in vehicles:
+            continue
+        times, used, waiting = times_from(start, legs), set(), [end]
+        while waiting:
+            at = waiting.pop()
+            for (a, b), block in legs.items():
+                delay = 0 if a == start else SLOW.get(a, 0)
+                if b == at and times[a] + delay + block["seconds"] == times[b] and (a, b) not in used:
+                    used.add((a, b))
+                    waiting.append(a)
+        for a, b in blocks:
+            if blocks[a, b]["kind"] == "residential" and used & {(a, b), (b, a)}:
+                totals[a, b] += vehicles[start, end]
+    return totals
+
+
 blocks = make_blocks()
 write_input(blocks)
 command = [os.environ["PROGRAM"], ".", "--barriers", str(BARRIERS), "--max-detour", str(MAX_DETOUR)]
@@ -130,7 +158,7 @@ legs_by_scheme, counts = [], []
 for scheme in schemes:
     planters = re.findall(r"halfway between (\S+) and (\S+)", scheme)
     signs = re.findall(r"only runs from (\S+) to (\S+)", scheme)
-    stopped = set(planters) | {(b, a) for a, b in planters + signs}
+    stopped = stopped_by(scheme)
     assert 1 <= len(planters + signs) <= BARRIERS
     assert not stopped & (main_legs.keys() | zip(BUS, BUS[1:]) | set(zip(BUS[1:], BUS)))
 
@@ -156,3 +184,35 @@ for at, (scheme, out, back) in enumerate(zip(schemes, leaving, returning)):
     summary.append([str(at + 1), *counts[at], meters(longest), meters(average)])
 
 assert table_under("  Scheme ", today) == summary
+
+trips = [(a, b) for a in sorted(entrances) for b in sorted(entrances) if a != b]
+vehicles = {trip: rng.randint(1, 40) for trip in rng.sample(trips, 120)}
+with open("counts.csv", "w") as file:
+    print("from,to,vehicles", file=file)
+    for (a, b), count in vehicles.items():
+        print(a, b, count, sep=",", file=file)
+
+report = subprocess.run(command + ["--max-gain", str(MAX_GAIN)], check=True, capture_output=True, text=True).stdout
+today, *schemes = re.split(r"^SCHEME \d+", report, flags=re.M)
+vehicles_today = sum(vehicles.get(shortcut[:2], 0) for shortcut in before)
+traffic_today = through_traffic(legs, before, vehicles)
+assert f", taken by {vehicles_today} vehicles a day\n" in today
+assert len(schemes) == 3
+
+for scheme, summary_row in zip(schemes, table_under("  Scheme ", today)[1:]):
+    legs_after = {ends: legs[ends] for ends in legs.keys() - stopped_by(scheme)}
+    after = shortcuts(legs_after, main_legs, entrances)
+    assert listed_shortcuts(scheme) == sorted(after)
+
+    traffic = through_traffic(legs_after, after, vehicles)
+    gains = {ends: traffic[ends] - traffic_today[ends] for ends in blocks}
+    rows = [
+        [f"Street ({a} - {b})", str(traffic_today[a, b]), str(traffic[a, b]), f"{gain:+}" if gain else "none"]
+        for (a, b), gain in gains.items()
+        if traffic_today[a, b] or traffic[a, b]
+    ]
+    assert table_under("  Through traffic", scheme)[2:] == rows
+
+    left, largest = sum(vehicles.get(shortcut[:2], 0) for shortcut in after), max(gains.values())
+    assert left < vehicles_today and largest <= MAX_GAIN
+    assert summary_row[3:6] == [str(len(after)), str(left), str(largest or "none")]
