@@ -97,10 +97,7 @@ fn on_fastest_ways(network: Network, flows: [Flow], counts: [Count]) -> List<Int
   to_ends = times_from(network, opposite, counts.map(count => count.to))
 
   var totals = List.filled(network.blocks.size, 0)
-  for done, count in counts {
-    invariant totals.size == network.blocks.size
-    invariant every block, total in totals { total == load(network, flows, counts[..done], block) }
-
+  for count in counts {
     from_start = from_starts.get(count.from) else panic("every trip's start was measured")
     to_end = to_ends.get(count.to) else panic("every trip's end was measured")
     add_trip(edit totals, network, flows, count, from_start, to_end)
@@ -140,11 +137,6 @@ fn add_trip(
   }
 
   for block in 0..totals.size {
-    invariant totals.size == old totals.size
-    invariant every at, total in totals {
-      total == (old totals)[at] + if at < block { share(network, flows, count, at) } else { 0 }
-    }
-
     (forward, backward) = (Leg { block, is_forward: true }, Leg { block, is_forward: false })
     if is_fastest_by(forward, network, flows, count, from_start, to_end)
         or is_fastest_by(backward, network, flows, count, from_start, to_end) {

@@ -17,7 +17,6 @@ proof fn end_to_end(
 
   if second.last() is some(last) {
     end_to_end(network, flows, first, second[..second.size - 1], from, via, network.start_of(last))
-    prove (first + second)[..first.size + second.size - 1] == first + second[..second.size - 1]
   }
 }
 
@@ -34,8 +33,6 @@ proof fn split_at(network: Network, flows: [Flow], legs: [Leg], at: Int, from: I
   if at < legs.size - 1 {
     earlier = legs[..legs.size - 1]
     split_at(network, flows, earlier, at, from, network.start_of(legs[legs.size - 1]))
-    prove earlier[..at] == legs[..at]
-    prove earlier[at + 1..] == legs[at + 1..][..legs.size - at - 2]
   }
 }
 
@@ -55,7 +52,6 @@ proof fn least_backwards(
   require are_opposite(flows, opposite), is_least(network, flows, :time, from, to, time)
   claim is_least(network, opposite, :time, to, from, time_backwards(network, from, to, time))
 
-  prove are_opposite(opposite, flows)
   prove every drive: Drive {
     if leads(network, opposite, drive.legs, to, from) {
       time_backwards(network, from, to, time) is some(least)
@@ -63,7 +59,6 @@ proof fn least_backwards(
     }
   } by {
     drive_backwards(network, opposite, flows, drive.legs, to, from)
-    none_beats(network, flows, Drive { legs: backwards(drive.legs) }, from, to, time)
   }
 
   prove every drive: Drive {
@@ -80,14 +75,7 @@ proof fn least_backwards(
     }
   } by {
     drive_backwards(network, flows, opposite, drive.legs, from, to)
-    drive_is_witness(network, opposite, :time, to, from, Drive { legs: backwards(drive.legs) })
   }
-}
-
-proof fn none_beats(network: Network, flows: [Flow], drive: Drive, from: Int, to: Int, time: Int?) {
-  require no_drive_beats(network, flows, :time, from, to, time),
-    leads(network, flows, drive.legs, from, to)
-  claim time is some(least) and least <= total_cost(network, drive.legs, :time)
 }
 
 // The best drives to the leg and from it make a drive, which is a fastest one if none beats it.
@@ -125,25 +113,7 @@ proof fn fastest_if_none_beats(
   } by {
     leg_in_front(network, flows, :time, leg, second.legs, to)
     end_to_end(network, flows, first.legs, [leg] + second.legs, from, network.start_of(leg), to)
-    whole = Drive { legs: first.legs + ([leg] + second.legs) }
-    drive_is_witness(network, flows, :time, from, to, whole)
-    fastest_is_witness(network, flows, whole, leg, from, to)
   }
-}
-
-pub proof fn fastest_is_witness(
-  network: Network,
-  flows: [Flow],
-  drive: Drive,
-  leg: Leg,
-  from: Int,
-  to: Int,
-) {
-  claim if is_fastest(network, flows, drive.legs, from, to) and drive.legs.has(leg) {
-    is_on_a_fastest_drive(network, flows, leg, from, to)
-  }
-
-  unfold is_on_a_fastest_drive(network, flows, leg, from, to)
 }
 
 // No drive along the leg is faster than the best ones to it and from it.
@@ -165,11 +135,7 @@ proof fn no_faster_than_its_parts(
     and after is some(second)
     and first + leg_cost(network, leg, :time) + second <= total_cost(network, legs, :time)
 
-  if legs.find(leg) is some(at) {
-    split_at(network, flows, legs, at, from, to)
-    none_beats(network, flows, Drive { legs: legs[..at] }, from, network.start_of(leg), before)
-    none_beats(network, flows, Drive { legs: legs[at + 1..] }, network.end_of(leg), to, after)
-  }
+  if legs.find(leg) is some(at) { split_at(network, flows, legs, at, from, to) }
 }
 
 proof fn fastest_just_if_parts_add_up(
@@ -201,8 +167,6 @@ proof fn fastest_just_if_parts_add_up(
   } by {
     no_faster_than_its_parts(network, flows, drive.legs, leg, from, to, before, after)
   }
-
-  unfold is_on_a_fastest_drive(network, flows, leg, from, to)
 }
 
 // `to_end` has the times from `to` with every one-way street turned around.

@@ -77,26 +77,7 @@ proof fn within_load(
       if way.legs.any(leg => leg.block == block) {
         share(network, flows, count, block) == count.vehicles
       }
-    } by {
-      paths.fastest_is_witness(
-        network,
-        flows,
-        way,
-        Leg { block, is_forward: true },
-        count.from,
-        count.to,
-      )
-      paths.fastest_is_witness(
-        network,
-        flows,
-        way,
-        Leg { block, is_forward: false },
-        count.from,
-        count.to,
-      )
     }
-
-    prove drivers[last].along(block) <= share(network, flows, count, block)
   }
 }
 
@@ -131,12 +112,8 @@ pub proof fn no_block_carries_more(
   claim (any change in listed { change.block == block })
     or (carried_today == 0 and carried_after == 0)
 
-  within_load(
-    town.network,
-    town.network.flows_today(),
-    tempted(town, town.network.flows_today()),
-    today,
-    block,
-  )
+  // Each figure is a load, so the same bound serves for both.
+  flows_today = town.network.flows_today()
+  within_load(town.network, flows_today, tempted(town, flows_today), today, block)
   within_load(town.network, flows, tempted(town, flows), after, block)
 }
