@@ -52,16 +52,70 @@ limit can make a run longer, and a neighborhood with few entrances is quicker.
 | 360 | 40 | 3 to 8 minutes |
 | 840 | 8 | about 70 seconds |
 
+## With traffic counts
+
+If the folder has a counts.csv, schemes are sought, chosen and ordered by the vehicles that they
+leave on shortcuts, and not by the number of shortcuts. `--max-gain` rules out any scheme in which a
+residential block, with homes or not, gains more vehicles a day than that. It needs counts.csv.
+
+    tmp/main examples/linden-park-counted --barriers 3 --max-detour 1500 --max-gain 100
+
+Today's 24 shortcuts are taken by 2140 vehicles a day. After listing them, busiest first, the example
+prints this, with each scheme's barriers, shortcuts and detours where the dots are:
+
+    SCHEMES with at most 3 barriers, no detour over 1500 m and no block gaining over 100 vehicles
+
+      Scheme  Planters  Signs  Shortcuts left  Vehicles left  Largest gain  Longest detour  Average detour
+      1              1      2               8           1110          none          1070 m           511 m
+      2              0      3              12           1190          none          1070 m           504 m
+      3              2      1              12           1780           100           840 m           480 m
+
+    SCHEME 1: cures 16 of 24 shortcuts with 3 barriers
+      ...
+      Through traffic, in vehicles a day:
+      Block                                          Today  After  Change
+      Alder Street (High/Alder - Alder/Orchard)       1600    960    -640
+      Alder Street (Alder/Orchard - Alder/School)     1600    960    -640
+      Alder Street (Alder/School - Mill/Alder)        1600    960    -640
+      Birch Street (High/Birch - Birch/Orchard)        370    150    -220
+      Birch Street (Birch/Orchard - Birch/School)      100      0    -100
+      Birch Street (Birch/School - Mill/Birch)         270      0    -270
+      Orchard Way (Birch/Orchard - Station/Orchard)    270    150    -120
+      School Lane (Birch/School - Station/School)      170      0    -170
+      ...
+
+All of a trip's vehicles cut through when it's a shortcut, by a fastest way. Otherwise none do, even
+if a residential way ties with the main road. A block's *through traffic* adds up the counts of the
+shortcuts that use it, in either direction, and its *gain* is that figure under a scheme, less
+today's. The table has each residential block with through traffic today or after.
+
+**Where ways tie for fastest, the trip counts in full, once, on every block of any of them,** though
+the Through column names only one way. So a figure is the most that the block could carry, and
+figures for side-by-side streets can add up to more vehicles than there are. The limit is on the
+figures, so a block that shares its traffic with a tied street today may see more cars and show no
+gain.
+
+Counts alone make little difference to the time, but a gain limit makes a run about 4 to 12 times as
+long. It's slowest when every trip has a count. These are grids again, with a detour limit of 1500 m.
+
+| Blocks | Barriers | With counts | With `--max-gain` too |
+|-|-|-|-|
+| 180 | 12 | about 7 seconds | 20 to 70 seconds |
+| 180 | 40 | about 25 seconds | about 3 minutes |
+| 360 | 12 | about 25 seconds | 2 to 5 minutes |
+| 840 | 8 | about 80 seconds | 7 minutes with one trip in 20 counted, and longer with more |
+
 ## The council's files
 
-The folder has three CSV files, each with a header line. Numbers are whole, and other columns are
-ignored. examples/linden-park has a set to start from.
+The folder has three CSV files, or four with counts, each with a header line. Numbers are whole, and
+other columns are ignored. examples/linden-park has a set to start from.
 
 | File | A row for each | Columns |
 |-|-|-|
 | junctions.csv | junction or dead end | `name`, and `delay_seconds`, the time lost in passing through |
 | streets.csv | block, which is a street between two junctions | `street`, `from`, `to`, `kind` (`main` or `residential`), `meters`, `seconds`, `homes`, and `one_way` (`yes` if it only runs from `from` to `to`, or `no`) |
 | routes.csv | bus or emergency route | `name`, `one_way` (`no` if it's driven both ways), and `junctions`, as in `A > B > C` |
+| counts.csv, if there is one | trip from one entrance to another, in that direction | `from`, `to`, and `vehicles` a day. A trip with no row has 0 |
 
 Where two blocks join the same junctions, a route says which, as in `A > B via Elm Street`. If there
 are no routes, routes.csv has just its header.
@@ -80,9 +134,11 @@ These are proved of every scheme that's handed to the report, for any network:
 - Every block of a bus or emergency route is open in the direction that it's driven.
 - There are no more barriers than the council can afford, none is on a main road, and no two are on
   one block. The other rules hold with all of them in place.
+- With counts, its vehicles left add up the counts of just the trips on which some drive still beats
+  the main road, and no residential block's through traffic rises by more than `--max-gain`.
 
 The step that chooses among schemes is proved to keep only those that leave fewer shortcuts than
-today, fewest first, and to keep at least one if the search found any.
+today, or with counts fewer vehicles, fewest first, and to keep at least one if the search found any.
 
 These are proved of the shortcuts, both today's and each scheme's:
 
@@ -93,13 +149,23 @@ These are proved of the shortcuts, both today's and each scheme's:
   which no drive beats the main road any more.
 - The line which says that no path beats the main road is chosen when that's true, and only then.
 
+Those hold with counts too, whether or not a shortcut has vehicles. These are proved of the list that
+a table of through traffic is printed from:
+
+- It has each residential block with through traffic today or after, in the order of streets.csv, and
+  no other block. Each figure adds up the counts of just the shortcuts with a fastest way along it.
+- Whichever fastest ways the drivers on those shortcuts choose, each for themselves, a residential
+  block carries no more of them than its figure, and one that isn't listed carries none.
+
 These are proved of input that's accepted, starting from the rows that the CSV reader returns:
 
-- There's one junction, block or route for each row, with that row's names, numbers and direction.
+- There's one junction, block, route or count for each row, with that row's names, numbers and
+  direction.
+- Each count is from one entrance to a different one, and no trip has two.
 - No junction's or street's name has ">" in it, so splitting a route into steps never splits a name.
 - A route has just the blocks and directions that its row names, including the way back unless it's
   one-way. Each step can be driven today.
-- That network and those routes are the ones that the report is about.
+- That network, those routes and those counts are the ones that the report is about.
 
 The proofs are about runs that finish, so they don't rule out a panic or a search that never ends.
 They take as given what a drive is, which includes a few small functions that the code uses too:
@@ -108,15 +174,21 @@ The tests compare those with a slow model.
 
 These are only tested:
 
-- Opening the files and splitting them into rows and cells, and that valid input isn't refused.
+- Opening the files and splitting them into rows and cells, that a counts.csv that can't be read is
+  refused, and that valid input isn't.
 - Which junction a route means, where a step with "via" in it fits two names.
 - Putting the report together: each barrier's words, each table's rows and columns, the summary's
   figures, the street names, and the remarks on traffic that's new or has moved. On generated towns,
   the report is read back and compared with the model. On a grid of 220 blocks, a separate program
-  works out the shortcuts' times, the cures, the detours and the summary again.
+  works out the shortcuts' times, the cures, the detours, the through traffic and the summary again.
 - That a block's figure is no larger than its worst home's detour, and that no lawful scheme is refused.
 - That no proposal has an idle barrier, which schemes are preferred, the order of those that leave
-  equally many shortcuts, and that a second run prints the same report.
+  equally many shortcuts or vehicles, and that a second run prints the same report.
 - That good schemes are found. The search isn't exhaustive, so a better scheme may exist, even when
   it finds none. On 1,000 small towns it leaves as few shortcuts as trying every scheme does. On
   about 1,500 small grids with one-way streets it missed the best scheme 9 times, by 1 to 4 shortcuts.
+- That good schemes are found with counts. On the same 1,000 towns the search leaves as few vehicles
+  as trying every scheme does, with a gain limit or without. In a one-off run on 20,000 such towns it
+  missed the best scheme 15 times. On 1,000 small grids it missed 5 times, and with a tight gain limit
+  36 times, in 9 of which it found no scheme at all. Misses are likelier on large networks, so if a
+  gain limit gives no scheme, try a looser one and read the Largest gain column.
