@@ -2,10 +2,7 @@
 
 ## Open questions about the spec
 
-- May counted drivers take a residential way that exactly ties with the main road? Rule 6 speaks of
-  "whichever fastest ways" they choose, but the ticket also says that none cut through unless their
-  trip is a shortcut, and a tie isn't one. The program takes it that they keep to the main road, so
-  they're in no block's figure.
+None.
 
 ## Rules that must always hold
 
@@ -24,6 +21,10 @@
    limit that was given.
 7. Counts never loosen rules 1 to 5. A shortcut with no vehicles isn't called cured while a path
    still beats the main road.
+8. Every shortcut that saves at least the time that I gave is listed, with its true times, today and
+   under each scheme.
+9. `--min-saving` never loosens rules 1 to 7. A minor shortcut isn't called cured, and its drivers
+   count in my block's figure. Without the option, no shortcut is minor, and it costs no time.
 
 ## Other rules
 
@@ -33,7 +34,8 @@
   a trip with no row has 0. So a counts.csv with just its header isn't the same as having none.
 - counts.csv is refused for a name that isn't an entrance, a trip that ends where it starts, a trip
   listed twice or a bad number. One that can't be read, even a broken link, is never taken as absent.
-- All of a trip's vehicles cut through when it's a shortcut, by a fastest way. Otherwise none do.
+- All of a trip's vehicles cut through when it's a shortcut, by a fastest way. Otherwise none do:
+  drivers keep to the main road when a residential way only ties with it.
 - A residential block's through traffic adds up the counts of the shortcuts that use it, in either
   direction. Where ways tie for fastest, the trip counts in full, once, on every block of any of them.
 - `--max-gain` rules out a scheme in which a residential block, with homes or not, gains more through
@@ -64,6 +66,20 @@
   that a barrier may be needed for.
 - With counts, shortcuts are listed by most vehicles, then by most time saved, and those with none
   are still listed. With no shortcuts today, the report says nothing of vehicles.
+- `--min-saving` takes a whole number of seconds from 1 to 4294967295. A shortcut that saves less is
+  minor, and one that saves exactly that isn't.
+- Minor shortcuts are left out of the tables of shortcuts, TODAY's figures, a scheme's "of 4",
+  shortcuts left and vehicles left. Schemes are sought, chosen and ordered by those smaller figures,
+  which also decide whether a barrier is idle.
+- With `--min-saving`, TODAY's line gives the time. If all of today's shortcuts are minor, that line,
+  with 0 and no vehicles, is the whole report. A town with no shortcuts at all is told just that.
+- "(moved from …)", "(new)", "opens" and "Through traffic would move to" compare the listed shortcuts
+  only, so a trip that's minor today and listed under a scheme is new.
+- A shortcut that a scheme only makes minor is neither cured nor left, so a scheme may cure 0 and
+  still be proposed. If only minor ones remain, the report says so, and not that no path beats the
+  main road.
+- Through traffic, the largest gain and `--max-gain` count minor shortcuts too. So a barrier on a minor
+  shortcut isn't idle if the gain limit needs it.
 - A junction's name may have " via " in it, so a step of a route means the longest name that fits.
 - A route along a two-way loop keeps it open both ways round.
 - One of the council's files is refused if it's a link to somewhere outside their folder.
