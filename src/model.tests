@@ -1,5 +1,5 @@
 // A slow and obvious model of the spec, which calls none of the program's functions.
-import ./network { Count, Flow, Network, Route }
+import ./network { Count, Flow, Network, Route, Seconds }
 
 pub const no_way = 1_000_000_000
 
@@ -59,16 +59,32 @@ pub fn shortcuts(network: Network, flows: [Flow]) -> List<(Size, Size, Int, Int)
   found
 }
 
-// The counts of the trips that are shortcuts.
-fn cutting_through(network: Network, counts: [Count], flows: [Flow]) -> List<Count> {
+// The shortcuts that aren't minor.
+pub fn listed(
+  network: Network,
+  flows: [Flow],
+  min_saving: Seconds?,
+) -> List<(Size, Size, Int, Int)> {
   found = shortcuts(network, flows)
+  least = min_saving else return found
+  found.filter(((_, _, time, main)) => not (main - time < least))
+}
+
+// The counts of the trips that are among these shortcuts.
+fn cutting_through(counts: [Count], found: [(Size, Size, Int, Int)]) -> List<Count> {
   counts.filter(count => found.any(((from, to, _, _)) => from == count.from and to == count.to))
 }
 
-// The vehicles that cut through, or without counts, the number of shortcuts.
-pub fn traffic_left(network: Network, counts: List<Count>?, flows: [Flow]) -> Int {
-  given = counts else return shortcuts(network, flows).size
-  cutting_through(network, given, flows).sum(count => Int(count.vehicles))
+// The vehicles on the listed shortcuts, or without counts, the number of those shortcuts.
+pub fn traffic_left(
+  network: Network,
+  counts: List<Count>?,
+  flows: [Flow],
+  min_saving: Seconds? = none,
+) -> Int {
+  found = listed(network, flows, min_saving)
+  given = counts else return found.size
+  cutting_through(given, found).sum(count => Int(count.vehicles))
 }
 
 // The blocks of each way that gets from one junction to another in just this time.
@@ -101,7 +117,7 @@ fn ways_taking(
 pub fn through_traffic(network: Network, counts: [Count], flows: [Flow]) -> List<Int> {
   times = travel_times(network, flows)
   var totals = List.filled(network.blocks.size, 0)
-  for count in cutting_through(network, counts, flows) {
+  for count in cutting_through(counts, shortcuts(network, flows)) {
     ways = ways_taking(network, flows, count.from, count.to, times[count.from][count.to])
     for at, block in network.blocks {
       if block.kind == :residential and ways.any(way => way.has(at)) {

@@ -35,7 +35,8 @@ pub fn choose(town: Town, limits: Limits, found: [Scheme], count: Size) -> List<
   claim result.is_empty() == (count == 0 or every scheme in found { scheme.traffic_left >= today })
   claim every at in 1..result.size { result[at - 1].traffic_left <= result[at].traffic_left }
 
-  traffic_today = traffic.amount(town, shortcuts.find(town, town.network.flows_today()))
+  all_today = shortcuts.find(town, town.network.flows_today())
+  traffic_today = traffic.amount(town, shortcuts.without_minor(all_today, limits.threshold()))
   proof traffic.amount_is_right(town, flows, shortcuts.find(town, flows))
   var useful = List<Scheme>()
   for done, scheme in found {
@@ -54,16 +55,16 @@ pub fn choose(town: Town, limits: Limits, found: [Scheme], count: Size) -> List<
   standings = useful.map(scheme => Standing.of(town.network, scheme))
   useful.sort_by(scheme => {
     standing = Standing.of(town.network, scheme)
-    (standings.any(other => other.outclasses(standing)), rank(town.network, scheme))
+    (standings.any(other => other.outclasses(standing)), rank(town.network, limits, scheme))
   })
 
   useful.truncate(count)
-  useful.sort_by(scheme => rank(town.network, scheme))
+  useful.sort_by(scheme => rank(town.network, limits, scheme))
   useful
 }
 
-fn rank(network: Network, scheme: Scheme) -> (Int, Int, i128, i128) {
-  saving = shortcuts.total_saving(scheme.shortcuts)
+fn rank(network: Network, limits: Limits, scheme: Scheme) -> (Int, Int, i128, i128) {
+  saving = shortcuts.total_saving(shortcuts.without_minor(scheme.shortcuts, limits.threshold()))
   (scheme.traffic_left, scheme.barriers.size, scheme.burden(network), saving)
 }
 

@@ -6,9 +6,14 @@ import ./search
 
 const limits = Limits { barriers: 3, detour_meters: 9999 }
 
-fn chosen(town: Town, plans: [List<Barrier>], count: Size) -> List<List<Barrier>> {
-  found = plans.map(plan => schemes.assess(town, limits, plan))
-  choose(town, limits, found, count).map(scheme => scheme.barriers)
+fn chosen(
+  town: Town,
+  plans: [List<Barrier>],
+  count: Size,
+  asked: Limits = limits,
+) -> List<List<Barrier>> {
+  found = plans.map(plan => schemes.assess(town, asked, plan))
+  choose(town, asked, found, count).map(scheme => scheme.barriers)
 }
 
 fn on_elm(device: Device) -> Barrier { Barrier { block: 2, device } }
@@ -22,6 +27,14 @@ test "an idle barrier is taken out" {
   town = Town(samples.two_streets(oak_seconds: 100))
   expect chosen(town, [[on_elm(:planter), on_oak(:planter)], [on_elm(:planter)]], 3)
     == [[on_elm(:planter)]]
+}
+
+test "a barrier on a minor shortcut is idle, unless the gain limit needs it" {
+  town = Town(samples.two_streets(oak_seconds: 90), counts: [Count { from: 0, to: 2, vehicles: 9 }])
+  both: List<Barrier> = [on_elm(:planter), on_oak(:planter)]
+  asked = Limits { ..limits, min_saving: 20 }
+  expect chosen(town, [both], 3, asked) == [[on_elm(:planter)]]
+  expect chosen(town, [both], 3, Limits { ..asked, gain_vehicles: 8 }) == [both]
 }
 
 test "with counts, a scheme that only cures an empty shortcut isn't proposed" {
@@ -69,11 +82,12 @@ test "a cheaper scheme is offered ahead of an outclassed one" {
   expect chosen(town, [cheaper, outclassed, both], 3) == [both, outclassed, cheaper]
 }
 
-test "by the model, every proposal is lawful, cures something and needs all its barriers" (
+test "by the model, every proposal is lawful, leaves less traffic and needs all its barriers" (
   seed: u64,
   budget: u8,
   detour: u8,
   gain: u8?,
+  saving: u8,
 ) {
   town = if each(false, true) { samples.counted_town(seed) } else { samples.tangled_town(seed) }
   network = town.network
@@ -81,23 +95,24 @@ test "by the model, every proposal is lawful, cures something and needs all its 
     barriers: budget % 5,
     detour_meters: 4 + detour % 20,
     gain_vehicles: if town.has_counts() and gain is some(most) { most % 8 } else { none },
+    min_saving: if each(false, true) { u32(1 + saving % 8) } else { none },
   }
 
   found = search.explore(town, asked)
   proposed = choose(town, asked, found, 3)
-  today = model.traffic_left(network, town.counts, network.flows_today())
+  today = model.traffic_left(network, town.counts, network.flows_today(), asked.min_saving)
   fewest = found.map(scheme => scheme.traffic_left).min() else panic("no barriers is lawful")
   expect if proposed.is_empty() { fewest == today } else { proposed[0].traffic_left <= fewest }
   for scheme in proposed {
     flows = schemes.flows_with(network, scheme.barriers)
-    left = model.traffic_left(network, town.counts, flows)
+    left = model.traffic_left(network, town.counts, flows, asked.min_saving)
     expect scheme.barriers.size <= asked.barriers and left < today
     expect model.is_lawful(network, town.routes, flows, asked.detour_meters)
     expect model.keeps_gain_limit(network, town.counts, flows, asked.gain_vehicles)
     for barrier in scheme.barriers {
       var without = copy flows
       without[barrier.block] = network.blocks[barrier.block].flow
-      expect model.traffic_left(network, town.counts, without) > left
+      expect model.traffic_left(network, town.counts, without, asked.min_saving) > left
         or not model.is_lawful(network, town.routes, without, asked.detour_meters)
         or not model.keeps_gain_limit(network, town.counts, without, asked.gain_vehicles)
     }
@@ -105,7 +120,7 @@ test "by the model, every proposal is lawful, cures something and needs all its 
 }
 
 // The traffic left, the barriers, and the meters of all homes' detours.
-fn model_standing(town: Town, scheme: Scheme) -> (Int, Int, Int) {
+fn model_standing(town: Town, asked: Limits, scheme: Scheme) -> (Int, Int, Int) {
   network = town.network
   flows = schemes.flows_with(network, scheme.barriers)
   var meters = 0
@@ -115,12 +130,13 @@ fn model_standing(town: Town, scheme: Scheme) -> (Int, Int, Int) {
     meters += block.homes * (leaving + returning)
   }
 
-  (model.traffic_left(network, town.counts, flows), scheme.barriers.size, meters)
+  (model.traffic_left(network, town.counts, flows, asked.min_saving), scheme.barriers.size, meters)
 }
 
 test "schemes are listed best first, and an outclassed one only makes up the number" {
   set_time_limit(120s)
   has_counts = each(false, true)
+  asked = each(limits, Limits { ..limits, min_saving: 4 })
   for seed in 0..200 {
     town = if has_counts {
       samples.counted_town(u64(seed))
@@ -128,8 +144,9 @@ test "schemes are listed best first, and an outclassed one only makes up the num
       samples.tangled_town(u64(seed))
     }
 
-    found = search.explore(town, limits)
-    every_one = choose(town, limits, found, found.size).map(each => model_standing(town, each))
+    found = search.explore(town, asked)
+    every_one =
+      choose(town, asked, found, found.size).map(each => model_standing(town, asked, each))
     expect every_one.is_sorted()
 
     is_outclassed =
@@ -140,7 +157,7 @@ test "schemes are listed best first, and an outclassed one only makes up the num
     }
 
     for count in 1..4 {
-      few = choose(town, limits, found, count).map(each => model_standing(town, each))
+      few = choose(town, asked, found, count).map(each => model_standing(town, asked, each))
       expect (seed, few) == (seed, (preferred + others).first_items(count).sorted())
     }
   }

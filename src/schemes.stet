@@ -1,14 +1,21 @@
 // The rules that a scheme has to keep. A Scheme can only come from `assess`, which applies them
 // all.
 import ./detours { Access, Detour, all_grow_at_most }
-import ./network { Flow, Network }
+import ./network { Flow, Network, Seconds }
 import ./paths
 import ./shortcuts { Shortcut }
 import ./town { Town }
 import ./traffic { Change }
 
-// `gain_vehicles` is the most through traffic that a residential block may gain, if that's limited.
-pub data Limits { barriers: Size, detour_meters: Size, gain_vehicles: Size? = none }
+pub data Limits {
+  barriers: Size,
+  detour_meters: Size,
+  gain_vehicles: Size? = none,  // the most through traffic that a residential block may gain
+  min_saving: Seconds? = none,  // a shortcut that saves less is minor
+}
+
+// The least that a listed shortcut saves. Times are whole seconds, so every shortcut saves 1.
+pub fn Limits.threshold(self) -> Seconds { @min_saving else 1 }
 
 pub table Device | flow: Flow {
   planter        | :closed
@@ -22,8 +29,8 @@ pub data BlockDetour { block: Size, detour: Detour }
 
 pub type Scheme {
   pub readonly barriers: List<Barrier>,
-  pub readonly shortcuts: List<Shortcut>,   // those that remain
-  pub readonly traffic_left: Int,           // their vehicles, or without counts, their number
+  pub readonly shortcuts: List<Shortcut>,   // those that remain, minor ones included
+  pub readonly traffic_left: Int,           // the listed ones' vehicles, or else their number
   pub readonly detours: List<BlockDetour>,  // for each block that has homes
 }
 
@@ -139,7 +146,7 @@ pub fn assess(town: Town, limits: Limits, take barriers: List<Barrier>) -> Schem
   proof traffic.amount_is_right(town, flows, left)
   Scheme {
     barriers,
-    traffic_left: traffic.amount(town, left),
+    traffic_left: traffic.amount(town, shortcuts.without_minor(left, limits.threshold())),
     shortcuts: left,
     detours: block_detours,
   }

@@ -20,6 +20,7 @@ test "accepts just the schemes that the model does" (seed: u64, choices: u64) {
     barriers: rng.below(4),
     detour_meters: rng.below(20),
     gain_vehicles: if town.has_counts() and rng.below(3) > 0 { rng.below(6) } else { none },
+    min_saving: if each(false, true) { u32(1 + rng.below(8)) } else { none },
   }
 
   is_lawful = barriers.size <= limits.barriers
@@ -32,6 +33,8 @@ test "accepts just the schemes that the model does" (seed: u64, choices: u64) {
 
   expect is_lawful
   expect scheme.shortcuts.size == model.shortcuts(town.network, flows).size
+  expect scheme.traffic_left
+    == model.traffic_left(town.network, town.counts, flows, limits.min_saving)
   expect scheme.detours.size == town.network.blocks.count(block => block.homes > 0)
 }
 

@@ -31,7 +31,7 @@ fn Status.goals(self) -> List<Goal> {
   }
 }
 
-// What a plan's remaining shortcuts add up to, and how far its largest gain is over the limit.
+// What a plan's listed shortcuts add up to, and how far its largest gain is over the limit.
 data Totals { traffic: Int, saving: i128, excess: Int = 0 }
 
 fn Totals.status(self) -> Status {
@@ -115,9 +115,10 @@ fn try_plan(
 ) -> (Scheme, Totals)? {
   flows = schemes.flows_with(town.network, plan)
   found = shortcuts.find(town, flows)
+  listed = shortcuts.without_minor(found, limits.threshold())
   var totals = Totals {
-    traffic: traffic.amount(town, found),
-    saving: traffic.time_saved(town, found),
+    traffic: traffic.amount(town, listed),
+    saving: traffic.time_saved(town, listed),
   }
 
   if limits.gain_vehicles is some(limit) {

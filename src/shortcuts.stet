@@ -1,5 +1,5 @@
 // Finds the trips between entrances on which the neighborhood beats the main road.
-import ./network { Flow, Leg, Network }
+import ./network { Flow, Leg, Network, Seconds }
 import ./paths { Drive, Roadmap, is_least, leads, no_drive_beats, total_cost }
 import ./town { Town, main_road_flows }
 
@@ -105,6 +105,11 @@ pub fn find(town: Town, flows: [Flow]) -> List<Shortcut> {
 
   proof lists_just_the_shortcuts(town, flows, found)
   found
+}
+
+// A shortcut is minor if it saves less than the threshold. The others are the ones that are listed.
+pub fn without_minor(found: [Shortcut], threshold: Seconds) -> List<Shortcut> {
+  found.filter(shortcut => shortcut.saving() >= threshold)
 }
 
 // A shortcut, with the way that a driver would take.

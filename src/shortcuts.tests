@@ -24,6 +24,13 @@ test "a tie doesn't beat the main road" {
   expect find(town, [:two_way, :two_way, :closed, :two_way]).is_empty()
 }
 
+test "a shortcut that saves exactly the threshold isn't minor" {
+  town = Town(samples.two_streets(oak_seconds: 80))
+  found = find(town, [:two_way, :two_way, :closed, :two_way])
+  expect found.size == 2 and without_minor(found, 20) == found
+  expect without_minor(found, 21).is_empty()
+}
+
 test "a driver may follow the main road to another way in" {
   town = Town(
     samples.from_rows(
