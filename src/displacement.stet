@@ -74,18 +74,16 @@ fn compare(network: Network, flows: [Flow], before: Traced, after: Traced) -> Re
   }
 }
 
-// How many of today's shortcuts are trips on which no drive beats the main road any more.
-pub fn count_cured(town: Town, today: [Traced], flows: [Flow], left: [Remaining]) -> Size {
-  proved require are_todays(town, today), are_left(town, flows, left)
+// How many of today's shortcuts are trips on which no drive beats the main road any more. One that
+// has only become minor isn't cured, so `found` has the minor ones too.
+pub fn count_cured(town: Town, today: [Traced], flows: [Flow], found: [Shortcut]) -> Size {
+  proved require are_todays(town, today), are_all(town, flows, found)
   claim result == today.count(each => not each.shortcut.is_tempting(town.network, flows))
 
-  trips_left = Set.of(left.map(each => each.traced.shortcut.trip()))
+  trips_left = Set.of(found.map(shortcut => shortcut.trip()))
   prove every each in today {
-    trips_left.has(each.shortcut.trip()) == shortcuts.has_trip(
-      left.map(other => other.traced.shortcut),
-      each.shortcut.from,
-      each.shortcut.to,
-    )
+    trips_left.has(each.shortcut.trip())
+      == shortcuts.has_trip(found, each.shortcut.from, each.shortcut.to)
   }
 
   prove every each in today {

@@ -3,7 +3,7 @@ import cli
 import io
 import system
 import ./input
-import ./network { Count, Network }
+import ./network { Count, Network, Seconds }
 import ./proposals
 import ./report
 import ./schemes { Limits }
@@ -22,11 +22,17 @@ data Options {
   // the most through traffic that any residential block may gain, in vehicles a day. It needs
   // counts.csv, with the columns from, to and vehicles
   max_gain: Size?,
+  // leave shortcuts that save less time than this out of the lists, and seek schemes for the rest.
+  // They aren't called cured, and still count in a block's through traffic and in --max-gain
+  min_saving: Seconds?,
   schemes: SchemeCount = 3,  // how many schemes to propose
 }
 
 Options is cli.Cli {
-  folder as "FOLDER", max_detour as "--max-detour METERS", max_gain as "--max-gain VEHICLES"
+  folder as "FOLDER",
+  max_detour as "--max-detour METERS",
+  max_gain as "--max-gain VEHICLES",
+  min_saving as "--min-saving SECONDS"
 }
 
 // A link that leads nowhere exists too, so it's refused and not taken for a folder without counts.
@@ -75,6 +81,7 @@ fn run(options: Options) -> Text {
     barriers: options.barriers,
     detour_meters: options.max_detour,
     gain_vehicles: options.max_gain,
+    min_saving: options.min_saving,
   }
 
   proposed = proposals.choose(town, limits, search.explore(town, limits), options.schemes)

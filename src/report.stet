@@ -13,23 +13,26 @@ pub fn write(town: Town, limits: Limits, proposed: [Scheme]) -> Text {
   proved require every scheme in proposed { scheme.keeps_rules(town, limits) }
 
   flows = town.network.flows_today()
-  today = shortcuts.find_traced(town, flows)
-  if today.is_empty() { return today_heading(town, today) }
+  found = shortcuts.find(town, flows)
+  today = shortcuts.with_legs(town, flows, shortcuts.without_minor(found, limits.threshold()))
+  heading = today_heading(town, limits, found, today)
+  if today.is_empty() { return heading }
 
   var sections: List<Text> = [
-    today_heading(town, today),
+    heading,
     shortcut_table(town, flows, today.map(traced => Remaining { traced, outcome: :unchanged })),
     summary(town, limits, proposed),
   ]
 
   for at, scheme in proposed {
-    sections.append(scheme_sections(town, today, at + 1, scheme))
+    sections.append(scheme_sections(town, limits, today, at + 1, scheme))
   }
 
   sections.join("\n")
 }
 
-fn today_heading(town: Town, today: [Traced]) -> Text {
+// `found` has all of today's shortcuts, and `today` has those that are listed.
+fn today_heading(town: Town, limits: Limits, found: [Shortcut], today: [Traced]) -> Text {
   proved require are_todays(town, today)
   claim if shortcuts.are_none(town, town.network.flows_today()) {
     result.starts_with("TODAY: no path")
@@ -43,15 +46,21 @@ fn today_heading(town: Town, today: [Traced]) -> Text {
     today.map(each => each.shortcut),
   )
   entrances = counted(town.entrances.size, "entrance")
-  if today.is_empty() {
-    "TODAY: no path between the neighborhood's {entrances} beats the main road\n"
-  } else {
-    "TODAY: {counted(today.size, "shortcut")} between the neighborhood's {entrances}{taken_by(town, today)}\n"
+  if found.is_empty() {
+    return "TODAY: no path between the neighborhood's {entrances} beats the main road\n"
   }
+
+  saving: Text = if limits.min_saving is some(seconds) {
+    " saving at least {seconds} s"
+  } else {
+    ""
+  }
+
+  "TODAY: {counted(today.size, "shortcut")}{saving} between the neighborhood's {entrances}{taken_by(town, today)}\n"
 }
 
 fn taken_by(town: Town, today: [Traced]) -> Text {
-  if not town.has_counts() { return "" }
+  if not town.has_counts() or today.is_empty() { return "" }
   vehicles = traffic.vehicles(town, today.map(each => each.shortcut))
   ", taken by {vehicle_count(vehicles)} a day"
 }
@@ -76,7 +85,7 @@ fn summary(town: Town, limits: Limits, proposed: [Scheme]) -> Text {
       "{at + 1}",
       "{planters}",
       "{scheme.barriers.size - planters}",
-      "{scheme.shortcuts.size}",
+      "{shortcuts.without_minor(scheme.shortcuts, limits.threshold()).size}",
     ]
     if town.has_counts() {
       gain = traffic.largest_gain(scheme.traffic_changes(town))
@@ -104,7 +113,13 @@ fn average_detour(network: Network, scheme: Scheme) -> Int {
   if trips == 0 { 0 } else { Int((scheme.burden(network) + trips - 1) / trips) }
 }
 
-fn scheme_sections(town: Town, today: [Traced], number: Int, scheme: Scheme) -> List<Text> {
+fn scheme_sections(
+  town: Town,
+  limits: Limits,
+  today: [Traced],
+  number: Int,
+  scheme: Scheme,
+) -> List<Text> {
   proved require are_todays(town, today), schemes.are_well_placed(town.network, scheme.barriers)
   proved require shortcuts.are_all(
     town,
@@ -114,12 +129,13 @@ fn scheme_sections(town: Town, today: [Traced], number: Int, scheme: Scheme) -> 
 
   network = town.network
   flows = schemes.flows_with(network, scheme.barriers)
-  left = displacement.remaining(town, today, flows, scheme.shortcuts)
+  listed = shortcuts.without_minor(scheme.shortcuts, limits.threshold())
+  left = displacement.remaining(town, today, flows, listed)
   cost = counted(scheme.barriers.size, "barrier")
   var sections: List<Text> = [
-    "SCHEME {number}: {cures(town, today, flows, left)} with {cost}\n",
+    "SCHEME {number}: {cures(town, today, flows, scheme.shortcuts, left)} with {cost}\n",
     indented(scheme.barriers.map(barrier => describe(network, barrier))),
-    what_remains(town, flows, left),
+    what_remains(town, limits, flows, scheme.shortcuts, left),
   ]
 
   if town.has_counts() {
@@ -140,22 +156,33 @@ fn scheme_sections(town: Town, today: [Traced], number: Int, scheme: Scheme) -> 
   sections
 }
 
-fn cures(town: Town, today: [Traced], flows: [Flow], left: [Remaining]) -> Text {
+fn cures(town: Town, today: [Traced], flows: [Flow], found: [Shortcut], left: [Remaining]) -> Text {
   proved require are_todays(town, today), are_left(town, flows, left)
   spec gone = today.count(each => not each.shortcut.is_tempting(town.network, flows))
   claim result.starts_with("cures {gone} of {counted(today.size, "shortcut")}")
 
-  cured = displacement.count_cured(town, today, flows, left)
+  cured = displacement.count_cured(town, today, flows, found)
   opened = left.count(each => each.outcome == :opened)
   text = "cures {cured} of {counted(today.size, "shortcut")}"
   if opened == 0 { text } else { "{text}, and opens {opened}," }
 }
 
-fn what_remains(town: Town, flows: [Flow], left: [Remaining]) -> Text {
+// `found` has all the shortcuts under these flows, and `left` has those that are listed.
+fn what_remains(
+  town: Town,
+  limits: Limits,
+  flows: [Flow],
+  found: [Shortcut],
+  left: [Remaining],
+) -> Text {
   proved require are_left(town, flows, left)
   claim (result == all_cured) == shortcuts.are_none(town, flows)
 
-  if left.is_empty() { return all_cured }
+  if found.is_empty() { return all_cured }
+  if left.is_empty() {
+    return "  Only shortcuts that save less than {limits.threshold()} s remain.\n"
+  }
+
   "  Shortcuts that remain:\n" + shortcut_table(town, flows, left)
 }
 

@@ -21,6 +21,26 @@ test "a shortcut that a scheme opens is reported, and isn't set against its cure
   expect text.contains("  East  West      40 s      100 s   60 s  Elm Street (new)\n")
 }
 
+// Yew Lane saves 5 s, and Elm Street would save 60 s in either direction.
+test "a listed trip that's minor today is new, and the street that it leaves isn't named" {
+  town = Town(
+    samples.from_rows(
+      "West,0\nLights,60\nEast,0",
+      """
+        High Road,West,Lights,main,200,20,0,no
+        High Road,Lights,East,main,200,20,0,no
+        Elm Street,West,East,residential,260,40,10,yes
+        Yew Lane,East,West,residential,260,95,10,yes
+        """,
+    )
+  )
+  limits = Limits { barriers: 1, detour_meters: 9999, min_saving: 20 }
+  turned_around = schemes.assess(town, limits, [Barrier { block: 2, device: :sign_backward }])
+  text = write(town, limits, [turned_around])
+  expect text.contains("SCHEME 1: cures 1 of 1 shortcut, and opens 1, with 1 barrier\n")
+  expect text.contains("  East  West      40 s      100 s   60 s  Elm Street (new)\n")
+}
+
 // About a third of the two-way blocks become divided roads, whose sides have the same name.
 fn tangle_with_divided_roads(seed: u64) -> Network {
   tangle = samples.tangle(seed)
