@@ -1,6 +1,6 @@
 // Reads a printed report as a councillor would, and checks every line of it against the model.
 import ./model
-import ./network { Block, Count, Flow, Network, Route }
+import ./network { Block, Count, Flow, Network, Route, Seconds }
 
 // Each block needs a street name of its own, so that a name in the report means one block.
 pub data Request {
@@ -10,6 +10,7 @@ pub data Request {
   barriers: Int,
   max_detour: Int,
   max_gain: Size?,
+  min_saving: Seconds?,
 }
 
 // `streets` and `remarks` are the two parts of the last column.
@@ -20,20 +21,23 @@ pub fn check(request: Request, report: Str) {
   flows = network.blocks.map(block => block.flow)
   sections = report.split_text("\n\n").map(section => section.lines().map(line => "{line.trim()}"))
   entrances = "the neighborhood's {model.entrances(network).size.with_noun("entrance")}"
-  count = model.shortcuts(network, flows).size
-  if count == 0 {
+  if model.shortcuts(network, flows).is_empty() {
     expect report == "TODAY: no path between {entrances} beats the main road\n"
     return
   }
 
-  has_counts = request.counts is not none
-  taken = if has_counts {
-    ", taken by {vehicles(model.traffic_left(network, request.counts, flows))} a day"
-  } else {
-    ""
+  count = model.listed(network, flows, request.min_saving).size
+  saving: Text = if request.min_saving is some(least) { " saving at least {least} s" } else { "" }
+  opening = "TODAY: {count.with_noun("shortcut")}{saving} between {entrances}"
+  if count == 0 {
+    expect report == "{opening}\n"
+    return
   }
 
-  expect sections[0] == ["TODAY: {count.with_noun("shortcut")} between {entrances}{taken}"]
+  has_counts = request.counts is not none
+  taken = if has_counts { ", taken by {vehicles(traffic_under(request, flows))} a day" } else { "" }
+
+  expect sections[0] == ["{opening}{taken}"]
   today = check_shortcuts(request, flows, sections[1])
   expect today.all(row => row.remarks == "")
 
@@ -80,21 +84,23 @@ fn check_scheme(
 
   remaining = sections.remove(0)
   var left = List<Row>()
-  if model.shortcuts(network, flows).is_empty() {
+  tempting = model.shortcuts(network, flows).map(((from, to, _, _)) => (from, to))
+  if tempting.is_empty() {
     expect remaining == ["No path through the neighborhood beats the main road."]
+  } else if request.min_saving is some(least) and model.listed(network, flows, least).is_empty() {
+    expect remaining == ["Only shortcuts that save less than {least} s remain."]
   } else {
     expect remaining[0] == "Shortcuts that remain:"
     left = check_shortcuts(request, flows, remaining[1..])
   }
 
-  cured = today.count(before => not left.any(row => row.trip == before.trip))
+  cured = today.count(before => not tempting.has(before.trip))
   opened = left.count(row => not today.any(before => row.trip == before.trip))
   opens = if opened > 0 { ", and opens {opened}," } else { "" }
   cures = "cures {cured} of {today.size.with_noun("shortcut")}{opens}"
   expect heading == ["SCHEME {number}: {cures} with {barriers.size.with_noun("barrier")}"]
-  traffic_left = model.traffic_left(network, request.counts, flows)
-  expect traffic_left
-    < model.traffic_left(network, request.counts, network.blocks.map(block => block.flow))
+  traffic_left = traffic_under(request, flows)
+  expect traffic_left < traffic_under(request, network.blocks.map(block => block.flow))
 
   for row in left { check_remarks(today, row) }
   newly_used = network.blocks.filter(
@@ -114,6 +120,10 @@ fn check_scheme(
   planters = flows.count(flow => flow == :closed)
   row: List<Text> = ["{number}", "{planters}", "{barriers.size - planters}", "{left.size}"]
   row + counted + [meters(longest), meters(average)]
+}
+
+fn traffic_under(request: Request, flows: [Flow]) -> Int {
+  model.traffic_left(request.network, request.counts, flows, request.min_saving)
 }
 
 fn check_through_traffic(network: Network, counts: [Count], flows: [Flow], lines: [Text]) {
@@ -181,7 +191,7 @@ fn flows_after(network: Network, barriers: [Text]) -> List<Flow> {
 
 fn check_shortcuts(request: Request, flows: [Flow], lines: [Text]) -> List<Row> {
   network = request.network
-  expected = model.shortcuts(network, flows)
+  expected = model.listed(network, flows, request.min_saving)
     .sorted_by(((from, to, time, main)) => (-count_for(request, from, to), time - main, time))
   counted = if request.counts is none { "" } else { "Vehicles, " }
   expect cells(lines[0]).join(", ") == "From, To, Shortcut, Main road, Saves, {counted}Through"

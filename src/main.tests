@@ -2,7 +2,7 @@
 import random
 import server/scenarios { CommandResult, run_command, write_file }
 import ./audit
-import ./network { Count, Leg, Network, Route }
+import ./network { Count, Leg, Network, Route, Seconds }
 import ./samples
 
 const junctions = "name,delay_seconds\nWest,0\nLights,60\nEast,0\nGreen,0\n"
@@ -545,7 +545,7 @@ fn wandering_route(network: Network, edit rng: random.Rng) -> (Route, Text) {
 }
 
 // Runs the command on a generated town, checks the whole report, and returns it.
-fn audited_report(seed: u64, has_counts: Bool) -> Text {
+fn audited_report(seed: u64, has_counts: Bool, has_min_saving: Bool = false) -> Text {
   tangle = samples.tangle(seed)
   var blocks = copy tangle.blocks, rng = random.new(~seed)
   for at, edit block in blocks { block.street = "Street {at}" }
@@ -566,6 +566,8 @@ fn audited_report(seed: u64, has_counts: Bool) -> Text {
   }
 
   if max_gain is some(gain) { command.add(" --max-gain {gain}") }
+  min_saving: Seconds? = if has_min_saving { u32(1 + rng.below(8)) } else { none }
+  if min_saving is some(seconds) { command.add(" --min-saving {seconds}") }
   result = run_command(command)
   expect result.exit_code == 0 and result.stderr == ""
   request = audit.Request {
@@ -575,6 +577,7 @@ fn audited_report(seed: u64, has_counts: Bool) -> Text {
     barriers,
     max_detour,
     max_gain,
+    min_saving,
   }
 
   audit.check(request, result.stdout)
@@ -582,8 +585,8 @@ fn audited_report(seed: u64, has_counts: Bool) -> Text {
 }
 
 test "every line of the report agrees with the model" (seed: u64) with scenarios {
-  has_counts = each(false, true)
-  with_tool(() => { _ = audited_report(seed, has_counts) })
+  (has_counts, has_min_saving) = (each(false, true), each(false, true))
+  with_tool(() => { _ = audited_report(seed, has_counts, has_min_saving) })
 }
 
 test "reports with every kind of line agree with the model" with scenarios {
@@ -614,6 +617,30 @@ test "reports with counts, and every kind of line, agree with the model" with sc
       "gaining over 0 vehicles",
       "gaining over 1 vehicle\n",
       "  +",
+    ] {
+      expect (words, reports.contains(words)) == (words, true)
+    }
+  })
+}
+
+test "reports with a minimum saving, and every kind of line, agree with the model" with scenarios {
+  set_time_limit(120s)
+  has_counts = each(false, true)
+  with_tool(() => {
+    reports = List
+      .filled_by(300, seed => audited_report(u64(seed), has_counts, has_min_saving: true))
+      .join("")
+    for words in [
+      "TODAY: no path",
+      "TODAY: 0",
+      "NO SCHEME",
+      "SCHEME 3",
+      "No path through",
+      "Only shortcuts",
+      "cures 0",
+      "(new)",
+      "(moved from",
+      if has_counts { "  +" } else { "would move to" },
     ] {
       expect (words, reports.contains(words)) == (words, true)
     }
