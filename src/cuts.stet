@@ -1,13 +1,13 @@
 // Finds sets of legs that have to be stopped together. Where several streets are about as fast,
 // stopping one only moves the traffic, so a search that adds a barrier at a time sees no progress.
 import graph
-import ./network { Flow, Leg }
+import ./network { Flow, Leg, Seconds }
 import ./paths { Roadmap }
 import ./shortcuts { Shortcut }
 import ./town { Town }
 
-// The residential legs that lie on some drive that beats the main road for this trip.
-fn tempting_legs(town: Town, flows: [Flow], shortcut: Shortcut) -> List<Leg> {
+// The residential legs that lie on some drive that saves at least `threshold` on this trip.
+fn tempting_legs(town: Town, flows: [Flow], shortcut: Shortcut, threshold: Seconds) -> List<Leg> {
   network = town.network
   from_start = Roadmap(network, flows, :time).drives_from(shortcut.from).costs
   to_end =
@@ -19,7 +19,7 @@ fn tempting_legs(town: Town, flows: [Flow], shortcut: Shortcut) -> List<Leg> {
       leg = Leg { block: at, is_forward }
       before = from_start[network.start_of(leg)] else continue
       after = to_end[network.end_of(leg)] else continue
-      if before + block.seconds + after < shortcut.main_seconds { legs.push(leg) }
+      if before + block.seconds + after + threshold <= shortcut.main_seconds { legs.push(leg) }
     }
   }
 
@@ -29,8 +29,14 @@ fn tempting_legs(town: Town, flows: [Flow], shortcut: Shortcut) -> List<Leg> {
 // Each cut has at most `max_size` legs, none of them on a route, and stops every tempting drive
 // that keeps to residential streets. They share no legs, so the council's detour limit may allow
 // one where it rules out another.
-pub fn across(town: Town, flows: [Flow], shortcut: Shortcut, max_size: Size) -> List<List<Leg>> {
-  legs = tempting_legs(town, flows, shortcut)
+pub fn across(
+  town: Town,
+  flows: [Flow],
+  shortcut: Shortcut,
+  max_size: Size,
+  threshold: Seconds = 1,
+) -> List<List<Leg>> {
+  legs = tempting_legs(town, flows, shortcut, threshold)
   ends = legs.map(leg => (Int(town.network.start_of(leg)), Int(town.network.end_of(leg))))
   pipes = graph.Network.from_edges(town.network.junctions.size, ends)
     else panic("every leg joins two junctions")

@@ -1,10 +1,10 @@
 import ./network { Route }
 import ./samples
 
-fn blocks_cut(town: Town, max_size: Size) -> List<List<Size>> {
+fn blocks_cut(town: Town, max_size: Size, threshold: Seconds = 1) -> List<List<Size>> {
   flows = town.network.flows_today()
   eastward = shortcuts.find(town, flows)[0]
-  across(town, flows, eastward, max_size).map(cut => cut.map(leg => leg.block))
+  across(town, flows, eastward, max_size, threshold).map(cut => cut.map(leg => leg.block))
 }
 
 test "a ladder can be cut between any two lanes, if the budget allows" {
@@ -21,4 +21,10 @@ test "a cut leaves routes alone" {
 test "a street that doesn't beat the main road needn't be cut" {
   expect blocks_cut(Town(samples.two_streets(oak_seconds: 99)), 2) == [[2, 3]]
   expect blocks_cut(Town(samples.two_streets(oak_seconds: 100)), 2) == [[2]]
+}
+
+test "nor need one that saves less than the threshold" {
+  town = Town(samples.two_streets(oak_seconds: 80))
+  expect blocks_cut(town, 2, threshold: 20) == [[2, 3]]
+  expect blocks_cut(town, 2, threshold: 21) == [[2]]
 }

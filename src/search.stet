@@ -3,7 +3,7 @@
 // can break a rule, since only `schemes.assess` makes a Scheme.
 import parallel
 import ./cuts
-import ./network { Flow, Leg, Network }
+import ./network { Flow, Leg, Network, Seconds }
 import ./schemes { Barrier, Device, Limits, Scheme }
 import ./shortcuts { Shortcut, Traced }
 import ./town { Town }
@@ -134,7 +134,8 @@ fn try_plan(
   (scheme, totals)
 }
 
-// Taking a barrier away lets a later step put it somewhere better.
+// Taking a barrier away lets a later step put it somewhere better. Minor shortcuts are followed
+// too, since their drivers count against the gain limit, and a listed trip may be a chain of them.
 fn variations(town: Town, limits: Limits, plan: Plan) -> List<Plan> {
   var plans = Set<Plan>()
   for barrier in plan { plans.add(plan.filter(other => other != barrier)) }
@@ -149,7 +150,7 @@ fn variations(town: Town, limits: Limits, plan: Plan) -> List<Plan> {
     plans.extend(ways_to_stop(town, plan, [leg]))
   }
 
-  for cut in wide_cuts(town, flows, traced, limits.barriers - plan.size) {
+  for cut in wide_cuts(town, flows, traced, limits.barriers - plan.size, limits.threshold()) {
     plans.extend(ways_to_stop(town, plan, cut))
   }
 
@@ -157,11 +158,23 @@ fn variations(town: Town, limits: Limits, plan: Plan) -> List<Plan> {
 }
 
 // A shortcut that uses a main road is left out, since it's cured when its residential parts are.
-fn wide_cuts(town: Town, flows: [Flow], traced: [Traced], max_size: Size) -> Set<List<Leg>> {
+// Making a shortcut minor may take fewer barriers than curing it, so both kinds of cut are tried.
+fn wide_cuts(
+  town: Town,
+  flows: [Flow],
+  traced: [Traced],
+  max_size: Size,
+  threshold: Seconds,
+) -> Set<List<Leg>> {
   if max_size < 2 { return Set() }
   direct =
     traced.filter(each => each.legs.all(leg => town.network.blocks[leg.block].kind == :residential))
-  found = parallel.map(direct, each => cuts.across(town, flows, each.shortcut, max_size))
+  found = parallel.map(direct, each => {
+    curing = cuts.across(town, flows, each.shortcut, max_size)
+    if threshold == 1 or each.shortcut.saving() < threshold { return curing }
+    curing + cuts.across(town, flows, each.shortcut, max_size, threshold)
+  })
+
   Set.of(found.flat_map(some_cuts => some_cuts.filter(cut => cut.size >= 2)))
 }
 

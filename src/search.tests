@@ -1,4 +1,4 @@
-import ./network { Count }
+import ./network { Block, Count, Route }
 import ./samples
 
 // The least traffic that any lawful scheme leaves, by trying every barrier on every block.
@@ -63,6 +63,27 @@ test "with counts, it leaves as few vehicles in small towns as trying everything
   }
 }
 
+test "with a minimum saving, it does as well in small towns as trying everything" {
+  set_time_limit(120s)
+  (has_counts, has_gain_limit) = each((false, false), (true, false), (true, true))
+  for seed in 0..1000 {
+    town = if has_counts {
+      samples.counted_town(u64(seed))
+    } else {
+      samples.tangled_town(u64(seed))
+    }
+
+    limits = Limits {
+      barriers: 1 + seed % 3,
+      detour_meters: 4 + seed % 17,
+      gain_vehicles: if has_gain_limit { seed % 5 } else { none },
+      min_saving: u32(2 + seed % 7),
+    }
+
+    expect (seed, fewest_found(town, limits)) == (seed, fewest_possible(town, limits))
+  }
+}
+
 // Oak Street is reached by a main road, so no single cut takes in both streets.
 test "it goes on from a plan that gains too much, to one that doesn't" {
   town = Town(
@@ -81,10 +102,23 @@ test "it goes on from a plan that gains too much, to one that doesn't" {
   limits = Limits { barriers: 2, detour_meters: 9999, gain_vehicles: 0 }
   expect fewest_found(town, Limits { ..limits, barriers: 1 }) == 70
   expect fewest_found(town, limits) == 0
+
+  // Oak Street's shortcut is minor now, but its drivers still have to be stopped.
+  expect fewest_found(town, Limits { ..limits, min_saving: 51 }) == 0
 }
 
 test "it closes six equal streets at once, though closing any five cures nothing" {
   town = Town(samples.ladder(6))
   expect fewest_found(town, Limits { barriers: 6, detour_meters: 700 }) == 0
   expect fewest_found(town, Limits { barriers: 5, detour_meters: 9999 }) == 2
+}
+
+// Back Lane saves 10 s, and a bus keeps it open, so no cut can cure the trip.
+test "it closes six equal streets at once, where that only makes a shortcut minor" {
+  ladder = samples.ladder(6)
+  lane = Block { ..ladder.blocks[2], street: "Back Lane", from: 0, to: 2, seconds: 630 }
+  legs = [true, false].map(is_forward => Leg { block: ladder.blocks.size, is_forward })
+  town = Town(Network { ..ladder, blocks: ladder.blocks + [lane] }, [Route { name: "Bus", legs }])
+  expect fewest_found(town, Limits { barriers: 6, detour_meters: 9999, min_saving: 11 }) == 0
+  expect fewest_found(town, Limits { barriers: 6, detour_meters: 9999, min_saving: 10 }) == 2
 }
