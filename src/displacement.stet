@@ -1,33 +1,40 @@
 // Works out whether the traffic on each remaining shortcut has just moved to another street.
-import ./network { Flow, Leg, Network }
+import ./network { Flow, Leg, Network, Seconds }
 import ./paths
-import ./shortcuts { Shortcut, Traced, are_all }
+import ./shortcuts { Shortcut, Traced, are_all, are_listed }
 import ./town { Town }
 
-// `moved` holds the way that drivers take today. `opened` is a trip that has no shortcut today.
+// `moved` holds the way that drivers take today. `opened` is a trip that isn't listed today.
 pub type Outcome = unchanged | moved(List<Leg>) | opened
 
 pub data Remaining { traced: Traced, outcome: Outcome }
 
-// Today's shortcuts, all of them, each with a way that can be driven.
-pub spec fn are_todays(town: Town, today: [Traced]) -> Bool {
+// Today's shortcuts, all but the minor ones, each with a way that can be driven.
+pub spec fn are_todays(town: Town, today: [Traced], threshold: Seconds) -> Bool {
   flows = town.network.flows_today()
-  are_all(town, flows, today.map(each => each.shortcut))
+  are_listed(town, flows, today.map(each => each.shortcut), threshold)
     and every each in today { each.is_drivable(town.network, flows) }
 }
 
-// The shortcuts under these flows, all of them, each with a way that can be driven.
-pub spec fn are_left(town: Town, flows: [Flow], left: [Remaining]) -> Bool {
-  are_all(town, flows, left.map(each => each.traced.shortcut))
+// The shortcuts under these flows, all but the minor ones, each with a way that can be driven.
+pub spec fn are_left(town: Town, flows: [Flow], left: [Remaining], threshold: Seconds) -> Bool {
+  are_listed(town, flows, left.map(each => each.traced.shortcut), threshold)
     and every each in left { each.traced.is_drivable(town.network, flows) }
 }
 
-pub fn remaining(town: Town, today: [Traced], flows: [Flow], found: [Shortcut]) -> List<Remaining> {
-  proved require are_todays(town, today), are_all(town, flows, found)
-  claim result.map(each => each.traced.shortcut) == found and are_left(town, flows, result)
+pub fn remaining(
+  town: Town,
+  today: [Traced],
+  flows: [Flow],
+  found: [Shortcut],
+  threshold: Seconds,
+) -> List<Remaining> {
+  proved require are_todays(town, today, threshold), are_listed(town, flows, found, threshold)
+  claim result.map(each => each.traced.shortcut) == found
+    and are_left(town, flows, result, threshold)
   claim every each in result {
     (each.outcome == :opened)
-      == not each.traced.shortcut.is_tempting(town.network, town.network.flows_today())
+      == not each.traced.shortcut.is_listed(town.network, town.network.flows_today(), threshold)
   }
 
   by_trip = Map.of(today, traced => (traced.shortcut.trip(), traced))
@@ -76,8 +83,14 @@ fn compare(network: Network, flows: [Flow], before: Traced, after: Traced) -> Re
 
 // How many of today's shortcuts are trips on which no drive beats the main road any more. One that
 // has only become minor isn't cured, so `found` has the minor ones too.
-pub fn count_cured(town: Town, today: [Traced], flows: [Flow], found: [Shortcut]) -> Size {
-  proved require are_todays(town, today), are_all(town, flows, found)
+pub fn count_cured(
+  town: Town,
+  today: [Traced],
+  flows: [Flow],
+  found: [Shortcut],
+  threshold: Seconds,
+) -> Size {
+  proved require are_todays(town, today, threshold), are_all(town, flows, found)
   claim result == today.count(each => not each.shortcut.is_tempting(town.network, flows))
 
   trips_left = Set.of(found.map(shortcut => shortcut.trip()))

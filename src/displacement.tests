@@ -3,7 +3,7 @@ import ./samples
 fn today_in(town: Town) -> List<Traced> { shortcuts.find_traced(town, town.network.flows_today()) }
 
 fn left_under(town: Town, flows: [Flow]) -> List<Remaining> {
-  remaining(town, today_in(town), flows, shortcuts.find(town, flows))
+  remaining(town, today_in(town), flows, shortcuts.find(town, flows), threshold: 1)
 }
 
 test "a sign moves the traffic in one direction to the next street" {

@@ -63,6 +63,7 @@ fn run(options: Options) -> Text {
       and kept.barriers == options.barriers
       and kept.detour_meters == options.max_detour
       and kept.gain_vehicles == options.max_gain
+      and kept.min_saving == options.min_saving
       and (kept.gain_vehicles is none or planned.has_counts())
   }
 

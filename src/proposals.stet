@@ -28,7 +28,7 @@ fn Standing.outclasses(self, other: Standing) -> Bool {
 pub fn choose(town: Town, limits: Limits, found: [Scheme], count: Size) -> List<Scheme> {
   proved require every scheme in found { scheme.keeps_rules(town, limits) }
   spec flows = town.network.flows_today()
-  spec today = traffic.amount_under(town, flows, shortcuts.find(town, flows))
+  spec today = traffic.amount_under(town, flows, shortcuts.find(town, flows), limits.threshold())
   claim every scheme in result { scheme.keeps_rules(town, limits) }
   claim every scheme in result { scheme.traffic_left < today }
   claim result.size <= count
@@ -37,7 +37,7 @@ pub fn choose(town: Town, limits: Limits, found: [Scheme], count: Size) -> List<
 
   all_today = shortcuts.find(town, town.network.flows_today())
   traffic_today = traffic.amount(town, shortcuts.without_minor(all_today, limits.threshold()))
-  proof traffic.amount_is_right(town, flows, shortcuts.find(town, flows))
+  proof traffic.amount_is_right(town, flows, all_today, limits.threshold())
   var useful = List<Scheme>()
   for done, scheme in found {
     invariant every each in useful {

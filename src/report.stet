@@ -14,13 +14,17 @@ pub fn write(town: Town, limits: Limits, proposed: [Scheme]) -> Text {
 
   flows = town.network.flows_today()
   found = shortcuts.find(town, flows)
+  proof shortcuts.leaves_out_just_the_minor(town, flows, found, limits.threshold())
   today = shortcuts.with_legs(town, flows, shortcuts.without_minor(found, limits.threshold()))
   heading = today_heading(town, limits, found, today)
   if today.is_empty() { return heading }
 
   var sections: List<Text> = [
     heading,
-    shortcut_table(town, flows, today.map(traced => Remaining { traced, outcome: :unchanged })),
+    shortcut_table(town, limits, flows, today.map(traced => Remaining {
+      traced,
+      outcome: :unchanged,
+    })),
     summary(town, limits, proposed),
   ]
 
@@ -33,18 +37,15 @@ pub fn write(town: Town, limits: Limits, proposed: [Scheme]) -> Text {
 
 // `found` has all of today's shortcuts, and `today` has those that are listed.
 fn today_heading(town: Town, limits: Limits, found: [Shortcut], today: [Traced]) -> Text {
-  proved require are_todays(town, today)
+  proved require shortcuts.are_all(town, town.network.flows_today(), found),
+    are_todays(town, today, limits.threshold())
   claim if shortcuts.are_none(town, town.network.flows_today()) {
     result.starts_with("TODAY: no path")
   } else {
     result.starts_with("TODAY: {counted(today.size, "shortcut")}")
   }
 
-  proof shortcuts.empty_just_if_none(
-    town,
-    town.network.flows_today(),
-    today.map(each => each.shortcut),
-  )
+  proof shortcuts.empty_just_if_none(town, town.network.flows_today(), found, 1)
   entrances = counted(town.entrances.size, "entrance")
   if found.is_empty() {
     return "TODAY: no path between the neighborhood's {entrances} beats the main road\n"
@@ -120,7 +121,8 @@ fn scheme_sections(
   number: Int,
   scheme: Scheme,
 ) -> List<Text> {
-  proved require are_todays(town, today), schemes.are_well_placed(town.network, scheme.barriers)
+  proved require are_todays(town, today, limits.threshold()),
+    schemes.are_well_placed(town.network, scheme.barriers)
   proved require shortcuts.are_all(
     town,
     schemes.flows_with(town.network, scheme.barriers),
@@ -130,10 +132,11 @@ fn scheme_sections(
   network = town.network
   flows = schemes.flows_with(network, scheme.barriers)
   listed = shortcuts.without_minor(scheme.shortcuts, limits.threshold())
-  left = displacement.remaining(town, today, flows, listed)
+  proof shortcuts.leaves_out_just_the_minor(town, flows, scheme.shortcuts, limits.threshold())
+  left = displacement.remaining(town, today, flows, listed, limits.threshold())
   cost = counted(scheme.barriers.size, "barrier")
   var sections: List<Text> = [
-    "SCHEME {number}: {cures(town, today, flows, scheme.shortcuts, left)} with {cost}\n",
+    "SCHEME {number}: {cures(town, limits, today, flows, scheme.shortcuts, left)} with {cost}\n",
     indented(scheme.barriers.map(barrier => describe(network, barrier))),
     what_remains(town, limits, flows, scheme.shortcuts, left),
   ]
@@ -156,12 +159,20 @@ fn scheme_sections(
   sections
 }
 
-fn cures(town: Town, today: [Traced], flows: [Flow], found: [Shortcut], left: [Remaining]) -> Text {
-  proved require are_todays(town, today), are_left(town, flows, left)
+fn cures(
+  town: Town,
+  limits: Limits,
+  today: [Traced],
+  flows: [Flow],
+  found: [Shortcut],
+  left: [Remaining],
+) -> Text {
+  proved require are_todays(town, today, limits.threshold()), shortcuts.are_all(town, flows, found)
+  proved require are_left(town, flows, left, limits.threshold())
   spec gone = today.count(each => not each.shortcut.is_tempting(town.network, flows))
   claim result.starts_with("cures {gone} of {counted(today.size, "shortcut")}")
 
-  cured = displacement.count_cured(town, today, flows, found)
+  cured = displacement.count_cured(town, today, flows, found, limits.threshold())
   opened = left.count(each => each.outcome == :opened)
   text = "cures {cured} of {counted(today.size, "shortcut")}"
   if opened == 0 { text } else { "{text}, and opens {opened}," }
@@ -175,15 +186,24 @@ fn what_remains(
   found: [Shortcut],
   left: [Remaining],
 ) -> Text {
-  proved require are_left(town, flows, left)
+  proved require shortcuts.are_all(town, flows, found),
+    are_left(town, flows, left, limits.threshold())
   claim (result == all_cured) == shortcuts.are_none(town, flows)
+  claim result.starts_with("  Shortcuts that remain:")
+    == not shortcuts.are_all_minor(town, flows, limits.threshold())
 
+  proof shortcuts.empty_just_if_none(
+    town,
+    flows,
+    left.map(each => each.traced.shortcut),
+    limits.threshold(),
+  )
   if found.is_empty() { return all_cured }
   if left.is_empty() {
     return "  Only shortcuts that save less than {limits.threshold()} s remain.\n"
   }
 
-  "  Shortcuts that remain:\n" + shortcut_table(town, flows, left)
+  "  Shortcuts that remain:\n" + shortcut_table(town, limits, flows, left)
 }
 
 fn describe(network: Network, barrier: Barrier) -> Text {
@@ -203,8 +223,8 @@ fn describe(network: Network, barrier: Barrier) -> Text {
   if barrier.device == :planter { "{placed}. Make both halves two-way" } else { placed }
 }
 
-fn shortcut_table(town: Town, flows: [Flow], listed: [Remaining]) -> Text {
-  proved require are_left(town, flows, listed)
+fn shortcut_table(town: Town, limits: Limits, flows: [Flow], listed: [Remaining]) -> Text {
+  proved require are_left(town, flows, listed, limits.threshold())
 
   var header: List<Text> = ["From", "To", "Shortcut", "Main road", "Saves"]
   if town.has_counts() { header.push("Vehicles") }

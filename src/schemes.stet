@@ -15,7 +15,11 @@ pub data Limits {
 }
 
 // The least that a listed shortcut saves. Times are whole seconds, so every shortcut saves 1.
-pub fn Limits.threshold(self) -> Seconds { @min_saving else 1 }
+pub fn Limits.threshold(self) -> Seconds {
+  claim if @min_saving is some(given) { result == given } else { result == 1 }
+
+  @min_saving else 1
+}
 
 pub table Device | flow: Flow {
   planter        | :closed
@@ -101,7 +105,7 @@ pub spec fn Scheme.keeps_rules(self, town: Town, limits: Limits) -> Bool {
     and serves_every_home(town, flows, @detours, limits.detour_meters)
     and has_no_trap(town, flows)
     and shortcuts.are_all(town, flows, @shortcuts)
-    and @traffic_left == traffic.amount_under(town, flows, @shortcuts)
+    and @traffic_left == traffic.amount_under(town, flows, @shortcuts, limits.threshold())
     and if limits.gain_vehicles is some(limit) { traffic.gains_at_most(town, flows, limit) }
 }
 
@@ -143,7 +147,7 @@ pub fn assess(town: Town, limits: Limits, take barriers: List<Barrier>) -> Schem
     fail Refusal.gain_too_large
   }
 
-  proof traffic.amount_is_right(town, flows, left)
+  proof traffic.amount_is_right(town, flows, left, limits.threshold())
   Scheme {
     barriers,
     traffic_left: traffic.amount(town, shortcuts.without_minor(left, limits.threshold())),

@@ -14,16 +14,27 @@ pub fn Shortcut.saving(self) -> Int { @main_seconds - @seconds }
 
 pub fn total_saving(found: [Shortcut]) -> i128 { found.sum(shortcut => i128(shortcut.saving())) }
 
-// Some legal drive is faster than every drive that keeps to the main roads.
-pub spec fn beats_main_road(network: Network, flows: [Flow], from: Int, to: Int) -> Bool {
+// Some legal drive is at least this much faster than every drive that keeps to the main roads.
+pub spec fn saves_at_least(
+  network: Network,
+  flows: [Flow],
+  from: Int,
+  to: Int,
+  threshold: Seconds,
+) -> Bool {
   opaque
   any drive: Drive {
     leads(network, flows, drive.legs, from, to) and every other: Drive {
       if leads(network, main_road_flows(network), other.legs, from, to) {
-        total_cost(network, drive.legs, :time) < total_cost(network, other.legs, :time)
+        total_cost(network, drive.legs, :time) + threshold <= total_cost(network, other.legs, :time)
       }
     }
   }
+}
+
+// Times are whole seconds, so a drive that's faster at all saves at least 1.
+pub spec fn beats_main_road(network: Network, flows: [Flow], from: Int, to: Int) -> Bool {
+  saves_at_least(network, flows, from, to, 1)
 }
 
 // The same trip, by whatever way, beats the main road under these flows.
@@ -31,12 +42,18 @@ pub spec fn Shortcut.is_tempting(self, network: Network, flows: [Flow]) -> Bool 
   beats_main_road(network, flows, @from, @to)
 }
 
+// It does so by enough not to be minor.
+pub spec fn Shortcut.is_listed(self, network: Network, flows: [Flow], threshold: Seconds) -> Bool {
+  saves_at_least(network, flows, @from, @to, threshold)
+}
+
 pub spec fn has_trip(found: [Shortcut], from: Int, to: Int) -> Bool {
   any shortcut in found { shortcut.from == from and shortcut.to == to }
 }
 
-// The list has each trip between entrances that beats the main road, once, and nothing else.
-pub spec fn are_all(town: Town, flows: [Flow], found: [Shortcut]) -> Bool {
+// The list has each trip between entrances that beats the main road by the threshold, once, and
+// nothing else.
+pub spec fn are_listed(town: Town, flows: [Flow], found: [Shortcut], threshold: Seconds) -> Bool {
   found.all_distinct(shortcut => (shortcut.from, shortcut.to))
     and (every shortcut in found {
       town.entrances.has(shortcut.from)
@@ -45,14 +62,21 @@ pub spec fn are_all(town: Town, flows: [Flow], found: [Shortcut]) -> Bool {
     })
     and every from in town.entrances {
       every to in town.entrances {
-        has_trip(found, from, to) == beats_main_road(town.network, flows, from, to)
+        has_trip(found, from, to) == saves_at_least(town.network, flows, from, to, threshold)
       }
     }
 }
 
-pub spec fn are_none(town: Town, flows: [Flow]) -> Bool {
+// The same for every trip that beats the main road at all.
+pub spec fn are_all(town: Town, flows: [Flow], found: [Shortcut]) -> Bool {
+  are_listed(town, flows, found, 1)
+}
+
+pub spec fn are_none(town: Town, flows: [Flow]) -> Bool { are_all_minor(town, flows, 1) }
+
+pub spec fn are_all_minor(town: Town, flows: [Flow], threshold: Seconds) -> Bool {
   every from in town.entrances {
-    every to in town.entrances { not beats_main_road(town.network, flows, from, to) }
+    every to in town.entrances { not saves_at_least(town.network, flows, from, to, threshold) }
   }
 }
 

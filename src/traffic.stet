@@ -1,23 +1,29 @@
 // Works out from the council's counts how many vehicles cut through, and on which blocks.
-import ./network { Count, Flow, Leg, Network }
+import ./network { Count, Flow, Leg, Network, Seconds }
 import ./paths { Drive, Roadmap, are_times_from, is_on_a_fastest_drive }
-import ./shortcuts { Shortcut, are_all, beats_main_road }
+import ./shortcuts { Shortcut, are_all, are_listed, saves_at_least }
 import ./town { Town }
 
 part proofs/traffic
 
-// The counts of the trips that are shortcuts under these flows.
-pub spec fn tempted(town: Town, flows: [Flow]) -> [Count] {
+// The counts of the trips that are shortcuts under these flows, and save at least the threshold.
+pub spec fn tempted_by(town: Town, flows: [Flow], threshold: Seconds) -> [Count] {
   counts = town.counts else return []
   counts.filter(
     count => town.entrances.has(count.from)
       and town.entrances.has(count.to)
-      and beats_main_road(town.network, flows, count.from, count.to)
+      and saves_at_least(town.network, flows, count.from, count.to, threshold)
   )
 }
 
-pub spec fn amount_under(town: Town, flows: [Flow], found: [Shortcut]) -> Int {
-  if town.counts is none { found.size } else { tempted(town, flows).sum(count => count.vehicles) }
+pub spec fn tempted(town: Town, flows: [Flow]) -> [Count] { tempted_by(town, flows, 1) }
+
+pub spec fn amount_under(town: Town, flows: [Flow], found: [Shortcut], threshold: Seconds) -> Int {
+  if town.counts is none {
+    found.count(shortcut => shortcut.is_listed(town.network, flows, threshold))
+  } else {
+    tempted_by(town, flows, threshold).sum(count => count.vehicles)
+  }
 }
 
 // Drivers may take any of the ways that tie for fastest, so a trip counts in full, once, on every
@@ -39,6 +45,7 @@ spec fn load(network: Network, flows: [Flow], counts: [Count], block: Size) -> I
   counts.sum(count => share(network, flows, count, block))
 }
 
+// Minor shortcuts count too, since their drivers still come.
 pub spec fn through_traffic(town: Town, flows: [Flow], block: Size) -> Int {
   load(town.network, flows, tempted(town, flows), block)
 }
@@ -76,7 +83,7 @@ pub fn by_block(town: Town, flows: [Flow], found: [Shortcut]) -> List<Int> {
   proved require are_all(town, flows, found)
   claim are_by_block(town, flows, result)
 
-  proof finds_the_tempted(town, flows, found)
+  proof finds_the_tempted(town, flows, found, 1)
   on_fastest_ways(town.network, flows, cutting_through(town, found))
 }
 

@@ -66,7 +66,46 @@ proof fn lists_just_the_shortcuts(town: Town, flows: [Flow], found: [Shortcut]) 
   }
 }
 
-pub proof fn empty_just_if_none(town: Town, flows: [Flow], found: [Shortcut]) {
+pub proof fn empty_just_if_none(town: Town, flows: [Flow], found: [Shortcut], threshold: Seconds) {
+  require are_listed(town, flows, found, threshold)
+  claim found.is_empty() == are_all_minor(town, flows, threshold)
+}
+
+proof fn saving_is_the_margin(town: Town, flows: [Flow], shortcut: Shortcut, threshold: Seconds) {
+  require is_real(town, flows, shortcut)
+  claim shortcut.is_listed(town.network, flows, threshold) == (shortcut.saving() >= threshold)
+}
+
+proof fn any_margin_beats(network: Network, flows: [Flow], from: Int, to: Int, threshold: Seconds) {
+  claim if saves_at_least(network, flows, from, to, threshold) {
+    beats_main_road(network, flows, from, to)
+  }
+}
+
+// Every trip on which some drive saves at least the threshold is listed, with its true times.
+pub proof fn leaves_out_just_the_minor(
+  town: Town,
+  flows: [Flow],
+  found: [Shortcut],
+  threshold: Seconds,
+) {
   require are_all(town, flows, found)
-  claim found.is_empty() == are_none(town, flows)
+  claim are_listed(town, flows, without_minor(found, threshold), threshold)
+  claim without_minor(found, threshold).size
+    == found.count(shortcut => shortcut.is_listed(town.network, flows, threshold))
+
+  prove every shortcut in found {
+    shortcut.is_listed(town.network, flows, threshold) == (shortcut.saving() >= threshold)
+  } by {
+    saving_is_the_margin(town, flows, shortcut, threshold)
+  }
+
+  prove every from in town.entrances {
+    every to in town.entrances {
+      has_trip(without_minor(found, threshold), from, to)
+        == saves_at_least(town.network, flows, from, to, threshold)
+    }
+  } by {
+    any_margin_beats(town.network, flows, from, to, threshold)
+  }
 }

@@ -13,9 +13,9 @@ spec fn are_trip_times(
     and are_times_from(network, flows.map(flow => flow.reversed()), count.to, to_end)
 }
 
-proof fn finds_the_tempted(town: Town, flows: [Flow], found: [Shortcut]) {
-  require are_all(town, flows, found)
-  claim cutting_through(town, found) == tempted(town, flows)
+proof fn finds_the_tempted(town: Town, flows: [Flow], found: [Shortcut], threshold: Seconds) {
+  require are_listed(town, flows, found, threshold)
+  claim cutting_through(town, found) == tempted_by(town, flows, threshold)
 
   trips = Set.of(found.map(shortcut => shortcut.trip()))
   if town.counts is some(counts) {
@@ -27,16 +27,18 @@ proof fn finds_the_tempted(town: Town, flows: [Flow], found: [Shortcut]) {
       shortcuts.has_trip(found, count.from, count.to)
         == (town.entrances.has(count.from)
           and town.entrances.has(count.to)
-          and beats_main_road(town.network, flows, count.from, count.to))
+          and saves_at_least(town.network, flows, count.from, count.to, threshold))
     }
   }
 }
 
-pub proof fn amount_is_right(town: Town, flows: [Flow], found: [Shortcut]) {
+pub proof fn amount_is_right(town: Town, flows: [Flow], found: [Shortcut], threshold: Seconds) {
   require are_all(town, flows, found)
-  claim amount(town, found) == amount_under(town, flows, found)
+  claim amount(town, shortcuts.without_minor(found, threshold))
+    == amount_under(town, flows, found, threshold)
 
-  finds_the_tempted(town, flows, found)
+  shortcuts.leaves_out_just_the_minor(town, flows, found, threshold)
+  finds_the_tempted(town, flows, shortcuts.without_minor(found, threshold), threshold)
 }
 
 // The way that each driver takes, on one trip.
