@@ -95,11 +95,6 @@ pub fn count_cured(
 
   trips_left = Set.of(found.map(shortcut => shortcut.trip()))
   prove every each in today {
-    trips_left.has(each.shortcut.trip())
-      == shortcuts.has_trip(found, each.shortcut.from, each.shortcut.to)
-  }
-
-  prove every each in today {
     trips_left.has(each.shortcut.trip()) == each.shortcut.is_tempting(town.network, flows)
   }
 

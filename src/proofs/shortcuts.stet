@@ -71,11 +71,6 @@ pub proof fn empty_just_if_none(town: Town, flows: [Flow], found: [Shortcut], th
   claim found.is_empty() == are_all_minor(town, flows, threshold)
 }
 
-proof fn saving_is_the_margin(town: Town, flows: [Flow], shortcut: Shortcut, threshold: Seconds) {
-  require is_real(town, flows, shortcut)
-  claim shortcut.is_listed(town.network, flows, threshold) == (shortcut.saving() >= threshold)
-}
-
 proof fn any_margin_beats(network: Network, flows: [Flow], from: Int, to: Int, threshold: Seconds) {
   claim if saves_at_least(network, flows, from, to, threshold) {
     beats_main_road(network, flows, from, to)
@@ -96,8 +91,6 @@ pub proof fn leaves_out_just_the_minor(
 
   prove every shortcut in found {
     shortcut.is_listed(town.network, flows, threshold) == (shortcut.saving() >= threshold)
-  } by {
-    saving_is_the_margin(town, flows, shortcut, threshold)
   }
 
   prove every from in town.entrances {

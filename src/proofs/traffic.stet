@@ -117,5 +117,7 @@ pub proof fn no_block_carries_more(
   // Each figure is a load, so the same bound serves for both.
   flows_today = town.network.flows_today()
   within_load(town.network, flows_today, tempted(town, flows_today), today, block)
+
+  // And for the figure under the scheme.
   within_load(town.network, flows, tempted(town, flows), after, block)
 }
