@@ -1,6 +1,6 @@
 #!/usr/bin/env python3
-# Runs the built program on a grid of 220 blocks, without counts and with them, and checks its
-# reports with separate code.
+# Runs the built program on a grid of 220 blocks, without counts, with them and with a minimum
+# saving, and checks its reports with separate code.
 import heapq
 import math
 import operator
@@ -9,7 +9,7 @@ import random
 import re
 import subprocess
 
-SIZE, BARRIERS, MAX_DETOUR, MAX_GAIN = 10, 6, 1500, 100
+SIZE, BARRIERS, MAX_DETOUR, MAX_GAIN, MIN_SAVING = 10, 6, 1500, 100, 80
 SLOW = {"0/10": 90, "10/0": 90}
 BUS = ["0/3", "1/3", "2/3", "2/2", "2/1", "2/0"]
 rng = random.Random(1)
@@ -108,6 +108,10 @@ def shortcuts(legs, main_legs, entrances):
     return found
 
 
+def without_minor(found):
+    return [(a, b, seconds, main) for a, b, seconds, main in sorted(found) if main - seconds >= MIN_SAVING]
+
+
 def listed_shortcuts(text):
     rows = re.findall(r"^  (\S+) +(\S+) +(\d+) s +(\d+) s", text, re.M)
     return sorted((a, b, int(seconds), int(main_seconds)) for a, b, seconds, main_seconds in rows)
@@ -138,6 +142,18 @@ def through_traffic(legs, found, vehicles):
             if blocks[a, b]["kind"] == "residential" and used & {(a, b), (b, a)}:
                 totals[a, b] += vehicles[start, end]
     return totals
+
+
+# Checks a scheme's table of through traffic, and returns the largest gain.
+def check_traffic(scheme, traffic_today, traffic):
+    gains = {ends: traffic[ends] - traffic_today[ends] for ends in blocks}
+    rows = [
+        [f"Street ({a} - {b})", str(traffic_today[a, b]), str(traffic[a, b]), f"{gain:+}" if gain else "none"]
+        for (a, b), gain in gains.items()
+        if traffic_today[a, b] or traffic[a, b]
+    ]
+    assert table_under("  Through traffic", scheme)[2:] == rows
+    return max(gains.values())
 
 
 blocks = make_blocks()
@@ -204,15 +220,30 @@ for scheme, summary_row in zip(schemes, table_under("  Scheme ", today)[1:]):
     after = shortcuts(legs_after, main_legs, entrances)
     assert listed_shortcuts(scheme) == sorted(after)
 
-    traffic = through_traffic(legs_after, after, vehicles)
-    gains = {ends: traffic[ends] - traffic_today[ends] for ends in blocks}
-    rows = [
-        [f"Street ({a} - {b})", str(traffic_today[a, b]), str(traffic[a, b]), f"{gain:+}" if gain else "none"]
-        for (a, b), gain in gains.items()
-        if traffic_today[a, b] or traffic[a, b]
-    ]
-    assert table_under("  Through traffic", scheme)[2:] == rows
-
-    left, largest = sum(vehicles.get(shortcut[:2], 0) for shortcut in after), max(gains.values())
+    largest = check_traffic(scheme, traffic_today, through_traffic(legs_after, after, vehicles))
+    left = sum(vehicles.get(shortcut[:2], 0) for shortcut in after)
     assert left < vehicles_today and largest <= MAX_GAIN
     assert summary_row[3:6] == [str(len(after)), str(left), str(largest or "none")]
+
+report = subprocess.run(command + ["--min-saving", str(MIN_SAVING)], check=True, capture_output=True, text=True).stdout
+today, *schemes = re.split(r"^SCHEME \d+", report, flags=re.M)
+listed_today = without_minor(before)
+vehicles_today = sum(vehicles.get(shortcut[:2], 0) for shortcut in listed_today)
+assert listed_shortcuts(today) == listed_today and len(listed_today) < len(before)
+assert f", taken by {vehicles_today} vehicles a day\n" in today
+assert len(schemes) == 3
+
+for scheme, summary_row in zip(schemes, table_under("  Scheme ", today)[1:]):
+    legs_after = {ends: legs[ends] for ends in legs.keys() - stopped_by(scheme)}
+    after = shortcuts(legs_after, main_legs, entrances)
+    listed = without_minor(after)
+    assert listed_shortcuts(scheme) == listed
+
+    cured = {shortcut[:2] for shortcut in listed_today} - {shortcut[:2] for shortcut in after}
+    assert scheme.startswith(f": cures {len(cured)} of {len(listed_today)} ")
+    assert len(cured) < len(listed_today) - len(listed), "this scheme makes no shortcut minor"
+
+    largest = check_traffic(scheme, traffic_today, through_traffic(legs_after, after, vehicles))
+    left = sum(vehicles.get(shortcut[:2], 0) for shortcut in listed)
+    assert left < vehicles_today
+    assert summary_row[3:6] == [str(len(listed)), str(left), str(largest or "none")]

@@ -23,6 +23,7 @@ expect_text err 'no such file or folder'
 
 expect_exit 0 "$PROGRAM" --help
 expect_text out usage
+expect_text out '--min-saving SECONDS'
 
 # A report that couldn't be written mustn't look like a success.
 if [ -c /dev/full ]; then
