@@ -32,7 +32,7 @@ fn Status.goals(self) -> List<Goal> {
 }
 
 // What a plan's listed shortcuts add up to, and how far its largest gain is over the limit.
-data Totals { traffic: Int, saving: i128, excess: Int = 0 }
+data Totals { traffic: Int, saving: i128, excess: Int }
 
 fn Totals.status(self) -> Status {
   if @excess > 0 { :gains_too_much } else { :lawful }
@@ -114,16 +114,18 @@ fn try_plan(
   plan: Plan,
 ) -> (Scheme, Totals)? {
   flows = schemes.flows_with(town.network, plan)
-  found = shortcuts.find(town, flows)
-  listed = shortcuts.without_minor(found, limits.threshold())
-  var totals = Totals {
-    traffic: traffic.amount(town, listed),
-    saving: traffic.time_saved(town, listed),
-  }
-
+  var found = shortcuts.find(town, flows), excess = 0
   if limits.gain_vehicles is some(limit) {
     changes = traffic.changes(town.network, today, traffic.by_block(town, flows, found))
-    totals.excess = max(traffic.largest_gain(changes) - limit, 0)
+    excess = max(traffic.largest_gain(changes) - limit, 0)
+  }
+
+  // Minor shortcuts count against the gain limit, but not in the other totals.
+  if limits.min_saving is some(least) { found = shortcuts.without_minor(found, least) }
+  totals = Totals {
+    traffic: traffic.amount(town, found),
+    saving: traffic.time_saved(town, found),
+    excess,
   }
 
   if not shortlists.has_room_for(plan.size, totals) { return none }
