@@ -105,6 +105,41 @@ long. It's slowest when every trip has a count. These are grids again, with a de
 | 360 | 12 | about 25 seconds | 2 to 5 minutes |
 | 840 | 8 | about 80 seconds | 7 minutes with one trip in 20 counted, and longer with more |
 
+## Leaving out minor shortcuts
+
+`--min-saving SECONDS` keeps barriers for the shortcuts that matter. One that saves less than that is
+*minor*, and one that saves exactly that isn't.
+
+    tmp/main examples/linden-park --barriers 3 --max-detour 1500 --min-saving 20
+
+Eight of today's 24 shortcuts save only 19 s. The example lists the others where the dots are:
+
+    TODAY: 16 shortcuts saving at least 20 s between the neighborhood's 6 entrances
+      ...
+    SCHEMES with at most 3 barriers and no detour over 1500 m
+
+      Scheme  Planters  Signs  Shortcuts left  Longest detour  Average detour
+      1              3      0               0          1260 m           690 m
+      2              1      1               4          1070 m           466 m
+      3              1      0               8           510 m           229 m
+
+    SCHEME 1: cures 8 of 16 shortcuts with 3 barriers
+
+      Planter on Alder Street, halfway between Alder/School and Mill/Alder
+      Planter on Birch Street, halfway between High/Birch and Birch/Orchard
+      Planter on Birch Street, halfway between Birch/School and Mill/Birch
+
+      Only shortcuts that save less than 20 s remain.
+
+Minor shortcuts are left out of the tables of shortcuts, TODAY's figures, Shortcuts left and Vehicles
+left, and schemes are sought, chosen and ordered by those smaller figures. The remarks on traffic
+that's new or has moved compare the listed shortcuts only. If all of today's are minor, TODAY's line
+is the whole report. A run takes up to about a quarter longer than without the option.
+
+**A minor shortcut isn't cured, and its drivers still come.** Above, 8 of the 16 are cured, and the
+other 8 now save less than 20 s. With counts, a block's through traffic, Largest gain and `--max-gain`
+take in the vehicles on minor shortcuts too, so a block may carry more than Vehicles left.
+
 ## The council's files
 
 The folder has three CSV files, or four with counts, each with a header line. Numbers are whole, and
@@ -135,25 +170,28 @@ These are proved of every scheme that's handed to the report, for any network:
 - There are no more barriers than the council can afford, none is on a main road, and no two are on
   one block. The other rules hold with all of them in place.
 - With counts, its vehicles left add up the counts of just the trips on which some drive still beats
-  the main road, and no residential block's through traffic rises by more than `--max-gain`.
+  the main road, by at least `--min-saving` if that's given. No residential block's through traffic,
+  minor shortcuts included, rises by more than `--max-gain`.
 
 The step that chooses among schemes is proved to keep only those that leave fewer shortcuts than
 today, or with counts fewer vehicles, fewest first, and to keep at least one if the search found any.
+Minor shortcuts aren't in those figures.
 
 These are proved of the shortcuts, both today's and each scheme's:
 
 - The list that a table is printed from has each trip between entrances on which some legal drive
-  beats the main road, once, and no other trip. Each has its true best times, and a legal way that
-  takes just that time.
-- In "cures N of M", M is the number of today's shortcuts, and N is the number of those trips on
-  which no drive beats the main road any more.
+  beats the main road, by at least `--min-saving` if that's given, once, and no other trip. Each has
+  its true best times, and a legal way that takes just that time.
+- In "cures N of M", M is the number of today's listed shortcuts, and N is the number of those trips
+  on which no drive beats the main road any more, even by a second.
 - The line which says that no path beats the main road is chosen when that's true, and only then.
 
 Those hold with counts too, whether or not a shortcut has vehicles. These are proved of the list that
 a table of through traffic is printed from:
 
 - It has each residential block with through traffic today or after, in the order of streets.csv, and
-  no other block. Each figure adds up the counts of just the shortcuts with a fastest way along it.
+  no other block. Each figure adds up the counts of just the shortcuts with a fastest way along it,
+  minor or not.
 - Whichever fastest ways the drivers on those shortcuts choose, each for themselves, a residential
   block carries no more of them than its figure, and one that isn't listed carries none.
 
@@ -178,9 +216,10 @@ These are only tested:
   refused, and that valid input isn't.
 - Which junction a route means, where a step with "via" in it fits two names.
 - Putting the report together: each barrier's words, each table's rows and columns, the summary's
-  figures, the street names, and the remarks on traffic that's new or has moved. On generated towns,
-  the report is read back and compared with the model. On a grid of 220 blocks, a separate program
-  works out the shortcuts' times, the cures, the detours, the through traffic and the summary again.
+  figures, the rest of TODAY's line, the street names, and the remarks on traffic that's new or has
+  moved. On generated towns, the report is read back and compared with the model. On a grid of 220
+  blocks, a separate program works out the shortcuts' times, the cures, the detours, the through
+  traffic and the summary again.
 - That a block's figure is no larger than its worst home's detour, and that no lawful scheme is refused.
 - That no proposal has an idle barrier, which schemes are preferred, the order of those that leave
   equally many shortcuts or vehicles, and that a second run prints the same report.
@@ -192,3 +231,6 @@ These are only tested:
   missed the best scheme 15 times. On 1,000 small grids it missed 5 times, and with a tight gain limit
   36 times, in 9 of which it found no scheme at all. Misses are likelier on large networks, so if a
   gain limit gives no scheme, try a looser one and read the Largest gain column.
+- That good schemes are found with `--min-saving`. On the same 1,000 towns the search does as well as
+  trying every scheme, without counts, with them, and with a gain limit too. In one-off runs of each
+  of those kinds, it missed the best scheme at most twice on 6,000 towns, and once on 400 small grids.
