@@ -169,28 +169,30 @@ These are proved of every scheme that's handed to the report, for any network:
 - Every block of a bus or emergency route is open in the direction that it's driven.
 - There are no more barriers than the council can afford, none is on a main road, and no two are on
   one block. The other rules hold with all of them in place.
-- With counts, its vehicles left add up the counts of just the trips on which some drive still beats
-  the main road, by at least `--min-saving` if that's given. No residential block's through traffic,
-  minor shortcuts included, rises by more than `--max-gain`.
+- With counts, Vehicles left is the total count of the shortcuts that remain, leaving out minor ones.
+- No residential block's figure for through traffic, minor shortcuts included, rises by more than
+  `--max-gain`. Where ways tie for fastest today, the real traffic may rise by more than the figure.
 
-The step that chooses among schemes is proved to keep only those that leave fewer shortcuts than
-today, or with counts fewer vehicles, fewest first, and to keep at least one if the search found any.
-Minor shortcuts aren't in those figures.
+These are proved of the choice among the schemes that the search found. Minor shortcuts don't count:
 
-These are proved of the shortcuts, both today's and each scheme's:
+- Each one chosen leaves fewer shortcuts than today, or with counts fewer vehicles. Those that leave
+  the fewest come first.
+- If the search found such a scheme, at least one is chosen. The search itself may miss one, so
+  "NO SCHEME was found" doesn't prove that there is none.
 
-- The list that a table is printed from has each trip between entrances on which some legal drive
-  beats the main road, by at least `--min-saving` if that's given, once, and no other trip. Each has
-  its true best times, and a legal way that takes just that time.
+These are proved of the shortcuts, both today's and each scheme's, whether or not they have vehicles:
+
+- A trip between entrances is listed if some legal drive beats the main road, by at least
+  `--min-saving` if that's given. No other trip is listed, and none is listed twice.
+- Each has its true best times, and a legal way that takes just that time.
 - In "cures N of M", M is the number of today's listed shortcuts, and N is the number of those trips
   on which no drive beats the main road any more, even by a second.
 - The line which says that no path beats the main road is chosen when that's true, and only then.
 
-Those hold with counts too, whether or not a shortcut has vehicles. These are proved of the list that
-a table of through traffic is printed from:
+These are proved of through traffic:
 
-- It has each residential block with through traffic today or after, in the order of streets.csv, and
-  no other block. Each figure adds up the counts of just the shortcuts with a fastest way along it,
+- Each residential block with through traffic today or after is listed, in the order of streets.csv,
+  and no other block is. Its figure is the total count of the shortcuts with a fastest way along it,
   minor or not.
 - Whichever fastest ways the drivers on those shortcuts choose, each for themselves, a residential
   block carries no more of them than its figure, and one that isn't listed carries none.
@@ -205,7 +207,8 @@ These are proved of input that's accepted, starting from the rows that the CSV r
   one-way. Each step can be driven today.
 - That network, those routes and those counts are the ones that the report is about.
 
-The proofs are about runs that finish, so they don't rule out a panic or a search that never ends.
+The proofs cover the lists and figures that the report is printed from, and not the printing itself.
+They're about runs that finish, so they don't rule out a panic or a search that never ends.
 They take as given what a drive is, which includes a few small functions that the code uses too:
 where a leg starts and ends, which junctions are entrances, and which way a sign lets traffic pass.
 The tests compare those with a slow model.
@@ -214,7 +217,8 @@ These are only tested:
 
 - Opening the files and splitting them into rows and cells, that a counts.csv that can't be read is
   refused, and that valid input isn't.
-- Which junction a route means, where a step with "via" in it fits two names.
+- Which junction a route means, where a step with "via" in it fits two names. The longer name is
+  taken, with no warning, and only the route as it was read is kept open.
 - Putting the report together: each barrier's words, each table's rows and columns, the summary's
   figures, the rest of TODAY's line, the street names, and the remarks on traffic that's new or has
   moved. On generated towns, the report is read back and compared with the model. On a grid of 220
