@@ -95,3 +95,57 @@ README.md or NOTES.md allows each of these, but each could hurt a user. I saw th
    (main, 100 s), Elm (40 s) and Oak (81 s) all join A and B. With `--barriers 1 --min-saving 20`,
    scheme 1 closes Elm, and every driver moves to Oak. The report has 0 shortcuts left, "cures 0 of 2"
    and "Only shortcuts that save less than 20 s remain". Without counts, nothing warns Oak's residents.
+
+## 2027-01-09, second review, at 9b0358e
+
+No new bug. The code is as it was, so the two bugs above are still open.
+
+### What I tried
+
+The first review checked the figures on small towns, and timed regular grids. I tried other shapes and sizes.
+
+- 1,140 irregular towns of up to 66 blocks, with missing blocks, dead ends, whole one-way streets, bus
+  routes, homes on main roads, up to 30 barriers, counts, `--max-gain` and `--min-saving`. For their 5,013
+  schemes, a separate model agreed on the rules, cures, detours, summary and order. No barrier was idle,
+  and adding or changing one barrier never let scheme 1 leave less. About a tenth of the towns were run
+  again on one core, and gave the same report.
+- Towns with a known answer: 4 to 12 terraced streets, with and without a cross street, counts and
+  `--max-gain 0`, and g9 with two buses across it. Scheme 1 always left the least possible.
+- 40 towns with their rows shuffled, their blocks split in three, and joined to a copy of themselves.
+  Scheme 1 always cured everything, and took at most one barrier more than the original town implies.
+- One town under many limits, to compare the answers. See item 8.
+- Times on g9 with 30 bus routes, 10,000 unused junctions, tight detour limits, `--schemes 1000` and
+  `--barriers 1000`. The last took 27 s, and the others, with 12 barriers, at most 13 s.
+- Lone CRs, blank first lines, notes over several lines, repeated headers, rows that start with "#", odd
+  folder names, and the largest numbers in several columns at once. All were read rightly or refused.
+
+### For the owner to decide
+
+Nothing in SPEC.md, README.md or NOTES.md plainly rules these out, but each could hurt a user. I saw
+them all. The numbers go on from the list above.
+
+6. **"Through traffic would move to" leaves out a street that already has a shortcut.** Run
+   `tmp/main examples/linden-park --barriers 3 --max-detour 1500`. In scheme 1, five trips move onto
+   Alder Street, and two of them go on along Orchard Way. The list names only Orchard Way. With
+   `--barriers 1`, six trips move onto Alder Street, and there's no list at all. The table of shortcuts
+   does show the moves, but Alder's residents could read the list and think that they're spared. Neither
+   README.md nor NOTES.md says that it holds only the blocks that no shortcut uses today.
+7. **A one-way street of two blocks gets NO SCHEME, even with barriers to spare.** High (main, 500 m,
+   100 s) joins A and B. Elm runs one-way from A to X to B, and each block has 100 m, 20 s and 10 homes.
+   The counts are 900 from A to B, and 50 back. `--barriers 10 --max-detour 1000` finds no scheme. Yet
+   two signs that turn Elm around keep every rule, and leave 50 vehicles with a detour of 700 m. If Elm
+   is one block, both turning it around and a planter are proposed. With two blocks, any planter cuts X
+   off, since no barrier just makes the other block two-way. One side road to a dead end is enough to
+   make a street two blocks.
+8. **Other limits often find a better scheme that fits the council's own.** Run `tmp/main
+   examples/linden-park --barriers 6 --min-saving 20`. With `--max-detour 900`, scheme 1 leaves 3
+   shortcuts, and with the looser 1000 it leaves 4. I ran 387 irregular towns of 31 to 57 blocks under 12
+   pairs of limits, with no other options. In 23 of them, one run found a scheme that fitted another run's
+   limits and left fewer shortcuts than that run's best. At worst, 8 barriers and 1000 m left 19 of 106,
+   while 8 barriers and 5000 m cured them all, with 7 barriers and no detour over 977 m. README.md says
+   that the search may miss, but the only size that it gives for a miss is "1 to 4 shortcuts", on small grids.
+9. **A drive to a neighbor can grow by several times the limit.** High (main, 300 m, 200 s) and Elm
+   (1000 m, 120 s, 60 homes) both join A and B. With `--barriers 1 --max-detour 300`, scheme 1 puts a
+   planter on Elm, and gives "The most extra distance on one trip" as 300 m each way. Between the
+   homes on either side of the planter, the drive grows by about 1300 m. README.md says that a trip to a
+   spot partway along a block has no limit, but SPEC.md and the report make no such exception.
