@@ -103,23 +103,72 @@ fn check_scheme(
   expect traffic_left < traffic_under(request, network.blocks.map(block => block.flow))
 
   for row in left { check_remarks(today, row) }
-  newly_used = network.blocks.filter(
-    block => uses_street(left, block.street) and not uses_street(today, block.street)
-  )
   var counted = List<Text>()
   if request.counts is some(counts) {
     check_through_traffic(network, counts, flows, sections.remove(0))
     gain = model.largest_gain(network, counts, flows)
     counted = ["{traffic_left}", if gain > 0 { "{gain}" } else { "none" }]
-  } else if not newly_used.is_empty() {
-    expect sections.remove(0)
-      == ["Through traffic would move to:"] + newly_used.map(block => name_of(network, block))
+  } else {
+    check_moved_to(network, today, flows, left, edit sections)
   }
 
   (longest, average) = check_detours(network, flows, edit sections)
   planters = flows.count(flow => flow == :closed)
   row: List<Text> = ["{number}", "{planters}", "{barriers.size - planters}", "{left.size}"]
   row + counted + [meters(longest), meters(average)]
+}
+
+// A block is named just if some trip's shortcut uses it under the scheme, and doesn't today. Only a
+// minor shortcut with ways that tie leaves any doubt, and report.tests settles that.
+fn check_moved_to(
+  network: Network,
+  today: [Row],
+  flows: [Flow],
+  left: [Row],
+  edit sections: List<List<Text>>,
+) {
+  var named = List<Text>()
+  if sections.first() is some(lines) and lines[0] == "Through traffic would move to:" {
+    named = copy sections.remove(0)[1..]
+    expect not named.is_empty()
+  }
+
+  trips = model.shortcuts(network, flows).map(((from, to, _, _)) => (
+    possible_ways(network, network.blocks.map(block => block.flow), today, (from, to)),
+    possible_ways(network, flows, left, (from, to)),
+  ))
+  var expected = List<Text>()
+  for block in network.blocks {
+    if block.kind == :main { continue }
+    must = trips.any(((before, after)) => {
+      after.all(way => way.has(block.street)) and before.all(way => not way.has(block.street))
+    })
+    may = trips.any(((before, after)) => {
+      after.any(way => way.has(block.street)) and before.any(way => not way.has(block.street))
+    })
+    name = name_of(network, block)
+    if must or (may and named.has(name)) { expected.push(name) }
+  }
+
+  expect named == expected
+}
+
+// The streets of the way that the table names, or of every fastest way if the shortcut is minor. A
+// trip that isn't a shortcut uses no streets.
+fn possible_ways(
+  network: Network,
+  flows: [Flow],
+  rows: [Row],
+  trip: (Size, Size),
+) -> List<List<Text>> {
+  if rows.first_where(row => row.trip == trip) is some(row) {
+    return [row.streets.split_text(", ").map(street => "{street}")]
+  }
+
+  (_, _, time, _) = model.shortcuts(network, flows).first_where(each => (each.0, each.1) == trip)
+    else return [[]]
+  model.ways_taking(network, flows, trip.0, trip.1, time)
+    .map(way => way.map(at => network.blocks[at].street))
 }
 
 fn traffic_under(request: Request, flows: [Flow]) -> Int {
@@ -262,10 +311,6 @@ fn check_detours(network: Network, flows: [Flow], edit sections: List<List<Text>
   if trips == 0 { return (0, 0) }
   expect sections.remove(0).map(line => cells(line)) == expected
   (longest, total.ceil_div(trips))
-}
-
-fn uses_street(rows: [Row], street: Str) -> Bool {
-  rows.any(row => row.streets.split_text(", ").has(street))
 }
 
 fn name_of(network: Network, block: Block) -> Text {

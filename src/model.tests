@@ -88,7 +88,7 @@ pub fn traffic_left(
 }
 
 // The blocks of each way that gets from one junction to another in just this time.
-fn ways_taking(
+pub fn ways_taking(
   network: Network,
   flows: [Flow],
   from: Int,

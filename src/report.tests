@@ -2,6 +2,7 @@ import ./audit
 import ./network { Block }
 import ./samples
 import ./schemes { Device }
+import ./search
 
 test "a shortcut that a scheme opens is reported, and isn't set against its cures" {
   town = Town(
@@ -39,6 +40,26 @@ test "a listed trip that's minor today is new, and the street that it leaves isn
   text = write(town, limits, [turned_around])
   expect text.contains("SCHEME 1: cures 1 of 1 shortcut, and opens 1, with 1 barrier\n")
   expect text.contains("  East  West      40 s      100 s   60 s  Elm Street (new)\n")
+}
+
+fn moved_to(town: Town, limits: Limits, barriers: [Barrier]) -> List<Text> {
+  text = write(town, limits, [schemes.assess(town, limits, barriers)])
+  text.split_text("\n\n").map(section => "{section}").filter(each => each.contains("would move to"))
+}
+
+// The schemes include those that help nobody, and the towns are full of ties.
+test "a minimum saving hides no block that a scheme moves traffic to" {
+  set_time_limit(120s)
+  limits = Limits { barriers: 2, detour_meters: 99 }
+  for seed in 0..200 {
+    town = samples.tangled_town(u64(seed))
+    asked = Limits { ..limits, min_saving: u32(2 + seed % 5) }
+    if write(town, asked, []).starts_with("TODAY: 0") { continue }
+    for scheme in search.explore(town, limits) {
+      expect (seed, moved_to(town, asked, scheme.barriers))
+        == (seed, moved_to(town, limits, scheme.barriers))
+    }
+  }
 }
 
 // About a third of the two-way blocks become divided roads, whose sides have the same name.
