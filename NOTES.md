@@ -25,6 +25,8 @@ None.
    under each scheme.
 9. `--min-saving` never loosens rules 1 to 7. A minor shortcut isn't called cured, and its drivers
    count in my block's figure. Without the option, no shortcut is minor, and it costs no time.
+10. Without counts, every residential block that a scheme sends a shortcut onto is named, minor or
+    not.
 
 ## Other rules
 
@@ -73,8 +75,8 @@ None.
   which also decide whether a barrier is idle.
 - With `--min-saving`, TODAY's line gives the time. If all of today's shortcuts are minor, that line,
   with 0 and no vehicles, is the whole report. A town with no shortcuts at all is told just that.
-- "(moved from …)", "(new)", "opens" and "Through traffic would move to" compare the listed shortcuts
-  only, so a trip that's minor today and listed under a scheme is new.
+- "(moved from …)", "(new)" and "opens" compare the listed shortcuts only, so a trip that's minor
+  today and listed under a scheme is new.
 - A shortcut that a scheme only makes minor is neither cured nor left, so a scheme may cure 0 and
   still be proposed. If only minor ones remain, the report says so, and not that no path beats the
   main road.

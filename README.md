@@ -31,6 +31,12 @@ today's 24 shortcuts, the example prints this, and then the rest of each scheme:
 An *entrance* is a junction where a residential street meets a main road. A *shortcut* is a trip
 from one entrance to another that's faster through the neighborhood than by main roads alone.
 
+Without counts, a scheme's "Through traffic would move to" names each residential block that some
+trip's shortcut uses under the scheme, and that the same trip's shortcut, if it has one, doesn't use
+today. That holds even if the block has other shortcuts today, or loses some. Minor shortcuts (see
+below) count, today and after. Where ways tie, it goes by the way that the table of shortcuts names,
+or would name. The list is in the order of streets.csv, and is left out if it's empty.
+
 A *detour* counts on every trip between a home and any junction or dead end that a residential block
 touches, whether or not that block has homes. The entrances are among those, and a junction that only
 main roads touch isn't. A block's Leaving figure is the most that any such trip from its worst-placed
@@ -132,13 +138,14 @@ Eight of today's 24 shortcuts save only 19 s. The example lists the others where
       Only shortcuts that save less than 20 s remain.
 
 Minor shortcuts are left out of the tables of shortcuts, TODAY's figures, Shortcuts left and Vehicles
-left, and schemes are sought, chosen and ordered by those smaller figures. The remarks on traffic
-that's new or has moved compare the listed shortcuts only. If all of today's are minor, TODAY's line
+left, and schemes are sought, chosen and ordered by those smaller figures. "(moved from …)", "(new)"
+and "opens" compare the listed shortcuts only. If all of today's are minor, TODAY's line
 is the whole report. A run takes up to about a quarter longer than without the option.
 
 **A minor shortcut isn't cured, and its drivers still come.** Above, 8 of the 16 are cured, and the
 other 8 now save less than 20 s. With counts, a block's through traffic, Largest gain and `--max-gain`
-take in the vehicles on minor shortcuts too, so a block may carry more than Vehicles left.
+take in the vehicles on minor shortcuts too, so a block may carry more than Vehicles left. Without
+counts, "Through traffic would move to" takes in minor shortcuts.
 
 ## The council's files
 

@@ -133,19 +133,23 @@ fn check_moved_to(
     expect not named.is_empty()
   }
 
-  trips = model.shortcuts(network, flows).map(((from, to, _, _)) => (
-    possible_ways(network, network.blocks.map(block => block.flow), today, (from, to)),
-    possible_ways(network, flows, left, (from, to)),
-  ))
+  trips = model.shortcuts(network, flows).map(
+    ((from, to, _, _)) => (
+      possible_ways(network, network.blocks.map(block => block.flow), today, (from, to)),
+      possible_ways(network, flows, left, (from, to)),
+    )
+  )
   var expected = List<Text>()
   for block in network.blocks {
     if block.kind == :main { continue }
     must = trips.any(((before, after)) => {
       after.all(way => way.has(block.street)) and before.all(way => not way.has(block.street))
     })
+
     may = trips.any(((before, after)) => {
       after.any(way => way.has(block.street)) and before.any(way => not way.has(block.street))
     })
+
     name = name_of(network, block)
     if must or (may and named.has(name)) { expected.push(name) }
   }
@@ -165,8 +169,8 @@ fn possible_ways(
     return [row.streets.split_text(", ").map(street => "{street}")]
   }
 
-  (_, _, time, _) = model.shortcuts(network, flows).first_where(each => (each.0, each.1) == trip)
-    else return [[]]
+  (_, _, time, _) =
+    model.shortcuts(network, flows).first_where(each => (each.0, each.1) == trip) else return [[]]
   model.ways_taking(network, flows, trip.0, trip.1, time)
     .map(way => way.map(at => network.blocks[at].street))
 }

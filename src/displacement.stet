@@ -101,10 +101,22 @@ pub fn count_cured(
   today.count(each => not trips_left.has(each.shortcut.trip()))
 }
 
-// The residential blocks that a remaining shortcut uses, and that none of today's does.
-pub fn newly_used_blocks(town: Town, today: [Traced], left: [Remaining]) -> List<Size> {
-  used_today = Set.of(today.flat_map(traced => traced.legs.map(leg => leg.block)))
-  used_after = Set.of(left.flat_map(each => each.traced.legs.map(leg => leg.block)))
-  newly_used = used_after.difference(used_today).keys()
-  newly_used.filter(block => town.network.blocks[block].kind == :residential).sorted()
+// The residential blocks that some trip's shortcut uses under these flows, and doesn't use today.
+// Minor shortcuts count, so `found` has them too.
+pub fn blocks_moved_to(town: Town, flows: [Flow], found: [Shortcut]) -> List<Size> {
+  proved require are_all(town, flows, found)
+
+  today = shortcuts.find_traced(town, town.network.flows_today())
+  left = remaining(town, today, flows, found, threshold: 1)
+  taken_up = Set.of(left.flat_map(each => each.blocks_taken_up())).keys()
+  taken_up.filter(block => town.network.blocks[block].kind == :residential).sorted()
+}
+
+fn Remaining.blocks_taken_up(self) -> List<Size> {
+  blocks = @traced.legs.map(leg => leg.block)
+  match @outcome {
+    :unchanged => []
+    :moved(legs_today) => blocks.filter(block => not legs_today.any(leg => leg.block == block))
+    :opened => blocks
+  }
 }

@@ -8,11 +8,12 @@ fn left_under(town: Town, flows: [Flow]) -> List<Remaining> {
 
 test "a sign moves the traffic in one direction to the next street" {
   town = Town(samples.two_streets(oak_seconds: 50))
-  left = left_under(town, [:two_way, :two_way, :forward, :two_way])
+  flows: List<Flow> = [:two_way, :two_way, :forward, :two_way]
+  left = left_under(town, flows)
   expect left.map(each => each.outcome)
     == [:unchanged, :moved([Leg { block: 2, is_forward: false }])]
   expect left[1].traced.legs == [Leg { block: 3, is_forward: false }]
-  expect newly_used_blocks(town, today_in(town), left) == [3]
+  expect blocks_moved_to(town, flows, shortcuts.find(town, flows)) == [3]
 }
 
 test "turning a one-way street around can open a shortcut, but a tie moves nobody" {

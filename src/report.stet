@@ -145,8 +145,8 @@ fn scheme_sections(
     changes = scheme.traffic_changes(town)
     sections.push("  Through traffic, in vehicles a day:\n" + traffic_table(network, changes))
   } else {
-    newly_used = displacement.newly_used_blocks(town, today, left)
-    names = newly_used.map(block => network.block_name(network.blocks[block]))
+    moved_to = displacement.blocks_moved_to(town, flows, scheme.shortcuts)
+    names = moved_to.map(block => network.block_name(network.blocks[block]))
     if not names.is_empty() {
       sections.push("  Through traffic would move to:\n" + indented(names))
     }
