@@ -1552,3 +1552,57 @@ test "a block isn't named for a trip that uses it today, and only becomes minor"
       == CommandResult { stdout }
   })
 }
+
+// Buses 1 and 2 take High, and Bus 3 takes Elm. Buses 2 and 3 have the same note.
+fn write_buses(first_note: Str, other_notes: Str) {
+  write_file("town/junctions.csv", "name,delay_seconds\nA,0\nB,0\n")
+  write_file(
+    "town/streets.csv",
+    """
+      street,from,to,kind,meters,seconds,homes,one_way
+      High,A,B,main,500,100,0,no
+      Elm,A,B,residential,200,40,10,no
+      """,
+  )
+  write_file(
+    "town/routes.csv",
+    """
+      name,one_way,junctions,notes
+      Bus 1,no,A > B via High,{first_note}
+      Bus 2,no,A > B via High,{other_notes}
+      Bus 3,no,A > B via Elm,{other_notes}
+
+      """,
+  )
+}
+
+test "ditto marks, which would hide a bus route or a count, are refused" with scenarios {
+  reason = "a quoted cell runs over a line's end, where it could hide a row"
+  command = "town --barriers 1 --max-detour 1000 --schemes 1"
+  with_tool(() => {
+    write_buses("hourly", `"`)
+    expect run_command(command) == refusal("routes.csv: {reason}, on line 3")
+
+    write_buses("hourly", "")
+    write_file("town/counts.csv", "from,to,vehicles,notes\nB,A,50,\"\nA,B,900,\"\n")
+    expect run_command(command) == refusal("counts.csv: {reason}, on line 2")
+  })
+}
+
+test "quoted cells within one line are read, even quoted ditto marks" with scenarios {
+  stdout = """
+    TODAY: 2 shortcuts between the neighborhood's 2 entrances
+
+      From  To  Shortcut  Main road  Saves  Through
+      A     B       40 s      100 s   60 s  Elm (kept open for Bus 3)
+      B     A       40 s      100 s   60 s  Elm (kept open for Bus 3)
+
+    NO SCHEME was found that leaves fewer shortcuts with at most 1 barrier and no detour over 1000 m
+
+    """
+  with_tool(() => {
+    write_buses(`"hourly, until 11"`, `""""`)
+    expect run_command("town --barriers 1 --max-detour 1000 --schemes 1")
+      == CommandResult { stdout }
+  })
+}
