@@ -27,6 +27,7 @@ None.
    count in my block's figure. Without the option, no shortcut is minor, and it costs no time.
 10. Without counts, every residential block that a scheme sends a shortcut onto is named, minor or
     not.
+11. No row of my files is lost inside another row's cell.
 
 ## Other rules
 
@@ -84,6 +85,7 @@ None.
   shortcut isn't idle if the gain limit needs it.
 - A junction's name may have " via " in it, so a step of a route means the longest name that fits.
 - A route along a two-way loop keeps it open both ways round.
+- A lone CR in a quoted cell counts as a line's end, so that cell is refused too.
 - One of the council's files is refused if it's a link to somewhere outside their folder.
 - The search needn't be exhaustive or quick, so long as README.md says what it may miss and how long
   it takes.

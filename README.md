@@ -162,6 +162,10 @@ other columns are ignored. examples/linden-park has a set to start from.
 Where two blocks join the same junctions, a route says which, as in `A > B via Elm Street`. If there
 are no routes, routes.csv has just its header.
 
+No cell may run over a line's end, even in the header or a column that isn't read. A file with such a
+cell is refused, with the line where the cell begins, since two rows with ditto marks (`"`) look just
+like one row with a long note. Quoted cells within one line are fine, and `""""` is a ditto mark.
+
 A junction's or a street's name can't have ">" in it, even if no route uses it, and a file with one
 is refused. A route's own name may, and so may a column that isn't read.
 
@@ -222,8 +226,8 @@ The tests compare those with a slow model.
 
 These are only tested:
 
-- Opening the files and splitting them into rows and cells, that a counts.csv that can't be read is
-  refused, and that valid input isn't.
+- Opening the files and splitting them into rows and cells, that no row is lost inside a cell, that a
+  counts.csv that can't be read is refused, and that valid input isn't.
 - Which junction a route means, where a step with "via" in it fits two names. The longer name is
   taken, with no warning, and only the route as it was read is kept open.
 - Putting the report together: each barrier's words, each table's rows and columns, the summary's

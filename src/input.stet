@@ -72,7 +72,30 @@ fn check_header<Row: csv.Csv>(text: Str) {
   }
 }
 
+type CellOverLines { line: Int }
+
+CellOverLines is Shown {
+  fn text(self) -> Text {
+    "a quoted cell runs over a line's end, where it could hide a row, on line {@line}"
+  }
+}
+
+// Two rows with ditto marks can't be told from one row with a long note. Other mistakes, such as a
+// quote that's never closed, are left for the reading of the rows.
+fn check_line_ends(text: Str) {
+  lines = text.lines()
+  var reader = csv.line_reader_with(csv.Options { max_row_bytes: Size.largest() })
+  for at, line in lines {
+    if reader.add_line(line) is :invalid(_) { return }
+    if reader.is_mid_row() and not lines[at + 1..].any(later => later.has('"')) { return }
+
+    // The reader only allows a lone CR between quotes, and an editor shows it as a line's end.
+    if reader.is_mid_row() or line.has('\r') { fail CellOverLines { line: at + 1 } }
+  }
+}
+
 fn decode_rows<Row: csv.Csv + Owned>(file: Str, text: Str) -> List<(Place, Row)> {
+  check_line_ends(text)
   check_header<Row>(text)
 
   // Columns that aren't read may share a name, and be of any size.
