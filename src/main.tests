@@ -1606,3 +1606,16 @@ test "quoted cells within one line are read, even quoted ditto marks" with scena
       == CommandResult { stdout }
   })
 }
+
+test "a refusal of --min-saving or --schemes doesn't offer 0" with scenarios {
+  option = each("--min-saving", "--schemes")
+  (value, reason) = each(
+    ("-1", "must be at least 1"),
+    ("0", "must be at least 1"),
+    ("4294967296", "must be at most 4294967295"),
+  )
+  with_tool(() => {
+    expect run_command("town {limits} {option} {value}")
+      == refusal("{option}: {reason} (see --help)")
+  })
+}
