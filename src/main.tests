@@ -1619,3 +1619,39 @@ test "a refusal of --min-saving or --schemes doesn't offer 0" with scenarios {
       == refusal("{option}: {reason} (see --help)")
   })
 }
+
+// Runs the command with this value for one option, or for one column of numbers.
+fn run_with(name: Str, value: Str) -> CommandResult {
+  var numbers = Map<Text, Text>()
+  for each in number_names {
+    numbers[each] = if each == name { value } else { "7" }
+  }
+
+  cells = ["meters", "seconds", "homes"].map(column => numbers[column]).join(",")
+  write_file("town/junctions.csv", junctions.replace("60", numbers["delay_seconds"]))
+  write_file("town/streets.csv", streets.replace("100,15,10", cells))
+  write_file("town/counts.csv", no_counts + "West,East,{numbers["vehicles"]}\n")
+  options = number_names.filter(each => each.starts_with("--"))
+  run_command("town " + options.map(option => "{option} {numbers[option]}").join(" "))
+}
+
+const number_names: List<Text> = [
+  "--barriers", "--max-detour", "--max-gain", "--min-saving", "--schemes",
+  "delay_seconds", "meters", "seconds", "homes", "vehicles",
+]
+
+test "every number that a refusal offers is accepted, for each option and column" with scenarios {
+  (name, value) = (each(number_names), each("-1", "0", "4294967296"))
+  with_tool(() => {
+    result = run_with(name, value)
+    if result.exit_code == 0 { return }
+    expect result.exit_code == 2 and result.stderr.contains(name)
+
+    words = result.stderr.cut_text(", on line").0.words().map(word => "{word.trim_chars(",")}")
+    offered = words.filter(word => word.to_int() is not none)
+    expect not offered.is_empty()
+    for number in offered {
+      expect (number, run_with(name, number).stderr) == (number, "")
+    }
+  })
+}
