@@ -129,7 +129,7 @@ pub spec fn has_changed_ends(
 
 // A detour is longest at one end of a half of the block.
 fn ends_of_halves(block: Block) -> [Spot; 4] {
-  middle = Int(block.meters) / 2
+  middle = block.meters / 2
   [
     Spot { along: 0, is_in_first_half: true },
     Spot { along: middle, is_in_first_half: true },

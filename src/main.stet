@@ -3,14 +3,12 @@ import cli
 import io
 import system
 import ./input
-import ./network { Count, Network, Seconds }
+import ./network { Count, Network, Positive, Seconds }
 import ./proposals
 import ./report
 import ./schemes { Limits }
 import ./search
 import ./town { Town, Unfit }
-
-type SchemeCount = u32 where it > 0
 
 // Proposes planters and one-way signs that end through traffic on residential streets.
 data Options {
@@ -25,7 +23,7 @@ data Options {
   // leave shortcuts that save less time than this out of the lists, and seek schemes for the rest.
   // They aren't called cured, and still count in a block's through traffic and in --max-gain
   min_saving: Seconds?,
-  schemes: SchemeCount = 3,  // how many schemes to propose
+  schemes: Positive = 3,  // how many schemes to propose
 }
 
 Options is cli.Cli {

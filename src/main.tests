@@ -571,7 +571,7 @@ fn audited_report(seed: u64, has_counts: Bool, has_min_saving: Bool = false) -> 
   }
 
   if max_gain is some(gain) { command.add(" --max-gain {gain}") }
-  min_saving: Seconds? = if has_min_saving { u32(1 + rng.below(8)) } else { none }
+  min_saving: Seconds? = if has_min_saving { 1 + rng.below(8) } else { none }
   if min_saving is some(seconds) { command.add(" --min-saving {seconds}") }
   result = run_command(command)
   expect result.exit_code == 0 and result.stderr == ""

@@ -157,7 +157,7 @@ fn distances_with_homes(network: Network, flows: [Flow], home_block: Int) -> Lis
   for at, block in network.blocks {
     var pieces: List<(Int, Int, Int)> = [(block.from, block.to, block.meters)]
     if at == home_block {
-      homes = Int(block.meters) + 2
+      homes = block.meters + 2
       pieces = [(block.from, size, 0), (size + homes - 1, block.to, 0)]
       for home in 1..homes {
         is_middle = home == block.meters / 2 + 1

@@ -1,7 +1,11 @@
 // The streets as they are today. Junctions and blocks are known by their positions in the lists.
 
-pub type Meters = u32 where it > 0
-pub type Seconds = u32 where it > 0
+// It isn't a u32, since a number outside that type is refused with a range that starts at 0.
+pub type Positive = Int
+  where it >= 1, "must be at least 1", it <= 4294967295, "must be at most 4294967295"
+
+pub type Meters = Positive
+pub type Seconds = Positive
 
 pub type Kind = main | residential
 

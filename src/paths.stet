@@ -9,7 +9,7 @@ pub type Measure = time | distance
 pub fn leg_cost(network: Network, leg: Leg, measure: Measure) -> Int {
   block = network.blocks[leg.block]
   match measure {
-    :time => Int(block.seconds) + network.junctions[network.end_of(leg)].delay
+    :time => block.seconds + network.junctions[network.end_of(leg)].delay
     :distance => block.meters
   }
 }

@@ -95,7 +95,7 @@ test "by the model, every proposal is lawful, leaves less traffic and needs all 
     barriers: budget % 5,
     detour_meters: 4 + detour % 20,
     gain_vehicles: if town.has_counts() and gain is some(most) { most % 8 } else { none },
-    min_saving: if each(false, true) { u32(1 + saving % 8) } else { none },
+    min_saving: if each(false, true) { 1 + saving % 8 } else { none },
   }
 
   found = search.explore(town, asked)

@@ -53,7 +53,7 @@ test "a minimum saving hides no block that a scheme moves traffic to" {
   limits = Limits { barriers: 2, detour_meters: 99 }
   for seed in 0..200 {
     town = samples.tangled_town(u64(seed))
-    asked = Limits { ..limits, min_saving: u32(2 + seed % 5) }
+    asked = Limits { ..limits, min_saving: 2 + seed % 5 }
     if write(town, asked, []).starts_with("TODAY: 0") { continue }
     for scheme in search.explore(town, limits) {
       expect (seed, moved_to(town, asked, scheme.barriers))

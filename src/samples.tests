@@ -41,8 +41,8 @@ fn random_block(edit rng: random.Rng, from: Int, to: Int, kind: Kind, flow: Flow
     from,
     to,
     kind,
-    meters: u32(1 + rng.below(7)),
-    seconds: u32(1 + rng.below(5)),
+    meters: 1 + rng.below(7),
+    seconds: 1 + rng.below(5),
     homes: u32(rng.below(3)),
     flow,
   }

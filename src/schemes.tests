@@ -20,7 +20,7 @@ test "accepts just the schemes that the model does" (seed: u64, choices: u64) {
     barriers: rng.below(4),
     detour_meters: rng.below(20),
     gain_vehicles: if town.has_counts() and rng.below(3) > 0 { rng.below(6) } else { none },
-    min_saving: if each(false, true) { u32(1 + rng.below(8)) } else { none },
+    min_saving: if each(false, true) { 1 + rng.below(8) } else { none },
   }
 
   is_lawful = barriers.size <= limits.barriers

@@ -77,7 +77,7 @@ test "with a minimum saving, it does as well in small towns as trying everything
       barriers: 1 + seed % 3,
       detour_meters: 4 + seed % 17,
       gain_vehicles: if has_gain_limit { seed % 5 } else { none },
-      min_saving: u32(2 + seed % 7),
+      min_saving: 2 + seed % 7,
     }
 
     expect (seed, fewest_found(town, limits)) == (seed, fewest_possible(town, limits))
