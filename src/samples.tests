@@ -113,6 +113,33 @@ pub fn counted_town(seed: u64) -> Town {
   Town(town.network, town.routes, random_counts(town.network, seed))
 }
 
+// A counted town with a quick one-way street of two to four more blocks, and their number. They
+// come last. It may change its name, share it with a block elsewhere, or have a one-way side road.
+pub fn town_with_one_way_street(seed: u64) -> (Town, Size) {
+  town = tangled_town(seed)
+  var rng = random.new(seed ^ 0x3333), junctions = copy town.network.junctions
+  var blocks = copy town.network.blocks, stops: List<Int> = [rng.below(junctions.size)]
+  (size, length, naming) = (junctions.size, 2 + rng.below(3), rng.below(4))
+  for _ in 1..length {
+    stops.push(junctions.size)
+    junctions.push(Junction { name: "J{junctions.size}", delay: 0 })
+  }
+
+  stops.push(rng.below(size))
+  if naming == 0 { blocks[blocks.size - 1].street = "Elm" }
+  if naming == 1 {
+    blocks.push(random_block(edit rng, stops[1], rng.below(size), :residential, :forward))
+  }
+
+  for at in 0..length {
+    block = random_block(edit rng, stops[at], stops[at + 1], :residential, :forward)
+    blocks.push(Block { ..block, street: if naming == 2 { "Elm {at}" } else { "Elm" }, seconds: 1 })
+  }
+
+  network = Network { junctions, blocks }
+  (Town(network, town.routes, random_counts(network, seed)), length)
+}
+
 // Side-by-side streets of four equal blocks from West (0) to East (2), with lanes between them.
 // Every way through beats High Road. Block 2 + 4 * street + step is that step of that street.
 pub fn ladder(streets: Int) -> Network {

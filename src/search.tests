@@ -84,6 +84,22 @@ test "with a minimum saving, it does as well in small towns as trying everything
   }
 }
 
+test "it does at least as well as turning a one-way street around whole" {
+  set_time_limit(120s)
+  var helped = 0
+  for seed in 0..1000 {
+    (town, length) = samples.town_with_one_way_street(u64(seed))
+    limits = Limits { barriers: length, detour_meters: 10 + seed % 30 }
+    first = town.network.blocks.size - length
+    signs = List.filled_by(length, at => Barrier { block: first + at, device: :sign_backward })
+    turned = schemes.assess(town, limits, signs) catch _ { continue }
+    if turned.traffic_left < schemes.assess(town, limits, []).traffic_left { helped += 1 }
+    expect (seed, fewest_found(town, limits) <= turned.traffic_left) == (seed, true)
+  }
+
+  expect helped >= 100
+}
+
 // Oak Street is reached by a main road, so no single cut takes in both streets.
 test "it goes on from a plan that gains too much, to one that doesn't" {
   town = Town(
