@@ -48,7 +48,8 @@ None.
 - A junction's delay is the same for every turn, and isn't counted where a trip starts or ends.
   Times don't change with traffic, and no turn is banned.
 - A sign costs one barrier, as a planter does.
-- A one-way street may be turned around, for one barrier.
+- A one-way street may be turned around, whole or in part, for one barrier a block. Turning it whole
+  is always considered when a shortcut uses it. A street is all the blocks with its name.
 - No bus or ambulance passes a planter or drives against a sign. So their routes get no planter,
   and a sign only in the direction that they drive.
 - A planter stands halfway along its block, rounded down to a meter. Each half becomes a two-way dead

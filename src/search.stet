@@ -152,11 +152,44 @@ fn variations(town: Town, limits: Limits, plan: Plan) -> List<Plan> {
     plans.extend(ways_to_stop(town, plan, [leg]))
   }
 
+  for legs in one_way_runs(town, traced) { plans.add(with_signs(town.network, plan, legs)) }
+
   for cut in wide_cuts(town, flows, traced, limits.barriers - plan.size, limits.threshold()) {
     plans.extend(ways_to_stop(town, plan, cut))
   }
 
   plans.keys().filter(each => each.size <= limits.barriers)
+}
+
+// Turning one block of a one-way street around may cut off the junction beside it, so these have to
+// be turned together: the one-way blocks of each shortcut, and those of each street that it uses.
+fn one_way_runs(town: Town, traced: [Traced]) -> List<List<Leg>> {
+  var runs = Set<List<Leg>>()
+  for each in traced {
+    along = each.legs.filter(leg => can_turn(town, leg))
+    runs.add(along)
+    for leg in along { runs.add(whole_street(town, leg)) }
+  }
+
+  runs.keys().filter(legs => legs.size >= 2)
+}
+
+fn can_turn(town: Town, leg: Leg) -> Bool {
+  block = town.network.blocks[leg.block]
+  block.kind == :residential and block.flow != :two_way and town.route_along(leg) is none
+}
+
+// A leg that runs backward is on a street that's been turned already, so this turns it back.
+fn whole_street(town: Town, leg: Leg) -> List<Leg> {
+  var legs = List<Leg>()
+  for at, block in town.network.blocks {
+    other = Leg { ..leg, block: at }
+    if block.street == town.network.blocks[leg.block].street and can_turn(town, other) {
+      legs.push(other)
+    }
+  }
+
+  legs
 }
 
 // A shortcut that uses a main road is left out, since it's cured when its residential parts are.
@@ -180,20 +213,31 @@ fn wide_cuts(
   Set.of(found.flat_map(some_cuts => some_cuts.filter(cut => cut.size >= 2)))
 }
 
+fn sign_against(leg: Leg) -> Device {
+  if leg.is_forward { :sign_backward } else { :sign_forward }
+}
+
+fn with_signs(network: Network, plan: Plan, legs: [Leg]) -> Plan {
+  var signed = copy plan
+  for leg in legs {
+    place(edit signed, network, Barrier { block: leg.block, device: sign_against(leg) })
+  }
+
+  signed
+}
+
 // One plan with signs, and one with planters wherever no route drives the other way.
 fn ways_to_stop(town: Town, plan: Plan, legs: [Leg]) -> [Plan; 2] {
-  var with_signs = copy plan, with_planters = copy plan
+  var with_planters = copy plan
   for leg in legs {
-    sign: Device = if leg.is_forward { :sign_backward } else { :sign_forward }
     is_on_route = town.route_along(Leg { ..leg, is_forward: not leg.is_forward }) is not none
-    place(edit with_signs, town.network, Barrier { block: leg.block, device: sign })
     place(edit with_planters, town.network, Barrier {
       block: leg.block,
-      device: if is_on_route { sign } else { :planter },
+      device: if is_on_route { sign_against(leg) } else { :planter },
     })
   }
 
-  [with_signs, with_planters]
+  [with_signs(town.network, plan, legs), with_planters]
 }
 
 // A new barrier replaces any that its block has. A sign that restores today's flow isn't needed.

@@ -87,7 +87,7 @@ test "with a minimum saving, it does as well in small towns as trying everything
 test "it does at least as well as turning a one-way street around whole" {
   set_time_limit(120s)
   var helped = 0
-  for seed in 0..1000 {
+  for seed in 0..1500 {
     (town, length) = samples.town_with_one_way_street(u64(seed))
     limits = Limits { barriers: length, detour_meters: 10 + seed % 30 }
     first = town.network.blocks.size - length
