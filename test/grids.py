@@ -47,3 +47,11 @@ def first_scheme(text):
 
 
 assert first_scheme(report(make_grid(9, both_ways("0/5", "9/5")), 12)) == (0, 12)
+
+# A council that can afford just the barriers of a richer one's scheme 1 gets a scheme that's as good.
+for start in range(1, 5):
+    for end in range(1, 5):
+        grid = make_grid(5, both_ways(f"0/{start}", f"5/{end}"))
+        left, barriers = first_scheme(report(grid, 9))
+        found = first_scheme(report(grid, barriers))
+        assert found and found[0] <= left, (start, end, barriers, found)
