@@ -90,6 +90,8 @@ None.
 - One of the council's files is refused if it's a link to somewhere outside their folder.
 - The search needn't be exhaustive or quick, so long as README.md says what it may miss and how long
   it takes.
+- Before it says NO SCHEME, the search also tries plans with one barrier too many, in case one of
+  them can do without it.
 - The same input always gives the same report.
 - A network is refused if it has no entrance, if the main roads don't join every pair of entrances
   both ways, if a home or a residential block is already cut off, or if a route can't be driven today.

@@ -78,30 +78,57 @@ fn Shortlists.plans(self, statuses: [Status]) -> List<Plan> {
   plans
 }
 
+// `reach` has the council's limits, but with the most barriers that are worth trying. `today` is
+// each block's through traffic.
+type Search {
+  reach: Limits,
+  today: List<Int>,
+  shortlists: Shortlists = Shortlists {},
+  tried: Set<Plan> = Set(),
+  least_left: Int = Int.max_value(),  // the traffic that the best lawful plan so far leaves
+}
+
 // Returns lawful schemes of various sizes, including the one with no barriers.
 pub fn explore(town: Town, limits: Limits) -> List<Scheme> {
   claim every scheme in result { scheme.keeps_rules(town, limits) }
 
-  today = traffic.by_block_today(town)
-  var shortlists = Shortlists {}, tried = Set<Plan>(), explored = Set<Plan>()
-  var plans: List<Plan> = [[]]
-  loop {
-    plans.retain(plan => not tried.has(plan))
-    tried.extend(plans)
-    for outcome in parallel.map(plans, plan => try_plan(town, limits, today, shortlists, plan)) {
-      if outcome is some((scheme, totals)) { shortlists.offer(town.network, scheme, totals) }
-    }
+  var search = Search { reach: limits, today: traffic.by_block_today(town) }
+  search.try_plans(town, [[]])
+  traffic_today = search.least_left
+  search.explore_shortlists(town)
 
-    // Smaller plans go first, so that a shortlist has settled before it's explored.
-    unexplored = shortlists.plans(Status.all).filter(plan => not explored.has(plan))
-    next = unexplored.min_by(plan => plan.size) else break
-    explored.add(next)
-    plans = variations(town, limits, next)
+  // A plan may pick up a barrier that later ones make idle, so the way to a scheme that fits can
+  // lead through one that doesn't. A single barrier can't be missed like that.
+  if search.least_left == traffic_today and limits.barriers >= 2 {
+    search.reach.barriers = limits.barriers + 1
+    search.explore_shortlists(town)
   }
 
-  Set.of(shortlists.plans([:lawful])).map(plan => {
+  affordable = search.shortlists.plans([:lawful]).filter(plan => plan.size <= limits.barriers)
+  Set.of(affordable).map(plan => {
     schemes.assess(town, limits, plan) catch _ { panic("a shortlisted plan is lawful") }
   })
+}
+
+// Smaller plans go first, so that a shortlist has settled before it's explored.
+fn Search.explore_shortlists(edit self, town: Town) {
+  var explored = Set<Plan>()
+  loop {
+    unexplored = @shortlists.plans(Status.all).filter(plan => not explored.has(plan))
+    next = unexplored.min_by(plan => plan.size) else break
+    explored.add(next)
+    @try_plans(town, variations(town, @reach, next))
+  }
+}
+
+fn Search.try_plans(edit self, town: Town, take plans: List<Plan>) {
+  plans.retain(plan => not @tried.has(plan))
+  @tried.extend(plans)
+  for outcome in parallel.map(plans, plan => try_plan(town, @reach, @today, @shortlists, plan)) {
+    (scheme, totals) = outcome else continue
+    @shortlists.offer(town.network, scheme, totals)
+    if totals.status() == :lawful { @least_left = min(@least_left, totals.traffic) }
+  }
 }
 
 // Working out the detours costs the most, so that's left until a plan looks good enough to keep.
