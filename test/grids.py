@@ -1,8 +1,10 @@
 #!/usr/bin/env python3
-# Runs the built program on the grids that REVIEWS.md describes, to check what the search finds.
+# Runs the built program on the grids that REVIEWS.md describes, to check what the search finds and
+# how long it takes. An argument sets the size of the grid that's timed.
 import os
 import re
 import subprocess
+import sys
 import tempfile
 
 
@@ -32,9 +34,9 @@ def both_ways(a, b):
     return [f"{a},{b},900", f"{b},{a},700"]
 
 
-def report(folder, barriers, *options):
+def report(folder, barriers, *options, timeout=None):
     command = [os.environ["PROGRAM"], folder, "--barriers", str(barriers), "--max-detour", "1500", *options]
-    return subprocess.run(command, check=True, capture_output=True, text=True).stdout
+    return subprocess.run(command, check=True, capture_output=True, text=True, timeout=timeout).stdout
 
 
 # The vehicles or shortcuts that scheme 1 leaves, and its barriers. It's None for NO SCHEME.
@@ -46,6 +48,21 @@ def first_scheme(text):
     return int(row.get("Vehicles left", row["Shortcuts left"])), int(row["Planters"]) + int(row["Signs"])
 
 
+# Processor time, which changes little when other scripts run beside this one.
+def timed(folder, *options):
+    before = os.times().children_user
+    text = report(folder, 40, *options)
+    return os.times().children_user - before, text
+
+
+# With nothing to gain, the answer comes at once.
+assert report(make_grid(9), 40, "--min-saving", "300", timeout=10) == (
+    "TODAY: 0 shortcuts saving at least 300 s between the neighborhood's 32 entrances\n"
+)
+assert report(make_grid(9, counts=[]), 40, timeout=10).endswith(
+    "\nNO SCHEME was found that leaves less through traffic with at most 40 barriers and no detour over 1500 m\n"
+)
+
 assert first_scheme(report(make_grid(9, both_ways("0/5", "9/5")), 12)) == (0, 12)
 
 # A council that can afford just the barriers of a richer one's scheme 1 gets a scheme that's as good.
@@ -55,3 +72,16 @@ for start in range(1, 5):
         left, barriers = first_scheme(report(grid, 9))
         found = first_scheme(report(grid, barriers))
         assert found and found[0] <= left, (start, end, barriers, found)
+
+# With barriers to spare, a run that has less to cure takes about as long as the plain one, or less.
+size = int(sys.argv[1]) if len(sys.argv) > 1 else 6
+across = both_ways(f"0/{size // 2 + 1}", f"{size}/{size // 2 + 1}")
+plain_seconds, text = timed(make_grid(size))
+assert first_scheme(text)[0] == 0
+for counts, options in [
+    (None, ["--min-saving", "60"]),
+    (across, []),
+]:
+    seconds, text = timed(make_grid(size, counts), *options)
+    assert first_scheme(text)[0] == 0
+    assert seconds <= 1.5 * plain_seconds, (counts, options, seconds, plain_seconds)
