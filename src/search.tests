@@ -100,6 +100,13 @@ test "it does at least as well as turning a one-way street around whole" {
   expect helped >= 100
 }
 
+test "with no listed shortcuts, or no vehicles on them, no barrier is tried" (seed: u64) {
+  town = if each(false, true) { samples.counted_town(seed) } else { samples.tangled_town(seed) }
+  limits = Limits { barriers: 3, detour_meters: 99, min_saving: each(1, 4, 16, 64) }
+  if schemes.assess(town, limits, []).traffic_left > 0 { return }
+  expect explore(town, limits).map(scheme => scheme.barriers) == [[]]
+}
+
 // Oak Street is reached by a main road, so no single cut takes in both streets.
 test "it goes on from a plan that gains too much, to one that doesn't" {
   town = Town(

@@ -9,11 +9,11 @@ import tempfile
 
 
 # Main roads run round the edge, and two of their corners are slow. Returns the folder.
-def make_grid(size, counts=None):
+def make_grid(size, counts=None, routes=()):
     folder = tempfile.mkdtemp(dir=".")
     lines = range(size + 1)
     files = {
-        "routes": ["name,one_way,junctions"],
+        "routes": ["name,one_way,junctions", *routes],
         "junctions": ["name,delay_seconds"],
         "streets": ["street,from,to,kind,meters,seconds,homes,one_way"],
     }
@@ -78,10 +78,15 @@ size = int(sys.argv[1]) if len(sys.argv) > 1 else 6
 across = both_ways(f"0/{size // 2 + 1}", f"{size}/{size // 2 + 1}")
 plain_seconds, text = timed(make_grid(size))
 assert first_scheme(text)[0] == 0
-for counts, options in [
-    (None, ["--min-saving", "60"]),
-    (across, []),
-]:
-    seconds, text = timed(make_grid(size, counts), *options)
-    assert first_scheme(text)[0] == 0
-    assert seconds <= 1.5 * plain_seconds, (counts, options, seconds, plain_seconds)
+for counts in [None, across]:
+    for options in [[], *(["--min-saving", seconds] for seconds in ("10", "30", "60"))]:
+        if counts or options:
+            seconds, text = timed(make_grid(size, counts), *options)
+            assert first_scheme(text)[0] == 0
+            assert seconds <= 1.5 * plain_seconds, (counts, options, seconds, plain_seconds)
+
+# No scheme can stop the 50 vehicles that follow this bus round a corner.
+stops = [f"0/{size - 1}", f"1/{size - 1}", f"1/{size}"]
+seconds, text = timed(make_grid(size, [*across, f"{stops[0]},{stops[2]},50"], [f"Bus,no,{' > '.join(stops)}"]))
+assert first_scheme(text)[0] == 50
+assert seconds <= 1.5 * plain_seconds, (seconds, plain_seconds)
