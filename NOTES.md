@@ -92,6 +92,10 @@ None.
   it takes.
 - Before it says NO SCHEME, the search also tries plans with one barrier too many, in case one of
   them can do without it.
+- If no scheme could leave less than today, as when there are no listed shortcuts, no vehicles on
+  them, or only ones that routes keep open, the report comes at once.
+- With counts or `--min-saving`, once a scheme leaves the least that any could, the search tries no
+  more plans that have over two barriers more. So a much dearer scheme with shorter detours is missed.
 - The same input always gives the same report.
 - A network is refused if it has no entrance, if the main roads don't join every pair of entrances
   both ways, if a home or a residential block is already cut off, or if a route can't be driven today.

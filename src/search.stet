@@ -6,10 +6,14 @@ import ./cuts
 import ./network { Flow, Leg, Network, Seconds }
 import ./schemes { Barrier, Device, Limits, Scheme }
 import ./shortcuts { Shortcut, Traced }
-import ./town { Town }
+import ./town { Town, main_road_flows }
 import ./traffic
 
 const shortlist_size = 16
+
+// How much larger a plan may be than one that leaves the least possible. A larger one is only of
+// use for its shorter detours, or for what's left when its idle barriers are taken out.
+const spare_barriers = 2
 
 // Barriers that may or may not keep the rules, in order of their blocks.
 type Plan = List<Barrier>
@@ -83,6 +87,7 @@ fn Shortlists.plans(self, statuses: [Status]) -> List<Plan> {
 type Search {
   reach: Limits,
   today: List<Int>,
+  unavoidable: Int,
   shortlists: Shortlists = Shortlists {},
   tried: Set<Plan> = Set(),
   least_left: Int = Int.max_value(),  // the traffic that the best lawful plan so far leaves
@@ -92,16 +97,23 @@ type Search {
 pub fn explore(town: Town, limits: Limits) -> List<Scheme> {
   claim every scheme in result { scheme.keeps_rules(town, limits) }
 
-  var search = Search { reach: limits, today: traffic.by_block_today(town) }
+  var search = Search {
+    reach: limits,
+    today: traffic.by_block_today(town),
+    unavoidable: unavoidable_traffic(town, limits),
+  }
+
   search.try_plans(town, [[]])
   traffic_today = search.least_left
-  search.explore_shortlists(town)
-
-  // A plan may pick up a barrier that later ones make idle, so the way to a scheme that fits can
-  // lead through one that doesn't. A single barrier can't be missed like that.
-  if search.least_left == traffic_today and limits.barriers >= 2 {
-    search.reach.barriers = limits.barriers + 1
+  if traffic_today > search.unavoidable {
     search.explore_shortlists(town)
+
+    // A plan may pick up a barrier that later ones make idle, so the way to a scheme that fits can
+    // lead through one that doesn't. A single barrier can't be missed like that.
+    if search.least_left == traffic_today and limits.barriers >= 2 {
+      search.reach.barriers = limits.barriers + 1
+      search.explore_shortlists(town)
+    }
   }
 
   affordable = search.shortlists.plans([:lawful]).filter(plan => plan.size <= limits.barriers)
@@ -110,11 +122,25 @@ pub fn explore(town: Town, limits: Limits) -> List<Scheme> {
   })
 }
 
+// What would be left with every residential block closed to all but its routes' directions. No
+// scheme leaves less.
+fn unavoidable_traffic(town: Town, limits: Limits) -> Int {
+  var flows = main_road_flows(town.network)
+  for leg in town.routes.flat_map(route => route.legs) {
+    if flows[leg.block].allows(leg.is_forward) { continue }
+    one_way: Flow = if leg.is_forward { :forward } else { :backward }
+    flows[leg.block] = if flows[leg.block] == :closed { one_way } else { :two_way }
+  }
+
+  traffic.amount(town, shortcuts.without_minor(shortcuts.find(town, flows), limits.threshold()))
+}
+
 // Smaller plans go first, so that a shortlist has settled before it's explored.
 fn Search.explore_shortlists(edit self, town: Town) {
   var explored = Set<Plan>()
   loop {
-    unexplored = @shortlists.plans(Status.all).filter(plan => not explored.has(plan))
+    unexplored = @shortlists.plans(Status.all)
+      .filter(plan => plan.size <= @reach.barriers and not explored.has(plan))
     next = unexplored.min_by(plan => plan.size) else break
     explored.add(next)
     @try_plans(town, variations(town, @reach, next))
@@ -127,7 +153,13 @@ fn Search.try_plans(edit self, town: Town, take plans: List<Plan>) {
   for outcome in parallel.map(plans, plan => try_plan(town, @reach, @today, @shortlists, plan)) {
     (scheme, totals) = outcome else continue
     @shortlists.offer(town.network, scheme, totals)
-    if totals.status() == :lawful { @least_left = min(@least_left, totals.traffic) }
+    if totals.status() != :lawful { continue }
+    @least_left = min(@least_left, totals.traffic)
+
+    // Where every shortcut counts, the search ends by itself, for want of any to follow.
+    if totals.traffic == @unavoidable and (town.has_counts() or @reach.threshold() > 1) {
+      @reach.barriers = min(@reach.barriers, scheme.barriers.size + spare_barriers)
+    }
   }
 }
 

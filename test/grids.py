@@ -85,8 +85,10 @@ for counts in [None, across]:
             assert first_scheme(text)[0] == 0
             assert seconds <= 1.5 * plain_seconds, (counts, options, seconds, plain_seconds)
 
-# No scheme can stop the 50 vehicles that follow this bus round a corner.
-stops = [f"0/{size - 1}", f"1/{size - 1}", f"1/{size}"]
-seconds, text = timed(make_grid(size, [*across, f"{stops[0]},{stops[2]},50"], [f"Bus,no,{' > '.join(stops)}"]))
+# No scheme can stop the 50 vehicles that follow this bus round a corner. It runs against the other
+# counted trip, which could otherwise follow it too.
+stops = [f"1/{size}", f"1/{size - 1}", f"0/{size - 1}"]
+grid = make_grid(size, [across[0], f"{stops[0]},{stops[2]},50"], [f"Bus,yes,{' > '.join(stops)}"])
+seconds, text = timed(grid)
 assert first_scheme(text)[0] == 50
 assert seconds <= 1.5 * plain_seconds, (seconds, plain_seconds)
