@@ -48,15 +48,29 @@ It exits with 0 when it has printed a report, even one with no scheme, with 2 fo
 options or the files, and with 3 if its output was lost.
 
 Nothing is printed until the end. These times are for grids of streets, on four cores. A tight detour
-limit can make a run longer, and a neighborhood with few entrances is quicker.
+limit can make a run longer, as can ending in NO SCHEME, and a neighborhood with few entrances is
+quicker. If today has no listed shortcuts, or no vehicles on them, the report comes at once.
 
 | Blocks | Barriers | Time |
 |-|-|-|
 | 180 | up to 12 | up to 10 seconds |
 | 180 | 40 | 15 seconds to 3 minutes |
-| 360 | 12 | 20 to 40 seconds |
-| 360 | 40 | 3 to 8 minutes |
-| 840 | 8 | about 70 seconds |
+| 360 | 12 | 15 to 40 seconds |
+| 360 | 40 | 2 to 8 minutes |
+| 840 | 8 | 45 to 70 seconds |
+
+## If there's no scheme, or a poor one
+
+The search isn't exhaustive, and **a miss can be large.** A review ran 387 irregular towns of 31 to 57
+blocks under 12 pairs of limits. In 23 of them, one run found a scheme that fitted another run's
+limits and left fewer shortcuts than that run's best. At worst, 8 barriers and 1000 m left 19 of 106
+shortcuts, while 8 barriers and 5000 m cured them all, with 7 barriers and no detour over 977 m.
+
+So after NO SCHEME, or one that leaves too much, run it again with a much larger `--barriers`, and
+with a looser `--max-detour` or `--max-gain`. Then look in the summary for a scheme whose barriers,
+Longest detour and Largest gain fit your real limits. A larger `--schemes` shows more of them. On a
+grid of 144 blocks with one trip counted each way, 14 barriers got NO SCHEME, while 40 got a scheme
+of 7 that left no vehicles.
 
 ## With traffic counts
 
@@ -101,15 +115,18 @@ figures for side-by-side streets can add up to more vehicles than there are. The
 figures, so a block that shares its traffic with a tied street today may see more cars and show no
 gain.
 
-Counts alone make little difference to the time, but a gain limit makes a run about 4 to 12 times as
-long. It's slowest when every trip has a count. These are grids again, with a detour limit of 1500 m.
+Where many trips have counts, a run takes about as long as without them, or less. With only a few, it
+may take half as long, or up to about three times as long. A gain limit then makes it about 2 to 20
+times as long, and is slowest when every trip has a count. These are grids again, with a detour limit
+of 1500 m, and with two trips counted, one in 20, or all of them.
 
 | Blocks | Barriers | With counts | With `--max-gain` too |
 |-|-|-|-|
-| 180 | 12 | about 7 seconds | 20 to 70 seconds |
-| 180 | 40 | about 25 seconds | about 3 minutes |
-| 360 | 12 | about 25 seconds | 2 to 5 minutes |
-| 840 | 8 | about 80 seconds | 7 minutes with one trip in 20 counted, and longer with more |
+| 180 | 12 | 4 to 7 seconds | 10 to 70 seconds |
+| 180 | 40 | 10 to 25 seconds | 20 seconds to 3 minutes |
+| 360 | 12 | 15 to 35 seconds | 1 to 6 minutes |
+| 360 | 40 | 6 minutes with two trips counted | not timed |
+| 840 | 8 | 45 to 80 seconds | 6 minutes with one trip in 20 counted, and longer with more |
 
 ## Leaving out minor shortcuts
 
@@ -137,10 +154,19 @@ Eight of today's 24 shortcuts save only 19 s. The example lists the others where
 
       Only shortcuts that save less than 20 s remain.
 
+      Through traffic would move to:
+      Alder Street (High/Alder - Alder/Orchard)
+      Orchard Way (Alder/Orchard - Birch/Orchard)
+      Orchard Way (Birch/Orchard - Station/Orchard)
+
 Minor shortcuts are left out of the tables of shortcuts, TODAY's figures, Shortcuts left and Vehicles
 left, and schemes are sought, chosen and ordered by those smaller figures. "(moved from …)", "(new)"
-and "opens" compare the listed shortcuts only. If all of today's are minor, TODAY's line
-is the whole report. A run takes up to about a quarter longer than without the option.
+and "opens" compare the listed shortcuts only. If all of today's are minor, TODAY's line is the whole
+report.
+
+A run usually takes about as long as without the option, or less: 9 seconds in place of 22, for 180
+blocks, 40 barriers and `--min-saving 60`. If there are barriers to spare, but a tight detour limit
+keeps any scheme from leaving 0, it can take about three times as long.
 
 **A minor shortcut isn't cured, and its drivers still come.** Above, 8 of the 16 are cured, and the
 other 8 now save less than 20 s. With counts, a block's through traffic, Largest gain and `--max-gain`
@@ -232,15 +258,19 @@ These are only tested:
   taken, with no warning, and only the route as it was read is kept open.
 - Putting the report together: each barrier's words, each table's rows and columns, the summary's
   figures, the rest of TODAY's line, the street names, and the remarks on traffic that's new or has
-  moved. On generated towns, the report is read back and compared with the model. On a grid of 220
-  blocks, a separate program works out the shortcuts' times, the cures, the detours, the through
-  traffic and the summary again.
+  moved, with the blocks that it would move to. On generated towns, the report is read back and
+  compared with the model. On a grid of 220 blocks, a separate program works out the shortcuts' times,
+  the cures, the detours, the through traffic and the summary again.
 - That a block's figure is no larger than its worst home's detour, and that no lawful scheme is refused.
 - That no proposal has an idle barrier, which schemes are preferred, the order of those that leave
   equally many shortcuts or vehicles, and that a second run prints the same report.
 - That good schemes are found. The search isn't exhaustive, so a better scheme may exist, even when
   it finds none. On 1,000 small towns it leaves as few shortcuts as trying every scheme does. On
   about 1,500 small grids with one-way streets it missed the best scheme 9 times, by 1 to 4 shortcuts.
+  On larger towns it has missed by 19, as "If there's no scheme, or a poor one" says. On 1,500 towns
+  with a one-way street of several blocks, it does at least as well as turning that street around.
+- The running times. On a grid of 84 blocks, runs with two counts or `--min-saving` are timed against
+  the plain run. slow/grids.sh does that with 180 blocks. The tables come from one-off runs.
 - That good schemes are found with counts. On the same 1,000 towns the search leaves as few vehicles
   as trying every scheme does, with a gain limit or without. In a one-off run on 20,000 such towns it
   missed the best scheme 15 times. On 1,000 small grids it missed 5 times, and with a tight gain limit
