@@ -82,12 +82,10 @@ fn Shortlists.plans(self, statuses: [Status]) -> List<Plan> {
   plans
 }
 
-// `reach` has the council's limits, but with the most barriers that are worth trying. `today` is
-// each block's through traffic.
 type Search {
-  reach: Limits,
-  today: List<Int>,
-  unavoidable: Int,
+  reach: Limits,     // the council's limits, but with the most barriers that are worth trying
+  today: List<Int>,  // each block's through traffic
+  unavoidable: Int,  // the traffic that no scheme can remove
   shortlists: Shortlists = Shortlists {},
   tried: Set<Plan> = Set(),
   least_left: Int = Int.max_value(),  // the traffic that the best lawful plan so far leaves
@@ -156,7 +154,7 @@ fn Search.try_plans(edit self, town: Town, take plans: List<Plan>) {
     if totals.status() != :lawful { continue }
     @least_left = min(@least_left, totals.traffic)
 
-    // Where every shortcut counts, the search ends by itself, for want of any to follow.
+    // Without counts or minor shortcuts, such a plan has none left to follow, so it needs no limit.
     if totals.traffic == @unavoidable and (town.has_counts() or @reach.threshold() > 1) {
       @reach.barriers = min(@reach.barriers, scheme.barriers.size + spare_barriers)
     }
