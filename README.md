@@ -116,17 +116,17 @@ figures, so a block that shares its traffic with a tied street today may see mor
 gain.
 
 Where many trips have counts, a run takes about as long as without them, or less. With only a few, it
-may take half as long, or up to about three times as long. A gain limit then makes it about 2 to 20
+may take a third as long, or up to about twice as long. A gain limit then makes it about 3 to 20
 times as long, and is slowest when every trip has a count. These are grids again, with a detour limit
 of 1500 m, and with two trips counted, one in 20, or all of them.
 
 | Blocks | Barriers | With counts | With `--max-gain` too |
 |-|-|-|-|
-| 180 | 12 | 4 to 7 seconds | 10 to 70 seconds |
-| 180 | 40 | 10 to 25 seconds | 20 seconds to 3 minutes |
-| 360 | 12 | 15 to 35 seconds | 1 to 6 minutes |
-| 360 | 40 | 6 minutes with two trips counted | not timed |
-| 840 | 8 | 45 to 80 seconds | 6 minutes with one trip in 20 counted, and longer with more |
+| 180 | 12 | 2 to 7 seconds | 10 to 70 seconds |
+| 180 | 40 | 6 to 25 seconds | 20 seconds to 3 minutes |
+| 360 | 12 | 10 to 35 seconds | 1 to 6 minutes |
+| 360 | 40 | 4 minutes with two trips counted | not timed |
+| 840 | 8 | 30 to 80 seconds | 6 minutes with one trip in 20 counted, and longer with more |
 
 ## Leaving out minor shortcuts
 

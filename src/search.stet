@@ -171,10 +171,15 @@ fn try_plan(
   plan: Plan,
 ) -> (Scheme, Totals)? {
   flows = schemes.flows_with(town.network, plan)
-  var found = shortcuts.find(town, flows), excess = 0
+  var found = List<Shortcut>(), excess = 0
   if limits.gain_vehicles is some(limit) {
+    found = shortcuts.find(town, flows)
     changes = traffic.changes(town.network, today, traffic.by_block(town, flows, found))
     excess = max(traffic.largest_gain(changes) - limit, 0)
+  } else if town.counts is some(counts) {
+    found = shortcuts.find_from_counted(town, flows, counts)
+  } else {
+    found = shortcuts.find(town, flows)
   }
 
   // Minor shortcuts count against the gain limit, but not in the other totals.

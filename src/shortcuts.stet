@@ -1,5 +1,5 @@
 // Finds the trips between entrances on which the neighborhood beats the main road.
-import ./network { Flow, Leg, Network, Seconds }
+import ./network { Count, Flow, Leg, Network, Seconds }
 import ./paths { Drive, Roadmap, is_least, leads, no_drive_beats, total_cost }
 import ./town { Town, main_road_flows }
 
@@ -128,6 +128,26 @@ pub fn find(town: Town, flows: [Flow]) -> List<Shortcut> {
   }
 
   proof lists_just_the_shortcuts(town, flows, found)
+  found
+}
+
+// Just the shortcuts that start where a counted trip does, which is much quicker if those are few.
+// Nothing is proved of it, so it only serves to rank plans.
+pub fn find_from_counted(town: Town, flows: [Flow], counts: [Count]) -> List<Shortcut> {
+  roadmap = Roadmap(town.network, flows, :time)
+  var found = List<Shortcut>()
+  for row, from in town.entrances {
+    if not counts.any(count => count.from == from) { continue }
+    costs = roadmap.drives_from(from).costs
+    for column, to in town.entrances {
+      time = costs[to] else continue
+      (main_time, delay) = (town.main_times[row][column], town.network.junctions[to].delay)
+      if time < main_time {
+        found.push(Shortcut { from, to, seconds: time - delay, main_seconds: main_time - delay })
+      }
+    }
+  }
+
   found
 }
 

@@ -47,3 +47,11 @@ test "a driver may follow the main road to another way in" {
   found = find(town, [:two_way, :two_way, :two_way, :closed, :two_way])
   expect found.has(Shortcut { from: 0, to: 3, seconds: 40, main_seconds: 90 })
 }
+
+test "the quicker search finds every shortcut from where a counted trip starts" (seed: u64) {
+  town = samples.tangled_town(seed)
+  flows = samples.shuffled_flows(town.network, seed)
+  counts = copy samples.random_counts(town.network, seed).first_items(each(0, 2, 99))
+  expect find_from_counted(town, flows, counts)
+    == find(town, flows).filter(shortcut => counts.any(count => count.from == shortcut.from))
+}
