@@ -29,6 +29,9 @@ pub table Device | flow: Flow {
 
 pub data Barrier { block: Size, device: Device }
 
+// Barriers that may or may not keep the rules, in order of their blocks.
+pub type Plan = List<Barrier>
+
 pub data BlockDetour { block: Size, detour: Detour }
 
 pub type Scheme {

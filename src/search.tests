@@ -1,5 +1,6 @@
-import ./network { Block, Count, Route }
+import ./network { Block, Count, Leg, Route }
 import ./samples
+import ./schemes { Barrier, Device }
 
 // The least traffic that any lawful scheme leaves, by trying every barrier on every block.
 fn fewest_possible(town: Town, limits: Limits, plan: Plan = [], first_block: Int = 0) -> Int {
