@@ -2,88 +2,23 @@
 // where the drivers go instead, and goes on from the best few schemes of each size. Nothing here
 // can break a rule, since only `schemes.assess` makes a Scheme.
 import parallel
-import ./network { Flow, Network }
+import ./network { Flow }
+import ./ranking { Scorer, Shortlists, Status, Totals }
 import ./schemes { Limits, Plan, Scheme }
-import ./shortcuts { Shortcut }
+import ./shortcuts
 import ./town { Town, main_road_flows }
 import ./traffic
 import ./variations
-
-const shortlist_size = 16
 
 // How much larger a plan may be than one that leaves the least possible. A larger one is only of
 // use for its shorter detours, or for what's left when its idle barriers are taken out.
 const spare_barriers = 2
 
-// Cures are what count, but the time that drivers save often falls well before a cure shows. So
-// lawful schemes are ranked both ways.
-type Goal = least_traffic | least_saving | least_traffic_and_excess
-
-// A plan that breaks only the gain limit is worth going on from, since another barrier may stop the
-// traffic that it moves. Such plans have shortlists of their own, so they crowd out no lawful one.
-type Status = lawful | gains_too_much
-
-// The plans that cure the most are often far over the limit, so a third ranking counts the excess
-// against them.
-fn Status.goals(self) -> List<Goal> {
-  match self {
-    :lawful => [:least_traffic, :least_saving]
-    :gains_too_much => [:least_traffic, :least_saving, :least_traffic_and_excess]
-  }
-}
-
-// What a plan's listed shortcuts add up to, and how far its largest gain is over the limit.
-data Totals { traffic: Int, saving: i128, excess: Int }
-
-fn Totals.status(self) -> Status {
-  if @excess > 0 { :gains_too_much } else { :lawful }
-}
-
-// Lower is better.
-fn Goal.score(self, totals: Totals) -> (i128, i128) {
-  match self {
-    :least_traffic => (totals.traffic, totals.saving)
-    :least_saving => (totals.saving, totals.traffic)
-    :least_traffic_and_excess => (totals.traffic + totals.excess, totals.saving)
-  }
-}
-
-data Entry { plan: Plan, score: (i128, i128), burden: i128 }
-
-// The best plans so far, best first, for each number of barriers, each status and each goal.
-type Shortlists { lists: Map<(Size, Status, Goal), List<Entry>> = Map() }
-
-fn Shortlists.has_room_for(self, size: Size, totals: Totals) -> Bool {
-  totals.status().goals().any(goal => {
-    entries = @lists.get((size, totals.status(), goal)) else return true
-    entries.size < shortlist_size or goal.score(totals) <= entries[shortlist_size - 1].score
-  })
-}
-
-fn Shortlists.offer(edit self, network: Network, scheme: Scheme, totals: Totals) {
-  burden = scheme.burden(network)
-  for goal in totals.status().goals() {
-    edit entries = @lists.get_or_insert((scheme.barriers.size, totals.status(), goal), [])
-    entries.push(Entry { plan: scheme.barriers, score: goal.score(totals), burden })
-    entries.sort_by(entry => (entry.score, entry.burden))
-    entries.truncate(shortlist_size)
-  }
-}
-
-fn Shortlists.plans(self, statuses: [Status]) -> List<Plan> {
-  var plans = List<Plan>()
-  for (_, status, _), entries in @lists {
-    if statuses.has(status) { plans.append(entries.map(entry => entry.plan)) }
-  }
-
-  plans
-}
-
 type Search {
-  reach: Limits,     // the council's limits, but with the most barriers that are worth trying
-  today: List<Int>,  // each block's through traffic
+  reach: Limits,  // the council's limits, but with the most barriers that are worth trying
+  scorer: Scorer,
   unavoidable: Int,  // the traffic that no scheme can remove
-  shortlists: Shortlists = Shortlists {},
+  shortlists: Shortlists = Shortlists(),
   tried: Set<Plan> = Set(),
   least_left: Int = Int.max_value(),  // the traffic that the best lawful plan so far leaves
 }
@@ -94,7 +29,7 @@ pub fn explore(town: Town, limits: Limits) -> List<Scheme> {
 
   var search = Search {
     reach: limits,
-    today: traffic.by_block_today(town),
+    scorer: Scorer(town, limits),
     unavoidable: unavoidable_traffic(town, limits),
   }
 
@@ -145,7 +80,7 @@ fn Search.explore_shortlists(edit self, town: Town) {
 fn Search.try_plans(edit self, town: Town, take plans: List<Plan>) {
   plans.retain(plan => not @tried.has(plan))
   @tried.extend(plans)
-  for outcome in parallel.map(plans, plan => try_plan(town, @reach, @today, @shortlists, plan)) {
+  for outcome in parallel.map(plans, plan => try_plan(town, @reach, @scorer, @shortlists, plan)) {
     (scheme, totals) = outcome else continue
     @shortlists.offer(town.network, scheme, totals)
     if totals.status() != :lawful { continue }
@@ -159,34 +94,14 @@ fn Search.try_plans(edit self, town: Town, take plans: List<Plan>) {
 }
 
 // Working out the detours costs the most, so that's left until a plan looks good enough to keep.
-// `today` is each block's through traffic.
 fn try_plan(
   town: Town,
   limits: Limits,
-  today: [Int],
+  scorer: Scorer,
   shortlists: Shortlists,
   plan: Plan,
 ) -> (Scheme, Totals)? {
-  flows = schemes.flows_with(town.network, plan)
-  var found = List<Shortcut>(), excess = 0
-  if limits.gain_vehicles is some(limit) {
-    found = shortcuts.find(town, flows)
-    changes = traffic.changes(town.network, today, traffic.by_block(town, flows, found))
-    excess = max(traffic.largest_gain(changes) - limit, 0)
-  } else if town.counts is some(counts) {
-    found = shortcuts.find_from_counted(town, flows, counts)
-  } else {
-    found = shortcuts.find(town, flows)
-  }
-
-  // Minor shortcuts count against the gain limit, but not in the other totals.
-  if limits.min_saving is some(least) { found = shortcuts.without_minor(found, least) }
-  totals = Totals {
-    traffic: traffic.amount(town, found),
-    saving: traffic.time_saved(town, found),
-    excess,
-  }
-
+  totals = scorer.totals(plan)
   if not shortlists.has_room_for(plan.size, totals) { return none }
   scheme = schemes.assess(town, Limits { ..limits, gain_vehicles: none }, plan) catch _ {
     return none

@@ -1,4 +1,4 @@
-import ./network { Block, Count, Leg, Route }
+import ./network { Block, Count, Leg, Network, Route }
 import ./samples
 import ./schemes { Barrier, Device }
 
