@@ -42,14 +42,14 @@ fn GainLimit.excess(self, town: Town, flows: [Flow], found: [Shortcut]) -> Int {
 }
 
 // Works out the totals of many plans, from facts that are found once.
-pub type Scorer { town: read Town, limits: Limits, gain_limit: GainLimit? }
+pub type Scorer { town: read Town, limits: Limits, starts: List<Size>, gain_limit: GainLimit? }
 
 pub fn Scorer.new(town: Town, limits: Limits) -> Scorer {
   gain_limit = limits.gain_vehicles.map(vehicles => {
     GainLimit { vehicles, by_block_today: traffic.by_block_today(town) }
   })
 
-  Scorer { town, limits, gain_limit }
+  Scorer { town, limits, starts: traffic.starts(town), gain_limit }
 }
 
 pub fn Scorer.totals(self, plan: Plan) -> Totals {
@@ -58,10 +58,8 @@ pub fn Scorer.totals(self, plan: Plan) -> Totals {
   if @gain_limit is some(limit) {
     found = shortcuts.find(@town, flows)
     excess = limit.excess(@town, flows, found)
-  } else if @town.counts is some(counts) {
-    found = shortcuts.find_from_counted(@town, flows, counts)
   } else {
-    found = shortcuts.find(@town, flows)
+    found = shortcuts.find_from(@town, flows, @starts)
   }
 
   // Minor shortcuts count against the gain limit, but not in the other totals.

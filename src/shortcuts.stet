@@ -1,5 +1,5 @@
 // Finds the trips between entrances on which the neighborhood beats the main road.
-import ./network { Count, Flow, Leg, Network, Seconds }
+import ./network { Flow, Leg, Network, Seconds }
 import ./paths { Drive, Roadmap, is_least, leads, no_drive_beats, total_cost }
 import ./town { Town, main_road_flows }
 
@@ -51,25 +51,37 @@ pub spec fn has_trip(found: [Shortcut], from: Int, to: Int) -> Bool {
   any shortcut in found { shortcut.from == from and shortcut.to == to }
 }
 
+spec fn are_real_and_distinct(town: Town, flows: [Flow], found: [Shortcut]) -> Bool {
+  found.all_distinct(shortcut => (shortcut.from, shortcut.to)) and every shortcut in found {
+    town.entrances.has(shortcut.from)
+      and town.entrances.has(shortcut.to)
+      and is_real(town, flows, shortcut)
+  }
+}
+
 // The list has each trip between entrances that beats the main road by the threshold, once, and
 // nothing else.
 pub spec fn are_listed(town: Town, flows: [Flow], found: [Shortcut], threshold: Seconds) -> Bool {
-  found.all_distinct(shortcut => (shortcut.from, shortcut.to))
-    and (every shortcut in found {
-      town.entrances.has(shortcut.from)
-        and town.entrances.has(shortcut.to)
-        and is_real(town, flows, shortcut)
-    })
-    and every from in town.entrances {
-      every to in town.entrances {
-        has_trip(found, from, to) == saves_at_least(town.network, flows, from, to, threshold)
-      }
+  are_real_and_distinct(town, flows, found) and every from in town.entrances {
+    every to in town.entrances {
+      has_trip(found, from, to) == saves_at_least(town.network, flows, from, to, threshold)
     }
+  }
 }
 
 // The same for every trip that beats the main road at all.
 pub spec fn are_all(town: Town, flows: [Flow], found: [Shortcut]) -> Bool {
   are_listed(town, flows, found, 1)
+}
+
+// The same for just the trips that begin at one of these entrances.
+pub spec fn are_all_from(town: Town, flows: [Flow], starts: [Size], found: [Shortcut]) -> Bool {
+  are_real_and_distinct(town, flows, found) and every from in town.entrances {
+    every to in town.entrances {
+      has_trip(found, from, to)
+        == (starts.has(from) and beats_main_road(town.network, flows, from, to))
+    }
+  }
 }
 
 pub spec fn are_none(town: Town, flows: [Flow]) -> Bool { are_all_minor(town, flows, 1) }
@@ -97,20 +109,33 @@ pub spec fn is_real(town: Town, flows: [Flow], shortcut: Shortcut) -> Bool {
     )
 }
 
-// The search covers main roads too, since a driver may follow one to another way in.
 pub fn find(town: Town, flows: [Flow]) -> List<Shortcut> {
   claim are_all(town, flows, result)
+
+  find_from(town, flows, town.entrances)
+}
+
+// Just the shortcuts that start at these entrances, which is much quicker if they're few. The
+// search covers main roads too, since a driver may follow one to another way in.
+pub fn find_from(town: Town, flows: [Flow], starts: [Size]) -> List<Shortcut> {
+  claim are_all_from(town, flows, starts, result)
 
   roadmap = Roadmap(town.network, flows, :time)
   var found = List<Shortcut>()
   for row, from in town.entrances {
+    if not starts.has(from) { continue }
     drives = roadmap.drives_from(from)
     for column, to in town.entrances {
       invariant are_distinct_before(town, found, row, column)
-      invariant every shortcut in found { is_real(town, flows, shortcut) }
+      invariant every shortcut in found {
+        starts.has(shortcut.from) and is_real(town, flows, shortcut)
+      }
+
       invariant every done in 0..row {
         every other in 0..town.entrances.size {
-          is_listed_or_cured(town, flows, found, done, other)
+          if starts.has(town.entrances[done]) {
+            is_listed_or_cured(town, flows, found, done, other)
+          }
         }
       }
 
@@ -127,27 +152,7 @@ pub fn find(town: Town, flows: [Flow]) -> List<Shortcut> {
     }
   }
 
-  proof lists_just_the_shortcuts(town, flows, found)
-  found
-}
-
-// Just the shortcuts that start where a counted trip does, which is much quicker if those are few.
-// Nothing is proved of it, so it only serves to rank plans.
-pub fn find_from_counted(town: Town, flows: [Flow], counts: [Count]) -> List<Shortcut> {
-  roadmap = Roadmap(town.network, flows, :time)
-  var found = List<Shortcut>()
-  for row, from in town.entrances {
-    if not counts.any(count => count.from == from) { continue }
-    costs = roadmap.drives_from(from).costs
-    for column, to in town.entrances {
-      time = costs[to] else continue
-      (main_time, delay) = (town.main_times[row][column], town.network.junctions[to].delay)
-      if time < main_time {
-        found.push(Shortcut { from, to, seconds: time - delay, main_seconds: main_time - delay })
-      }
-    }
-  }
-
+  proof lists_just_the_shortcuts(town, flows, starts, found)
   found
 }
 

@@ -1,5 +1,6 @@
 import ./model
 import ./samples
+import ./traffic
 
 test "finds just the model's shortcuts" (seed: u64, changes: u64) {
   network = samples.tangle(seed)
@@ -52,6 +53,6 @@ test "the quicker search finds every shortcut from where a counted trip starts" 
   town = samples.tangled_town(seed)
   flows = samples.shuffled_flows(town.network, seed)
   counts = copy samples.random_counts(town.network, seed).first_items(each(0, 2, 99))
-  expect find_from_counted(town, flows, counts)
+  expect find_from(town, flows, traffic.starts(Town(town.network, counts: counts)))
     == find(town, flows).filter(shortcut => counts.any(count => count.from == shortcut.from))
 }

@@ -71,6 +71,13 @@ pub fn amount(town: Town, found: [Shortcut]) -> Int {
   if town.has_counts() { vehicles(town, found) } else { found.size }
 }
 
+// The entrances where counted trips start, or without counts, all of them. A shortcut that starts
+// anywhere else adds nothing to the amount, or to the time saved.
+pub fn starts(town: Town) -> List<Size> {
+  counts = town.counts else return town.entrances
+  Set.of(counts.map(count => count.from)).keys()
+}
+
 // The seconds that these shortcuts save, for all their vehicles, or without counts, for one each.
 pub fn time_saved(town: Town, found: [Shortcut]) -> i128 {
   counts = town.counts else return shortcuts.total_saving(found)

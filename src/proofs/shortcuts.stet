@@ -24,9 +24,11 @@ spec fn is_listed_or_cured(
       ))
 }
 
-spec fn misses_none(town: Town, flows: [Flow], found: [Shortcut]) -> Bool {
+spec fn misses_none(town: Town, flows: [Flow], starts: [Size], found: [Shortcut]) -> Bool {
   every row in 0..town.entrances.size {
-    every column in 0..town.entrances.size { is_listed_or_cured(town, flows, found, row, column) }
+    every column in 0..town.entrances.size {
+      if starts.has(town.entrances[row]) { is_listed_or_cured(town, flows, found, row, column) }
+    }
   }
 }
 
@@ -54,15 +56,16 @@ proof fn listed_just_if_faster(
     == beats_main_road(town.network, flows, town.entrances[row], town.entrances[column])
 }
 
-proof fn lists_just_the_shortcuts(town: Town, flows: [Flow], found: [Shortcut]) {
-  require misses_none(town, flows, found),
-    every shortcut in found { is_real(town, flows, shortcut) }
+proof fn lists_just_the_shortcuts(town: Town, flows: [Flow], starts: [Size], found: [Shortcut]) {
+  require misses_none(town, flows, starts, found),
+    every shortcut in found { starts.has(shortcut.from) and is_real(town, flows, shortcut) }
   claim every row, from in town.entrances {
     every column, to in town.entrances {
-      has_trip(found, from, to) == beats_main_road(town.network, flows, from, to)
+      has_trip(found, from, to)
+        == (starts.has(from) and beats_main_road(town.network, flows, from, to))
     }
   } by {
-    listed_just_if_faster(town, flows, found, row, column)
+    if starts.has(from) { listed_just_if_faster(town, flows, found, row, column) }
   }
 }
 
