@@ -1,7 +1,7 @@
 // Chooses which of the schemes that were found to put before the council.
 import ./network { Network }
 import ./schemes { Limits, Scheme }
-import ./shortcuts
+import ./shortcuts { Survey }
 import ./town { Town }
 import ./traffic
 
@@ -35,9 +35,9 @@ pub fn choose(town: Town, limits: Limits, found: [Scheme], count: Size) -> List<
   claim result.is_empty() == (count == 0 or every scheme in found { scheme.traffic_left >= today })
   claim every at in 1..result.size { result[at - 1].traffic_left <= result[at].traffic_left }
 
-  all_today = shortcuts.find(town, town.network.flows_today())
-  traffic_today = traffic.amount(town, shortcuts.without_minor(all_today, limits.threshold()))
-  proof traffic.amount_is_right(town, flows, all_today, limits.threshold())
+  shortcuts_today = Survey.today(town, limits.threshold())
+  traffic_today = traffic.amount(town, shortcuts_today.listed)
+  proof traffic.amount_is_right(town, shortcuts_today)
   var useful = List<Scheme>()
   for done, scheme in found {
     invariant every each in useful {
@@ -55,16 +55,16 @@ pub fn choose(town: Town, limits: Limits, found: [Scheme], count: Size) -> List<
   standings = useful.map(scheme => Standing.of(town.network, scheme))
   useful.sort_by(scheme => {
     standing = Standing.of(town.network, scheme)
-    (standings.any(other => other.outclasses(standing)), rank(town.network, limits, scheme))
+    (standings.any(other => other.outclasses(standing)), rank(town.network, scheme))
   })
 
   useful.truncate(count)
-  useful.sort_by(scheme => rank(town.network, limits, scheme))
+  useful.sort_by(scheme => rank(town.network, scheme))
   useful
 }
 
-fn rank(network: Network, limits: Limits, scheme: Scheme) -> (Int, Int, i128, i128) {
-  saving = shortcuts.total_saving(shortcuts.without_minor(scheme.shortcuts, limits.threshold()))
+fn rank(network: Network, scheme: Scheme) -> (Int, Int, i128, i128) {
+  saving = shortcuts.total_saving(scheme.shortcuts.listed)
   (scheme.traffic_left, scheme.barriers.size, scheme.burden(network), saving)
 }
 

@@ -1,7 +1,7 @@
 // Scores the plans that the search tries, and keeps the best few of each size.
-import ./network { Flow, Network }
+import ./network { Network, Seconds }
 import ./schemes { Limits, Plan, Scheme }
-import ./shortcuts { Shortcut }
+import ./shortcuts { Shortcut, Survey }
 import ./town { Town }
 import ./traffic
 
@@ -27,6 +27,10 @@ fn Status.goals(self) -> List<Goal> {
 // What a plan's listed shortcuts add up to, and how far its largest gain is over the limit.
 pub data Totals { traffic: Int, saving: i128, excess: Int }
 
+fn Totals.of(town: Town, listed: [Shortcut], excess: Int) -> Totals {
+  Totals { traffic: traffic.amount(town, listed), saving: traffic.time_saved(town, listed), excess }
+}
+
 pub fn Totals.status(self) -> Status {
   if @excess > 0 { :gains_too_much } else { :lawful }
 }
@@ -34,37 +38,32 @@ pub fn Totals.status(self) -> Status {
 // The most that a block may gain, and each block's through traffic to measure that from.
 data GainLimit { vehicles: Size, by_block_today: List<Int> }
 
-fn GainLimit.excess(self, town: Town, flows: [Flow], found: [Shortcut]) -> Int {
-  proved require shortcuts.are_all(town, flows, found)
+fn GainLimit.excess(self, town: Town, found: Survey) -> Int {
+  proved require found.is_right(town)
 
-  changes = traffic.changes(town.network, @by_block_today, traffic.by_block(town, flows, found))
-  max(traffic.largest_gain(changes) - @vehicles, 0)
+  by_block = traffic.by_block(town, found.flows, found.all)
+  max(traffic.largest_gain(traffic.changes(town.network, @by_block_today, by_block)) - @vehicles, 0)
 }
 
 // Works out the totals of many plans, from facts that are found once.
-pub type Scorer { town: read Town, limits: Limits, starts: List<Size>, gain_limit: GainLimit? }
+pub type Scorer { town: read Town, threshold: Seconds, starts: List<Size>, gain_limit: GainLimit? }
 
 pub fn Scorer.new(town: Town, limits: Limits) -> Scorer {
   gain_limit = limits.gain_vehicles.map(vehicles => {
     GainLimit { vehicles, by_block_today: traffic.by_block_today(town) }
   })
 
-  Scorer { town, limits, starts: traffic.starts(town), gain_limit }
+  Scorer { town, threshold: limits.threshold(), starts: traffic.starts(town), gain_limit }
 }
 
 pub fn Scorer.totals(self, plan: Plan) -> Totals {
   flows = schemes.flows_with(@town.network, plan)
-  var found = List<Shortcut>(), excess = 0
   if @gain_limit is some(limit) {
-    found = shortcuts.find(@town, flows)
-    excess = limit.excess(@town, flows, found)
-  } else {
-    found = shortcuts.find_from(@town, flows, @starts)
+    found = Survey(@town, flows, @threshold)
+    return Totals.of(@town, found.listed, limit.excess(@town, found))
   }
 
-  // Minor shortcuts count against the gain limit, but not in the other totals.
-  if @limits.min_saving is some(least) { found = shortcuts.without_minor(found, least) }
-  Totals { traffic: traffic.amount(@town, found), saving: traffic.time_saved(@town, found), excess }
+  Totals.of(@town, shortcuts.listed_from(@town, flows, @starts, @threshold), excess: 0)
 }
 
 // Lower is better.

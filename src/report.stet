@@ -3,7 +3,7 @@ import unicode
 import ./displacement { Remaining, are_left, are_todays }
 import ./network { Flow, Leg, Network }
 import ./schemes { Barrier, Limits, Scheme }
-import ./shortcuts { Shortcut, Traced }
+import ./shortcuts { Shortcut, Survey, Traced }
 import ./town { Town }
 import ./traffic { Change }
 
@@ -13,10 +13,9 @@ pub fn write(town: Town, limits: Limits, proposed: [Scheme]) -> Text {
   proved require every scheme in proposed { scheme.keeps_rules(town, limits) }
 
   flows = town.network.flows_today()
-  found = shortcuts.find(town, flows)
-  proof shortcuts.leaves_out_just_the_minor(town, flows, found, limits.threshold())
-  today = shortcuts.with_legs(town, flows, shortcuts.without_minor(found, limits.threshold()))
-  heading = today_heading(town, limits, found, today)
+  found = Survey.today(town, limits.threshold())
+  today = shortcuts.with_legs(town, flows, found.listed)
+  heading = today_heading(town, limits, found.all, today)
   if today.is_empty() { return heading }
 
   var sections: List<Text> = [
@@ -86,7 +85,7 @@ fn summary(town: Town, limits: Limits, proposed: [Scheme]) -> Text {
       "{at + 1}",
       "{planters}",
       "{scheme.barriers.size - planters}",
-      "{shortcuts.without_minor(scheme.shortcuts, limits.threshold()).size}",
+      "{scheme.shortcuts.listed.size}",
     ]
     if town.has_counts() {
       gain = traffic.largest_gain(scheme.traffic_changes(town))
@@ -123,29 +122,27 @@ fn scheme_sections(
 ) -> List<Text> {
   proved require are_todays(town, today, limits.threshold()),
     schemes.are_well_placed(town.network, scheme.barriers)
-  proved require shortcuts.are_all(
+  proved require scheme.shortcuts.is_of(
     town,
     schemes.flows_with(town.network, scheme.barriers),
-    scheme.shortcuts,
+    limits.threshold(),
   )
 
   network = town.network
   flows = schemes.flows_with(network, scheme.barriers)
-  listed = shortcuts.without_minor(scheme.shortcuts, limits.threshold())
-  proof shortcuts.leaves_out_just_the_minor(town, flows, scheme.shortcuts, limits.threshold())
-  left = displacement.remaining(town, today, flows, listed, limits.threshold())
+  left = displacement.remaining(town, today, flows, scheme.shortcuts.listed, limits.threshold())
   cost = counted(scheme.barriers.size, "barrier")
   var sections: List<Text> = [
-    "SCHEME {number}: {cures(town, limits, today, flows, scheme.shortcuts, left)} with {cost}\n",
+    "SCHEME {number}: {cures(town, limits, today, flows, scheme.shortcuts.all, left)} with {cost}\n",
     indented(scheme.barriers.map(barrier => describe(network, barrier))),
-    what_remains(town, limits, flows, scheme.shortcuts, left),
+    what_remains(town, limits, flows, scheme.shortcuts.all, left),
   ]
 
   if town.has_counts() {
     changes = scheme.traffic_changes(town)
     sections.push("  Through traffic, in vehicles a day:\n" + traffic_table(network, changes))
   } else {
-    moved_to = displacement.blocks_moved_to(town, flows, scheme.shortcuts)
+    moved_to = displacement.blocks_moved_to(town, flows, scheme.shortcuts.all)
     names = moved_to.map(block => network.block_name(network.blocks[block]))
     if not names.is_empty() {
       sections.push("  Through traffic would move to:\n" + indented(names))

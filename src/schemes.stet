@@ -3,7 +3,7 @@
 import ./detours { Access, Detour, all_grow_at_most }
 import ./network { Flow, Network, Seconds }
 import ./paths
-import ./shortcuts { Shortcut }
+import ./shortcuts { Survey }
 import ./town { Town }
 import ./traffic { Change }
 
@@ -36,7 +36,7 @@ pub data BlockDetour { block: Size, detour: Detour }
 
 pub type Scheme {
   pub readonly barriers: List<Barrier>,
-  pub readonly shortcuts: List<Shortcut>,   // those that remain, minor ones included
+  pub readonly shortcuts: Survey,           // those that remain
   pub readonly traffic_left: Int,           // the listed ones' vehicles, or else their number
   pub readonly detours: List<BlockDetour>,  // for each block that has homes
 }
@@ -107,8 +107,8 @@ pub spec fn Scheme.keeps_rules(self, town: Town, limits: Limits) -> Bool {
     })
     and serves_every_home(town, flows, @detours, limits.detour_meters)
     and has_no_trap(town, flows)
-    and shortcuts.are_all(town, flows, @shortcuts)
-    and @traffic_left == traffic.amount_under(town, flows, @shortcuts, limits.threshold())
+    and @shortcuts.is_of(town, flows, limits.threshold())
+    and @traffic_left == traffic.amount_under(town, flows, @shortcuts.all, limits.threshold())
     and if limits.gain_vehicles is some(limit) { traffic.gains_at_most(town, flows, limit) }
 }
 
@@ -144,16 +144,16 @@ pub fn assess(town: Town, limits: Limits, take barriers: List<Barrier>) -> Schem
   flows = flows_with(town.network, barriers)
   if not keeps_routes_open(town, flows) { fail Refusal.closes_route }
   block_detours = bearable_detours(town, flows, limits.detour_meters)
-  left = shortcuts.find(town, flows)
+  left = Survey(town, flows, limits.threshold())
   if limits.gain_vehicles is some(limit)
-      and not traffic.keeps_gain_limit(town, flows, left, limit) {
+      and not traffic.keeps_gain_limit(town, left.flows, left.all, limit) {
     fail Refusal.gain_too_large
   }
 
-  proof traffic.amount_is_right(town, flows, left, limits.threshold())
+  proof traffic.amount_is_right(town, left)
   Scheme {
     barriers,
-    traffic_left: traffic.amount(town, shortcuts.without_minor(left, limits.threshold())),
+    traffic_left: traffic.amount(town, left.listed),
     shortcuts: left,
     detours: block_detours,
   }
@@ -204,8 +204,8 @@ pub fn Scheme.burden(self, network: Network) -> i128 {
 
 pub fn Scheme.traffic_changes(self, town: Town) -> List<Change> {
   proved require are_well_placed(town.network, @barriers),
-    shortcuts.are_all(town, flows_with(town.network, @barriers), @shortcuts)
+    shortcuts.are_all(town, flows_with(town.network, @barriers), @shortcuts.all)
   claim traffic.are_changes(town, flows_with(town.network, @barriers), result)
 
-  traffic.changes_under(town, flows_with(town.network, @barriers), @shortcuts)
+  traffic.changes_under(town, flows_with(town.network, @barriers), @shortcuts.all)
 }

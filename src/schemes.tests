@@ -32,7 +32,7 @@ test "accepts just the schemes that the model does" (seed: u64, choices: u64) {
   }
 
   expect is_lawful
-  expect scheme.shortcuts.size == model.shortcuts(town.network, flows).size
+  expect scheme.shortcuts.all.size == model.shortcuts(town.network, flows).size
   expect scheme.traffic_left
     == model.traffic_left(town.network, town.counts, flows, limits.min_saving)
   expect scheme.detours.size == town.network.blocks.count(block => block.homes > 0)

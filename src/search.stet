@@ -12,7 +12,7 @@ import parallel
 import ./network { Flow }
 import ./ranking { Scorer, Shortlists, Status, Totals }
 import ./schemes { Limits, Plan, Scheme }
-import ./shortcuts
+import ./shortcuts { Survey }
 import ./town { Town, main_road_flows }
 import ./traffic
 import ./variations
@@ -75,7 +75,7 @@ fn unavoidable_traffic(town: Town, limits: Limits) -> Int {
     flows[leg.block] = if flows[leg.block] == :closed { one_way } else { :two_way }
   }
 
-  traffic.amount(town, shortcuts.without_minor(shortcuts.find(town, flows), limits.threshold()))
+  traffic.amount(town, Survey(town, flows, limits.threshold()).listed)
 }
 
 // Tries the variations of each shortlisted plan, with at most `budget` barriers. Smaller plans go

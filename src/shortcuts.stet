@@ -12,6 +12,8 @@ pub fn Shortcut.trip(self) -> (Size, Size) { (@from, @to) }
 
 pub fn Shortcut.saving(self) -> Int { @main_seconds - @seconds }
 
+pub fn Shortcut.is_minor(self, threshold: Seconds) -> Bool { @saving() < threshold }
+
 pub fn total_saving(found: [Shortcut]) -> i128 { found.sum(shortcut => i128(shortcut.saving())) }
 
 // Some legal drive is at least this much faster than every drive that keeps to the main roads.
@@ -156,9 +158,51 @@ pub fn find_from(town: Town, flows: [Flow], starts: [Size]) -> List<Shortcut> {
   found
 }
 
-// A shortcut is minor if it saves less than the threshold. The others are the ones that are listed.
-pub fn without_minor(found: [Shortcut], threshold: Seconds) -> List<Shortcut> {
-  found.filter(shortcut => shortcut.saving() >= threshold)
+fn without_minor(take found: List<Shortcut>, threshold: Seconds) -> List<Shortcut> {
+  found.retain(shortcut => not shortcut.is_minor(threshold))
+  found
+}
+
+pub fn listed_from(
+  town: Town,
+  flows: [Flow],
+  starts: [Size],
+  threshold: Seconds,
+) -> List<Shortcut> {
+  without_minor(find_from(town, flows, starts), threshold)
+}
+
+// The shortcuts under one set of flows, today's or a scheme's. Cures and through traffic go by
+// `all`, since a minor shortcut's drivers still come. Tables, totals and the choice of schemes go
+// by `listed`.
+pub type Survey {
+  pub readonly flows: List<Flow>,
+  pub readonly threshold: Seconds,
+  pub readonly all: List<Shortcut>,
+  pub readonly listed: List<Shortcut>,
+}
+  claim @listed == @all.filter(shortcut => not shortcut.is_minor(@threshold))
+
+pub spec fn Survey.is_right(self, town: Town) -> Bool {
+  are_all(town, @flows, @all) and are_listed(town, @flows, @listed, @threshold)
+}
+
+pub spec fn Survey.is_of(self, town: Town, flows: [Flow], threshold: Seconds) -> Bool {
+  @flows == flows and @threshold == threshold and @is_right(town)
+}
+
+pub fn Survey.new(town: Town, take flows: List<Flow>, threshold: Seconds) -> Survey {
+  claim result.is_of(town, old flows, threshold)
+
+  all = find(town, flows)
+  proof leaves_out_just_the_minor(town, flows, all, threshold)
+  Survey { flows, threshold, listed: without_minor(all, threshold), all }
+}
+
+pub fn Survey.today(town: Town, threshold: Seconds) -> Survey {
+  claim result.is_of(town, town.network.flows_today(), threshold)
+
+  Survey(town, town.network.flows_today(), threshold)
 }
 
 // A shortcut, with the way that a driver would take.

@@ -27,9 +27,11 @@ test "a tie doesn't beat the main road" {
 
 test "a shortcut that saves exactly the threshold isn't minor" {
   town = Town(samples.two_streets(oak_seconds: 80))
-  found = find(town, [:two_way, :two_way, :closed, :two_way])
-  expect found.size == 2 and without_minor(found, 20) == found
-  expect without_minor(found, 21).is_empty()
+  flows: List<Flow> = [:two_way, :two_way, :closed, :two_way]
+  (at_saving, above_saving) =
+    (Survey(town, flows, threshold: 20), Survey(town, flows, threshold: 21))
+  expect at_saving.all.size == 2 and at_saving.listed == at_saving.all
+  expect above_saving.all == at_saving.all and above_saving.listed.is_empty()
 }
 
 test "a driver may follow the main road to another way in" {

@@ -1,7 +1,7 @@
 // Works out from the council's counts how many vehicles cut through, and on which blocks.
 import ./network { Count, Flow, Leg, Network, Seconds }
 import ./paths { Drive, Roadmap, are_times_from, is_on_a_fastest_drive }
-import ./shortcuts { Shortcut, are_all, are_listed, saves_at_least }
+import ./shortcuts { Shortcut, Survey, are_all, are_listed, saves_at_least }
 import ./town { Town }
 
 part proofs/traffic

@@ -77,7 +77,7 @@ fn wide_cuts(
     traced.filter(each => each.legs.all(leg => town.network.blocks[leg.block].kind == :residential))
   found = parallel.map(direct, each => {
     curing = cuts.across(town, flows, each.shortcut, max_size)
-    if threshold == 1 or each.shortcut.saving() < threshold { return curing }
+    if threshold == 1 or each.shortcut.is_minor(threshold) { return curing }
     curing + cuts.across(town, flows, each.shortcut, max_size, threshold)
   })
 

@@ -32,13 +32,12 @@ proof fn finds_the_tempted(town: Town, flows: [Flow], found: [Shortcut], thresho
   }
 }
 
-pub proof fn amount_is_right(town: Town, flows: [Flow], found: [Shortcut], threshold: Seconds) {
-  require are_all(town, flows, found)
-  claim amount(town, shortcuts.without_minor(found, threshold))
-    == amount_under(town, flows, found, threshold)
+pub proof fn amount_is_right(town: Town, found: Survey) {
+  require found.is_right(town)
+  claim amount(town, found.listed) == amount_under(town, found.flows, found.all, found.threshold)
 
-  shortcuts.leaves_out_just_the_minor(town, flows, found, threshold)
-  finds_the_tempted(town, flows, shortcuts.without_minor(found, threshold), threshold)
+  shortcuts.leaves_out_just_the_minor(town, found.flows, found.all, found.threshold)
+  finds_the_tempted(town, found.flows, found.listed, found.threshold)
 }
 
 // The way that each driver takes, on one trip.
