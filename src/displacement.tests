@@ -1,19 +1,25 @@
 import ./samples
 
-fn today_in(town: Town) -> List<Traced> { shortcuts.find_traced(town, town.network.flows_today()) }
+data Effect { ways: List<Traced>, outcomes: List<Outcome>, moved_to: List<Size> }
 
-fn left_under(town: Town, flows: [Flow]) -> List<Remaining> {
-  remaining(town, today_in(town), flows, shortcuts.find(town, flows), threshold: 1)
+fn effect_of(town: Town, flows: [Flow]) -> Effect {
+  (survey_today, survey_after) =
+    (Survey.today(town, threshold: 1), Survey(town, flows, threshold: 1))
+  today = ways_today(town, survey_today)
+  after = ways_after(town, today, survey_after)
+  Effect {
+    ways: after.listed,
+    outcomes: after.listed.map(each => outcome(town, today, each)),
+    moved_to: blocks_moved_to(town.network, today, after),
+  }
 }
 
 test "a sign moves the traffic in one direction to the next street" {
   town = Town(samples.two_streets(oak_seconds: 50))
-  flows: List<Flow> = [:two_way, :two_way, :forward, :two_way]
-  left = left_under(town, flows)
-  expect left.map(each => each.outcome)
-    == [:unchanged, :moved([Leg { block: 2, is_forward: false }])]
-  expect left[1].traced.legs == [Leg { block: 3, is_forward: false }]
-  expect blocks_moved_to(town, flows, shortcuts.find(town, flows)) == [3]
+  effect = effect_of(town, [:two_way, :two_way, :forward, :two_way])
+  expect effect.outcomes == [:unchanged, :moved([Leg { block: 2, is_forward: false }])]
+  expect effect.ways[1].legs == [Leg { block: 3, is_forward: false }]
+  expect effect.moved_to == [3]
 }
 
 test "turning a one-way street around can open a shortcut, but a tie moves nobody" {
@@ -29,6 +35,6 @@ test "turning a one-way street around can open a shortcut, but a tie moves nobod
         """,
     )
   )
-  left = left_under(town, [:two_way, :two_way, :backward, :forward])
-  expect left[0].traced.shortcut.from == 0 and left[0].outcome == expected
+  effect = effect_of(town, [:two_way, :two_way, :backward, :forward])
+  expect effect.ways[0].shortcut.from == 0 and effect.outcomes[0] == expected
 }

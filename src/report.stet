@@ -1,9 +1,9 @@
 // Puts the findings into words and tables.
 import unicode
-import ./displacement { Remaining, are_left, are_todays }
-import ./network { Flow, Leg, Network }
+import ./displacement { Outcome, Ways }
+import ./network { Leg, Network }
 import ./schemes { Barrier, Limits, Scheme }
-import ./shortcuts { Shortcut, Survey, Traced }
+import ./shortcuts { Survey }
 import ./town { Town }
 import ./traffic { Change }
 
@@ -12,21 +12,16 @@ const all_cured = "  No path through the neighborhood beats the main road.\n"
 pub fn write(town: Town, limits: Limits, proposed: [Scheme]) -> Text {
   proved require every scheme in proposed { scheme.keeps_rules(town, limits) }
 
-  flows = town.network.flows_today()
-  found = Survey.today(town, limits.threshold())
-  today = shortcuts.with_legs(town, flows, found.listed)
-  heading = today_heading(town, limits, found.all, today)
-  if today.is_empty() { return heading }
+  survey = Survey.today(town, limits.threshold())
+  heading = today_heading(town, limits, survey)
+  if survey.listed.is_empty() { return heading }
 
+  today = displacement.ways_today(town, survey)
   var sections: List<Text> = [
     heading,
-    shortcut_table(town, limits, flows, today.map(traced => Remaining {
-      traced,
-      outcome: :unchanged,
-    })),
+    shortcut_table(town, today, remarks: Map()),
     summary(town, limits, proposed),
   ]
-
   for at, scheme in proposed {
     sections.append(scheme_sections(town, limits, today, at + 1, scheme))
   }
@@ -34,19 +29,17 @@ pub fn write(town: Town, limits: Limits, proposed: [Scheme]) -> Text {
   sections.join("\n")
 }
 
-// `found` has all of today's shortcuts, and `today` has those that are listed.
-fn today_heading(town: Town, limits: Limits, found: [Shortcut], today: [Traced]) -> Text {
-  proved require shortcuts.are_all(town, town.network.flows_today(), found),
-    are_todays(town, today, limits.threshold())
+fn today_heading(town: Town, limits: Limits, survey: Survey) -> Text {
+  proved require survey.is_of(town, town.network.flows_today(), limits.threshold())
   claim if shortcuts.are_none(town, town.network.flows_today()) {
     result.starts_with("TODAY: no path")
   } else {
-    result.starts_with("TODAY: {counted(today.size, "shortcut")}")
+    result.starts_with("TODAY: {counted(survey.listed.size, "shortcut")}")
   }
 
-  proof shortcuts.empty_just_if_none(town, town.network.flows_today(), found, 1)
+  proof shortcuts.empty_just_if_none(town, town.network.flows_today(), survey.all, 1)
   entrances = counted(town.entrances.size, "entrance")
-  if found.is_empty() {
+  if survey.all.is_empty() {
     return "TODAY: no path between the neighborhood's {entrances} beats the main road\n"
   }
 
@@ -56,13 +49,12 @@ fn today_heading(town: Town, limits: Limits, found: [Shortcut], today: [Traced])
     ""
   }
 
-  "TODAY: {counted(today.size, "shortcut")}{saving} between the neighborhood's {entrances}{taken_by(town, today)}\n"
+  "TODAY: {counted(survey.listed.size, "shortcut")}{saving} between the neighborhood's {entrances}{taken_by(town, survey)}\n"
 }
 
-fn taken_by(town: Town, today: [Traced]) -> Text {
-  if not town.has_counts() or today.is_empty() { return "" }
-  vehicles = traffic.vehicles(town, today.map(each => each.shortcut))
-  ", taken by {vehicle_count(vehicles)} a day"
+fn taken_by(town: Town, survey: Survey) -> Text {
+  if not town.has_counts() or survey.listed.is_empty() { return "" }
+  ", taken by {vehicle_count(traffic.vehicles(town, survey.listed))} a day"
 }
 
 fn summary(town: Town, limits: Limits, proposed: [Scheme]) -> Text {
@@ -116,33 +108,32 @@ fn average_detour(network: Network, scheme: Scheme) -> Int {
 fn scheme_sections(
   town: Town,
   limits: Limits,
-  today: [Traced],
+  today: Ways,
   number: Int,
   scheme: Scheme,
 ) -> List<Text> {
-  proved require are_todays(town, today, limits.threshold()),
-    schemes.are_well_placed(town.network, scheme.barriers)
-  proved require scheme.shortcuts.is_of(
-    town,
-    schemes.flows_with(town.network, scheme.barriers),
-    limits.threshold(),
-  )
+  proved require today.are_todays(town), today.survey.threshold == limits.threshold()
+  proved require schemes.are_well_placed(town.network, scheme.barriers),
+    scheme.shortcuts.is_of(
+      town,
+      schemes.flows_with(town.network, scheme.barriers),
+      limits.threshold(),
+    )
 
   network = town.network
-  flows = schemes.flows_with(network, scheme.barriers)
-  left = displacement.remaining(town, today, flows, scheme.shortcuts.listed, limits.threshold())
+  after = displacement.ways_after(town, today, scheme.shortcuts)
   cost = counted(scheme.barriers.size, "barrier")
   var sections: List<Text> = [
-    "SCHEME {number}: {cures(town, limits, today, flows, scheme.shortcuts.all, left)} with {cost}\n",
+    "SCHEME {number}: {cures(town, today, after)} with {cost}\n",
     indented(scheme.barriers.map(barrier => describe(network, barrier))),
-    what_remains(town, limits, flows, scheme.shortcuts.all, left),
+    what_remains(town, today, after),
   ]
 
   if town.has_counts() {
     changes = scheme.traffic_changes(town)
     sections.push("  Through traffic, in vehicles a day:\n" + traffic_table(network, changes))
   } else {
-    moved_to = displacement.blocks_moved_to(town, flows, scheme.shortcuts.all)
+    moved_to = displacement.blocks_moved_to(network, today, after)
     names = moved_to.map(block => network.block_name(network.blocks[block]))
     if not names.is_empty() {
       sections.push("  Through traffic would move to:\n" + indented(names))
@@ -156,51 +147,44 @@ fn scheme_sections(
   sections
 }
 
-fn cures(
-  town: Town,
-  limits: Limits,
-  today: [Traced],
-  flows: [Flow],
-  found: [Shortcut],
-  left: [Remaining],
-) -> Text {
-  proved require are_todays(town, today, limits.threshold()), shortcuts.are_all(town, flows, found)
-  proved require are_left(town, flows, left, limits.threshold())
-  spec gone = today.count(each => not each.shortcut.is_tempting(town.network, flows))
-  claim result.starts_with("cures {gone} of {counted(today.size, "shortcut")}")
+fn cures(town: Town, today: Ways, after: Ways) -> Text {
+  proved require today.are_todays(town), after.are_right(town)
+  spec gone =
+    today.survey.listed.count(each => not each.is_tempting(town.network, after.survey.flows))
+  claim result.starts_with("cures {gone} of {counted(today.listed.size, "shortcut")}")
 
-  cured = displacement.count_cured(town, today, flows, found, limits.threshold())
-  opened = left.count(each => each.outcome == :opened)
-  text = "cures {cured} of {counted(today.size, "shortcut")}"
+  cured = displacement.count_cured(town, today.survey, after.survey)
+  opened = after.listed.count(each => displacement.outcome(town, today, each) == :opened)
+  text = "cures {cured} of {counted(today.listed.size, "shortcut")}"
   if opened == 0 { text } else { "{text}, and opens {opened}," }
 }
 
-// `found` has all the shortcuts under these flows, and `left` has those that are listed.
-fn what_remains(
-  town: Town,
-  limits: Limits,
-  flows: [Flow],
-  found: [Shortcut],
-  left: [Remaining],
-) -> Text {
-  proved require shortcuts.are_all(town, flows, found),
-    are_left(town, flows, left, limits.threshold())
-  claim (result == all_cured) == shortcuts.are_none(town, flows)
+fn what_remains(town: Town, today: Ways, after: Ways) -> Text {
+  proved require today.are_todays(town), after.are_right(town)
+  claim (result == all_cured) == shortcuts.are_none(town, after.survey.flows)
   claim result.starts_with("  Shortcuts that remain:")
-    == not shortcuts.are_all_minor(town, flows, limits.threshold())
+    == not shortcuts.are_all_minor(town, after.survey.flows, after.survey.threshold)
 
-  proof shortcuts.empty_just_if_none(
-    town,
-    flows,
-    left.map(each => each.traced.shortcut),
-    limits.threshold(),
-  )
-  if found.is_empty() { return all_cured }
-  if left.is_empty() {
-    return "  Only shortcuts that save less than {limits.threshold()} s remain.\n"
+  left = after.survey
+  proof shortcuts.empty_just_if_none(town, left.flows, left.listed, left.threshold)
+  if left.all.is_empty() { return all_cured }
+  if left.listed.is_empty() {
+    return "  Only shortcuts that save less than {left.threshold} s remain.\n"
   }
 
-  "  Shortcuts that remain:\n" + shortcut_table(town, limits, flows, left)
+  remarks = Map.of(after.listed, each => {
+    (each.shortcut.trip(), remark(town.network, displacement.outcome(town, today, each)))
+  })
+
+  "  Shortcuts that remain:\n" + shortcut_table(town, after, remarks)
+}
+
+fn remark(network: Network, outcome: Outcome) -> Text {
+  match outcome {
+    :unchanged => ""
+    :moved(legs_today) => " (moved from {residential_streets(network, legs_today)})"
+    :opened => " (new)"
+  }
 }
 
 fn describe(network: Network, barrier: Barrier) -> Text {
@@ -220,21 +204,22 @@ fn describe(network: Network, barrier: Barrier) -> Text {
   if barrier.device == :planter { "{placed}. Make both halves two-way" } else { placed }
 }
 
-fn shortcut_table(town: Town, limits: Limits, flows: [Flow], listed: [Remaining]) -> Text {
-  proved require are_left(town, flows, listed, limits.threshold())
+// A trip's remark, if it has one, follows the streets that it goes through.
+fn shortcut_table(town: Town, ways: Ways, remarks: Map<(Size, Size), Text>) -> Text {
+  proved require ways.are_right(town)
 
   var header: List<Text> = ["From", "To", "Shortcut", "Main road", "Saves"]
   if town.has_counts() { header.push("Vehicles") }
 
   vehicles = town.vehicles_by_trip()
-  busiest_first = listed.sorted_by(each => {
-    shortcut = each.traced.shortcut
+  busiest_first = ways.listed.sorted_by(each => {
+    shortcut = each.shortcut
     (-Int(vehicles.get(shortcut.trip()) else 0), -shortcut.saving(), shortcut.seconds)
   })
 
   var rows: List<List<Text>> = [header + ["Through"]]
   for each in busiest_first {
-    shortcut = each.traced.shortcut
+    shortcut = each.shortcut
     var row: List<Text> = [
       town.network.junctions[shortcut.from].name,
       town.network.junctions[shortcut.to].name,
@@ -243,23 +228,17 @@ fn shortcut_table(town: Town, limits: Limits, flows: [Flow], listed: [Remaining]
       "{shortcut.saving()} s",
     ]
     if town.has_counts() { row.push("{vehicles.get(shortcut.trip()) else 0}") }
-    row.push(residential_streets(town.network, each.traced.legs) + remarks(town, each))
+    streets = residential_streets(town.network, each.legs)
+    row.push("{streets}{remarks.get(shortcut.trip()) else ""}{kept_open_for(town, each.legs)}")
     rows.push(row)
   }
 
   indented_table(rows, left_then_right(2, header.size))
 }
 
-fn remarks(town: Town, listed: Remaining) -> Text {
-  var text: Text = match listed.outcome {
-    :unchanged => ""
-    :moved(legs_today) => " (moved from {residential_streets(town.network, legs_today)})"
-    :opened => " (new)"
-  }
-
-  keepers = town.routes_keeping_open(listed.traced.legs)
-  if not keepers.is_empty() { text.add(" (kept open for {keepers.join(", ")})") }
-  text
+fn kept_open_for(town: Town, legs: [Leg]) -> Text {
+  keepers = town.routes_keeping_open(legs)
+  if keepers.is_empty() { "" } else { " (kept open for {keepers.join(", ")})" }
 }
 
 fn residential_streets(network: Network, legs: [Leg]) -> Text {

@@ -184,7 +184,9 @@ pub type Survey {
   claim @listed == @all.filter(shortcut => not shortcut.is_minor(@threshold))
 
 pub spec fn Survey.is_right(self, town: Town) -> Bool {
-  are_all(town, @flows, @all) and are_listed(town, @flows, @listed, @threshold)
+  are_all(town, @flows, @all)
+    and are_listed(town, @flows, @listed, @threshold)
+    and @listed.size == @all.count(shortcut => shortcut.is_listed(town.network, @flows, @threshold))
 }
 
 pub spec fn Survey.is_of(self, town: Town, flows: [Flow], threshold: Seconds) -> Bool {

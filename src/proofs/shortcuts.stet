@@ -80,8 +80,19 @@ proof fn any_margin_beats(network: Network, flows: [Flow], from: Int, to: Int, t
   }
 }
 
+pub proof fn minor_just_if_not_listed(
+  town: Town,
+  flows: [Flow],
+  shortcut: Shortcut,
+  threshold: Seconds,
+) {
+  require is_real(town, flows, shortcut)
+  claim (shortcut.main_seconds - shortcut.seconds < threshold)
+    == not shortcut.is_listed(town.network, flows, threshold)
+}
+
 // Every trip on which some drive saves at least the threshold is listed, with its true times.
-pub proof fn leaves_out_just_the_minor(
+proof fn leaves_out_just_the_minor(
   town: Town,
   flows: [Flow],
   found: [Shortcut],

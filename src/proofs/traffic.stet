@@ -36,7 +36,6 @@ pub proof fn amount_is_right(town: Town, found: Survey) {
   require found.is_right(town)
   claim amount(town, found.listed) == amount_under(town, found.flows, found.all, found.threshold)
 
-  shortcuts.leaves_out_just_the_minor(town, found.flows, found.all, found.threshold)
   finds_the_tempted(town, found.flows, found.listed, found.threshold)
 }
 
