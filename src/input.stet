@@ -1,10 +1,10 @@
-// Reads the council's CSV files, and says where any mistake in them is.
+// Turns the rows of the council's files into a network, routes and counts, and refuses any that
+// make no sense.
 import csv
+import ./csv_file { BadInput, Place, read_rows }
 import ./network { Block, Count, Flow, Junction, Kind, Leg, Meters, Network, Route, Seconds }
 
 part proofs/input
-
-pub data BadInput { message: Text }
 
 // Names are printed, so they mustn't hold anything that a terminal would act on.
 type Name = Text
@@ -34,91 +34,7 @@ RouteRow is csv.Csv
 data CountRow { from: Name, to: Name, vehicles: u32 }
 CountRow is csv.Csv
 
-data Place { file: Str, line: Int }
-
-fn Place.mistake(self, message: Str) -> BadInput {
-  BadInput { message: "{@file}: {message}, on line {@line}" }
-}
-
-fn Place.unknown_junction(self, name: Str) -> BadInput {
-  @mistake("\"{name}\" isn't in junctions.csv")
-}
-
 fn is_printable(text: Str) -> Bool { not text.char_list().any(c => c.is_unsafe_to_print()) }
-
-fn read_rows<Row: csv.Csv + Owned>(file: Str, text: Str) -> List<(Place, Row)> {
-  decode_rows<Row>(file, text) catch e { fail BadInput { message: "{file}: {e}" } }
-}
-
-type BadHeader = missing(Text) | repeated(Text)
-
-BadHeader is Shown {
-  fn text(self) -> Text {
-    match self {
-      :missing(name) => "the first line has no column called {name}"
-      :repeated(name) => "the first line has several columns called {name}"
-    }
-  }
-}
-
-// Without this, a file of one row and no header would be taken for an empty one.
-fn check_header<Row: csv.Csv>(text: Str) {
-  var reader = csv.reader(text, ',')
-  names: [Text] = if reader.next() { reader.row } else { [] }
-  for name in csv.column_names<Row>() {
-    count = names.count(found => found.trim() == name)
-    if count == 0 { fail BadHeader.missing(name) }
-    if count > 1 { fail BadHeader.repeated(name) }
-  }
-}
-
-type CellOverLines { line: Int }
-
-CellOverLines is Shown {
-  fn text(self) -> Text {
-    "a quoted cell runs over a line's end, where it could hide a row, on line {@line}"
-  }
-}
-
-// Two rows with ditto marks can't be told from one row with a long note. Other mistakes, such as a
-// quote that's never closed, are left for the reading of the rows.
-fn check_line_ends(text: Str) {
-  lines = text.lines()
-  var reader = csv.line_reader_with(csv.Options { max_row_bytes: Size.largest() })
-  for at, line in lines {
-    if reader.add_line(line) is :invalid(_) { return }
-    if reader.is_mid_row() and not lines[at + 1..].any(later => later.has('"')) { return }
-
-    // The reader only allows a lone CR between quotes, and an editor shows it as a line's end.
-    if reader.is_mid_row() or line.has('\r') { fail CellOverLines { line: at + 1 } }
-  }
-}
-
-fn decode_rows<Row: csv.Csv + Owned>(file: Str, text: Str) -> List<(Place, Row)> {
-  check_line_ends(text)
-  check_header<Row>(text)
-
-  // Columns that aren't read may share a name, and be of any size.
-  var reader = csv.named_line_reader_with(csv.Options {
-    header_rules: csv.HeaderRules { duplicate_names: :first },
-    max_row_bytes: Size.largest(),
-  })
-
-  var rows = List<(Place, Row)>()
-  for line in text.lines() {
-    match reader.add_line(line) {
-      :need_input => {}
-      :invalid(kind) => fail csv.ParseError { line: reader.error_line(), kind }
-      :row => {
-        row = reader.decode<Row>(csv.RecordOptions { trim_cells: true })
-        rows.push((Place { file, line: reader.line }, row))
-      }
-    }
-  }
-
-  if reader.end() is :invalid(kind) { fail csv.ParseError { line: reader.error_line(), kind } }
-  rows
-}
 
 // With a junction called "A > B", a route through it couldn't be told from one through A and B.
 fn check_name(name: Str, place: Place) {
@@ -129,8 +45,12 @@ fn check_name(name: Str, place: Place) {
   }
 }
 
+fn unknown_junction(name: Str, place: Place) -> BadInput {
+  place.mistake("\"{name}\" isn't in junctions.csv")
+}
+
 fn junction_named(numbers: Map<Text, Size>, name: Str, place: Place) -> Size {
-  numbers.get(name) else fail place.unknown_junction(name)
+  numbers.get(name) else fail unknown_junction(name, place)
 }
 
 pub fn read_network(junctions_csv: Str, streets_csv: Str) -> Network {
@@ -268,7 +188,7 @@ fn read_stop(
     }
   }
 
-  longest else fail place.unknown_junction(step.cut_text(" via ").0)
+  longest else fail unknown_junction(step.cut_text(" via ").0, place)
 }
 
 fn legs_along(network: Network, stops: [Stop], one_way: Answer, place: Place) -> List<Leg> {

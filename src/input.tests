@@ -1,9 +1,9 @@
 import random
 
-const two_junctions = "name,delay_seconds\nA,0\nB,30\n"
-const street_header = "street,from,to,kind,meters,seconds,homes,one_way\n"
+pub const two_junctions = "name,delay_seconds\nA,0\nB,30\n"
+pub const street_header = "street,from,to,kind,meters,seconds,homes,one_way\n"
 
-fn complaint(junctions: Str, street_rows: Str) -> Text {
+pub fn complaint(junctions: Str, street_rows: Str) -> Text {
   _ = read_network(junctions, street_header + street_rows) catch bad { return bad.message }
   "accepted"
 }
@@ -46,30 +46,6 @@ test "a mistake is reported with its file and line" {
     == "streets.csv: a row has a different number of cells than the header, on line 2"
   expect complaint(two_junctions + "\"C,5\nD,0\n", "")
     == "junctions.csv: a quote isn't closed, on line 4"
-}
-
-test "a file needs its header" {
-  expect complaint("A,0\n", "") == "junctions.csv: the first line has no column called name"
-}
-
-test "columns that are ignored may share a name, but one that's read may not" {
-  expect complaint("name,source,delay_seconds,source\nA,map,0,survey\n", "") == "accepted"
-  expect complaint("name,delay_seconds,{each("", " ")}delay_seconds\nA,0,30\n", "")
-    == "junctions.csv: the first line has several columns called delay_seconds"
-}
-
-test "other columns change nothing, whatever they're called and hold on one line" (seed: u64) {
-  var rng = random.new(seed)
-  var rows: List<List<Text>> = [["name", "delay_seconds"], ["A", "0"], ["B", "30"]]
-  cells: List<Text> = ["", "notes", " notes", "Name", "7", `"a, ""b"""`, `""""`, "é\t"]
-  for _ in 0..rng.below(5) {
-    column = rng.below(rows[0].size + 1)
-    for edit row in rows { row.insert(column, cells[rng.below(cells.size)]) }
-  }
-
-  text = rows.map(row => row.join(",")).join(if rng.below(2) == 0 { "\n" } else { "\r\n" })
-  expect read_network(text, street_header).junctions
-    == [Junction { name: "A", delay: 0 }, Junction { name: "B", delay: 30 }]
 }
 
 test "a block can't be listed twice, but each side of a divided road is a block" {
@@ -248,49 +224,5 @@ test "a mistaken count is reported with its file, line and reason" {
   )
   expect counts_in("West,East,0\n{row}\n") fails BadInput {
     message: "counts.csv: {reason}, on line 3",
-  }
-}
-
-// How many rows are read from this text, as that file of a town whose entrances are A and B.
-fn rows_read(file: Str, text: Str) -> Int {
-  network = read_network(
-    two_junctions,
-    street_header + "High,A,B,main,1,1,0,no\nElm,A,B,residential,1,1,0,no\n",
-  )
-  match file {
-    "junctions.csv" => read_network(text, street_header).junctions.size
-    "streets.csv" => read_network(two_junctions, text).blocks.size
-    "routes.csv" => read_routes(network, text).size
-    else => read_counts(network, text).size
-  }
-}
-
-// Each line of each file gets each of the notes, of which only the first three keep to their line.
-test "every line of a file is read as a row, or the first cell that runs over one is refused" {
-  (file, lines) = each(
-    ("junctions.csv", ["name,delay_seconds", "A,0", "B,0"]),
-    ("streets.csv", [street_header.trim(), "Elm,A,B,main,1,1,0,no", "Oak,A,B,main,1,1,0,no"]),
-    ("routes.csv", ["name,one_way,junctions", "1,no,A > B via High", "2,no,A > B via Elm"]),
-    ("counts.csv", ["from,to,vehicles", "A,B,900", "B,A,50"]),
-  )
-  (ending, are_notes_first) = (each("\n", "\r\n", "\n\n"), each(false, true))
-  notes: List<Text> = ["", `"a, b"`, `""""`, `"`, `"a""`, "\"a\nb\"", "\"a\r\n\"", "\"a\rb\""]
-  for choice in 0..notes.size.pow(3) {
-    var text = "", first_mistake: Int? = none
-    for at, line in lines {
-      note = choice / notes.size.pow(at) % notes.size
-      if note >= 3 and first_mistake is none { first_mistake = text.count("\n") + 1 }
-      text.add(if are_notes_first { "{notes[note]},{line}" } else { "{line},{notes[note]}" })
-      text.add(ending)
-    }
-
-    count = rows_read(file, text) catch bad {
-      line = first_mistake else panic("{text} was refused: {bad.message}")
-      expect (text, bad.message.starts_with("{file}: a quote")) == (text, true)
-      expect (text, bad.message.cut_text(", on line ").1) == (text, "{line}")
-      continue
-    }
-
-    expect (text, count, first_mistake) == (text, 2, none)
   }
 }

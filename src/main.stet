@@ -2,6 +2,7 @@
 import cli
 import io
 import system
+import ./csv_file { BadInput }
 import ./input
 import ./network { Count, Network, Positive, Seconds }
 import ./proposals
@@ -72,7 +73,7 @@ fn run(options: Options) -> Text {
   routes = input.read_routes(network, io.read_text("{folder}/routes.csv"))
   counts = counts_if_given(network, "{folder}/counts.csv")
   if options.max_gain is not none and counts is none {
-    fail input.BadInput { message: "--max-gain needs counts.csv, and the folder has none" }
+    fail BadInput { message: "--max-gain needs counts.csv, and the folder has none" }
   }
 
   town = Town(network, routes, counts)
@@ -96,7 +97,7 @@ fn main() -> u8 {
   output = run(options) catch e {
     return match e {
       io.Error(error) => report_error(2, "{error}")
-      input.BadInput(bad) => report_error(2, bad.message)
+      BadInput(bad) => report_error(2, bad.message)
       Unfit(reason) => report_error(2, reason.text())
     }
   }
