@@ -38,8 +38,8 @@ pub fn check(request: Request, report: Str) {
   taken = if has_counts { ", taken by {vehicles(traffic_under(request, flows))} a day" } else { "" }
 
   expect sections[0] == ["{opening}{taken}"]
-  today = check_shortcuts(request, flows, sections[1])
-  expect today.all(row => row.remarks == "")
+  rows_today = check_shortcuts(request, flows, sections[1])
+  expect rows_today.all(row => row.remarks == "")
 
   barriers = "at most {request.barriers.with_noun("barrier")}"
   terms = match request.max_gain {
@@ -61,7 +61,7 @@ pub fn check(request: Request, report: Str) {
     == "Scheme, Planters, Signs, Shortcuts left, {counted}Longest detour, Average detour"
   var rest = copy sections[4..]
   for number in 1..summary.size {
-    expect summary[number] == check_scheme(request, today, number, edit rest)
+    expect summary[number] == check_scheme(request, rows_today, number, edit rest)
   }
 
   expect rest.is_empty()
@@ -70,7 +70,7 @@ pub fn check(request: Request, report: Str) {
 // Takes one scheme's sections off the front, and returns the row that the summary should have.
 fn check_scheme(
   request: Request,
-  today: [Row],
+  rows_today: [Row],
   number: Int,
   edit sections: List<List<Text>>,
 ) -> List<Text> {
@@ -94,22 +94,22 @@ fn check_scheme(
     left = check_shortcuts(request, flows, remaining[1..])
   }
 
-  cured = today.count(before => not tempting.has(before.trip))
-  opened = left.count(row => not today.any(before => row.trip == before.trip))
+  cured = rows_today.count(before => not tempting.has(before.trip))
+  opened = left.count(row => not rows_today.any(before => row.trip == before.trip))
   opens = if opened > 0 { ", and opens {opened}," } else { "" }
-  cures = "cures {cured} of {today.size.with_noun("shortcut")}{opens}"
+  cures = "cures {cured} of {rows_today.size.with_noun("shortcut")}{opens}"
   expect heading == ["SCHEME {number}: {cures} with {barriers.size.with_noun("barrier")}"]
   traffic_left = traffic_under(request, flows)
   expect traffic_left < traffic_under(request, network.blocks.map(block => block.flow))
 
-  for row in left { check_remarks(today, row) }
+  for row in left { check_remarks(rows_today, row) }
   var counted = List<Text>()
   if request.counts is some(counts) {
     check_through_traffic(network, counts, flows, sections.remove(0))
     gain = model.largest_gain(network, counts, flows)
     counted = ["{traffic_left}", if gain > 0 { "{gain}" } else { "none" }]
   } else {
-    check_moved_to(network, today, flows, left, edit sections)
+    check_moved_to(network, rows_today, flows, left, edit sections)
   }
 
   (longest, average) = check_detours(network, flows, edit sections)
@@ -122,7 +122,7 @@ fn check_scheme(
 // minor shortcut with ways that tie leaves any doubt, and report.tests settles that.
 fn check_moved_to(
   network: Network,
-  today: [Row],
+  rows_today: [Row],
   flows: [Flow],
   left: [Row],
   edit sections: List<List<Text>>,
@@ -135,7 +135,7 @@ fn check_moved_to(
 
   trips = model.shortcuts(network, flows).map(
     ((from, to, _, _)) => (
-      possible_ways(network, network.blocks.map(block => block.flow), today, (from, to)),
+      possible_ways(network, network.blocks.map(block => block.flow), rows_today, (from, to)),
       possible_ways(network, flows, left, (from, to)),
     )
   )
@@ -180,16 +180,21 @@ fn traffic_under(request: Request, flows: [Flow]) -> Int {
 }
 
 fn check_through_traffic(network: Network, counts: [Count], flows: [Flow], lines: [Text]) {
-  today = model.through_traffic(network, counts, network.blocks.map(block => block.flow))
+  loads_today = model.through_traffic(network, counts, network.blocks.map(block => block.flow))
   var expected: List<List<Text>> = [
     ["Through traffic, in vehicles a day:"],
     ["Block", "Today", "After", "Change"],
   ]
   for at, after in model.through_traffic(network, counts, flows) {
-    if today[at] + after == 0 { continue }
-    sign = if after > today[at] { "+" } else { "-" }
-    change = if after == today[at] { "none" } else { "{sign}{(after - today[at]).abs()}" }
-    expected.push([name_of(network, network.blocks[at]), "{today[at]}", "{after}", change])
+    if loads_today[at] + after == 0 { continue }
+    sign = if after > loads_today[at] { "+" } else { "-" }
+    change = if after == loads_today[at] {
+      "none"
+    } else {
+      "{sign}{(after - loads_today[at]).abs()}"
+    }
+
+    expected.push([name_of(network, network.blocks[at]), "{loads_today[at]}", "{after}", change])
   }
 
   expect lines.map(line => cells(line)) == expected
@@ -198,11 +203,12 @@ fn check_through_traffic(network: Network, counts: [Count], flows: [Flow], lines
 // The block that a road crew would change, and how, if it knew only the streets and this line.
 pub fn follow(network: Network, line: Str) -> (Size, Flow) {
   (placing, makes_two_way) = line.cut_text(". Make both halves two-way")
-  (work, today) = placing.cut_text(", on the block that's one-way ")
+  (work, direction_today) = placing.cut_text(", on the block that's one-way ")
   var readings = List<(Size, Flow)>()
   for at, block in network.blocks {
     (from, to) = (network.junctions[block.from].name, network.junctions[block.to].name)
-    if today is some(way) and (block.flow != :forward or way != "from {from} to {to} today") {
+    if direction_today is some(way)
+        and (block.flow != :forward or way != "from {from} to {to} today") {
       continue
     }
 
@@ -288,8 +294,8 @@ fn count_for(request: Request, from: Size, to: Size) -> Int {
   counts.first_where(count => count.from == from and count.to == to)?.vehicles else 0
 }
 
-fn check_remarks(today: [Row], row: Row) {
-  match today.first_where(before => before.trip == row.trip) {
+fn check_remarks(rows_today: [Row], row: Row) {
+  match rows_today.first_where(before => before.trip == row.trip) {
     none => expect row.remarks == " (new)"
     some(before) => expect row.remarks == " (moved from {before.streets})"
       or (row.remarks == "" and row.streets == before.streets)

@@ -3,8 +3,8 @@ import ./samples
 
 fn detour_under(network: Network, flows: [Flow], block: Size) -> Detour? {
   ends = ends_of_changed_blocks(network, flows)
-  today = Access(network, ends, network.flows_today())
-  detour(network, block, today, Access(network, ends, flows))
+  access_today = Access(network, ends, network.flows_today())
+  detour(network, block, access_today, Access(network, ends, flows))
 }
 
 test "matches a model that has a home at every meter" (seed: u64, changes: u64) {

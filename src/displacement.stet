@@ -108,20 +108,21 @@ pub fn outcome(town: Town, today: Ways, after: Traced) -> Outcome {
 }
 
 // How many of today's listed shortcuts are trips on which no drive beats the main road any more.
-pub fn count_cured(town: Town, today: Survey, after: Survey) -> Size {
-  proved require today.is_right(town), after.is_right(town)
-  claim result == today.listed.count(each => not each.is_tempting(town.network, after.flows))
+pub fn count_cured(town: Town, survey_today: Survey, survey_after: Survey) -> Size {
+  proved require survey_today.is_right(town), survey_after.is_right(town)
+  claim result
+    == survey_today.listed.count(each => not each.is_tempting(town.network, survey_after.flows))
 
-  trips_left = Set.of(after.all.map(shortcut => shortcut.trip()))
-  prove every each in today.listed {
-    trips_left.has(each.trip()) == shortcuts.has_trip(after.all, each.from, each.to)
+  trips_left = Set.of(survey_after.all.map(shortcut => shortcut.trip()))
+  prove every each in survey_today.listed {
+    trips_left.has(each.trip()) == shortcuts.has_trip(survey_after.all, each.from, each.to)
   }
 
-  prove every each in today.listed {
-    trips_left.has(each.trip()) == each.is_tempting(town.network, after.flows)
+  prove every each in survey_today.listed {
+    trips_left.has(each.trip()) == each.is_tempting(town.network, survey_after.flows)
   }
 
-  today.listed.count(each => not trips_left.has(each.trip()))
+  survey_today.listed.count(each => not trips_left.has(each.trip()))
 }
 
 // The residential blocks that some trip's shortcut uses under a scheme, and doesn't use today.

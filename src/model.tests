@@ -131,10 +131,10 @@ pub fn through_traffic(network: Network, counts: [Count], flows: [Flow]) -> List
 
 // The most that any block gains, or 0.
 pub fn largest_gain(network: Network, counts: [Count], flows: [Flow]) -> Int {
-  today = through_traffic(network, counts, network.blocks.map(block => block.flow))
+  loads_today = through_traffic(network, counts, network.blocks.map(block => block.flow))
   var largest = 0
   for at, after in through_traffic(network, counts, flows) {
-    largest = max(largest, after - today[at])
+    largest = max(largest, after - loads_today[at])
   }
 
   largest

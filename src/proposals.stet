@@ -28,11 +28,13 @@ fn Standing.outclasses(self, other: Standing) -> Bool {
 pub fn choose(town: Town, limits: Limits, found: [Scheme], count: Size) -> List<Scheme> {
   proved require every scheme in found { scheme.keeps_rules(town, limits) }
   spec flows = town.network.flows_today()
-  spec today = traffic.amount_under(town, flows, shortcuts.find(town, flows), limits.threshold())
+  spec amount_today =
+    traffic.amount_under(town, flows, shortcuts.find(town, flows), limits.threshold())
   claim every scheme in result { scheme.keeps_rules(town, limits) }
-  claim every scheme in result { scheme.traffic_left < today }
+  claim every scheme in result { scheme.traffic_left < amount_today }
   claim result.size <= count
-  claim result.is_empty() == (count == 0 or every scheme in found { scheme.traffic_left >= today })
+  claim result.is_empty()
+    == (count == 0 or every scheme in found { scheme.traffic_left >= amount_today })
   claim every at in 1..result.size { result[at - 1].traffic_left <= result[at].traffic_left }
 
   shortcuts_today = Survey.today(town, limits.threshold())

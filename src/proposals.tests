@@ -100,13 +100,18 @@ test "by the model, every proposal is lawful, leaves less traffic and needs all 
 
   found = search.explore(town, asked)
   proposed = choose(town, asked, found, 3)
-  today = model.traffic_left(network, town.counts, network.flows_today(), asked.min_saving)
+  traffic_today = model.traffic_left(network, town.counts, network.flows_today(), asked.min_saving)
   fewest = found.map(scheme => scheme.traffic_left).min() else panic("no barriers is lawful")
-  expect if proposed.is_empty() { fewest == today } else { proposed[0].traffic_left <= fewest }
+  expect if proposed.is_empty() {
+    fewest == traffic_today
+  } else {
+    proposed[0].traffic_left <= fewest
+  }
+
   for scheme in proposed {
     flows = schemes.flows_with(network, scheme.barriers)
     left = model.traffic_left(network, town.counts, flows, asked.min_saving)
-    expect scheme.barriers.size <= asked.barriers and left < today
+    expect scheme.barriers.size <= asked.barriers and left < traffic_today
     expect model.is_lawful(network, town.routes, flows, asked.detour_meters)
     expect model.keeps_gain_limit(network, town.counts, flows, asked.gain_vehicles)
     for barrier in scheme.barriers {

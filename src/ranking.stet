@@ -36,13 +36,13 @@ pub fn Totals.status(self) -> Status {
 }
 
 // The most that a block may gain, and each block's through traffic to measure that from.
-data GainLimit { vehicles: Size, by_block_today: List<Int> }
+data GainLimit { vehicles: Size, loads_today: List<Int> }
 
 fn GainLimit.excess(self, town: Town, found: Survey) -> Int {
   proved require found.is_right(town)
 
-  by_block = traffic.by_block(town, found.flows, found.all)
-  max(traffic.largest_gain(traffic.changes(town.network, @by_block_today, by_block)) - @vehicles, 0)
+  loads = traffic.by_block(town, found.flows, found.all)
+  max(traffic.largest_gain(traffic.changes(town.network, @loads_today, loads)) - @vehicles, 0)
 }
 
 // Works out the totals of many plans, from facts that are found once.
@@ -50,7 +50,7 @@ pub type Scorer { town: read Town, threshold: Seconds, starts: List<Size>, gain_
 
 pub fn Scorer.new(town: Town, limits: Limits) -> Scorer {
   gain_limit = limits.gain_vehicles.map(vehicles => {
-    GainLimit { vehicles, by_block_today: traffic.by_block_today(town) }
+    GainLimit { vehicles, loads_today: traffic.by_block_today(town) }
   })
 
   Scorer { town, threshold: limits.threshold(), starts: traffic.starts(town), gain_limit }

@@ -34,11 +34,11 @@ fn today_heading(town: Town, limits: Limits, survey: Survey) -> Text {
   claim if shortcuts.are_none(town, town.network.flows_today()) {
     result.starts_with("TODAY: no path")
   } else {
-    result.starts_with("TODAY: {counted(survey.listed.size, "shortcut")}")
+    result.starts_with("TODAY: {number_of(survey.listed.size, "shortcut")}")
   }
 
   proof shortcuts.empty_just_if_none(town, town.network.flows_today(), survey.all, 1)
-  entrances = counted(town.entrances.size, "entrance")
+  entrances = number_of(town.entrances.size, "entrance")
   if survey.all.is_empty() {
     return "TODAY: no path between the neighborhood's {entrances} beats the main road\n"
   }
@@ -49,7 +49,7 @@ fn today_heading(town: Town, limits: Limits, survey: Survey) -> Text {
     ""
   }
 
-  "TODAY: {counted(survey.listed.size, "shortcut")}{saving} between the neighborhood's {entrances}{taken_by(town, survey)}\n"
+  "TODAY: {number_of(survey.listed.size, "shortcut")}{saving} between the neighborhood's {entrances}{taken_by(town, survey)}\n"
 }
 
 fn taken_by(town: Town, survey: Survey) -> Text {
@@ -93,7 +93,7 @@ fn summary(town: Town, limits: Limits, proposed: [Scheme]) -> Text {
 }
 
 fn describe_limits(limits: Limits) -> Text {
-  barriers = "at most {counted(limits.barriers, "barrier")}"
+  barriers = "at most {number_of(limits.barriers, "barrier")}"
   detour = "no detour over {limits.detour_meters} m"
   gain = limits.gain_vehicles else return "{barriers} and {detour}"
   "{barriers}, {detour} and no block gaining over {vehicle_count(gain)}"
@@ -122,7 +122,7 @@ fn scheme_sections(
 
   network = town.network
   after = displacement.ways_after(town, today, scheme.shortcuts)
-  cost = counted(scheme.barriers.size, "barrier")
+  cost = number_of(scheme.barriers.size, "barrier")
   var sections: List<Text> = [
     "SCHEME {number}: {cures(town, today, after)} with {cost}\n",
     indented(scheme.barriers.map(barrier => describe(network, barrier))),
@@ -151,11 +151,11 @@ fn cures(town: Town, today: Ways, after: Ways) -> Text {
   proved require today.are_todays(town), after.are_right(town)
   spec gone =
     today.survey.listed.count(each => not each.is_tempting(town.network, after.survey.flows))
-  claim result.starts_with("cures {gone} of {counted(today.listed.size, "shortcut")}")
+  claim result.starts_with("cures {gone} of {number_of(today.listed.size, "shortcut")}")
 
   cured = displacement.count_cured(town, today.survey, after.survey)
   opened = after.listed.count(each => displacement.outcome(town, today, each) == :opened)
-  text = "cures {cured} of {counted(today.listed.size, "shortcut")}"
+  text = "cures {cured} of {number_of(today.listed.size, "shortcut")}"
   if opened == 0 { text } else { "{text}, and opens {opened}," }
 }
 
@@ -286,9 +286,9 @@ fn extra_meters(meters: Int) -> Text {
   if meters == 0 { "none" } else { "{meters} m" }
 }
 
-fn counted(count: Int, noun: Str) -> Text { count.with_noun(noun, "{noun}s") }
+fn number_of(count: Int, noun: Str) -> Text { count.with_noun(noun, "{noun}s") }
 
-// Unlike `counted`, it writes 2140 as the tables do, with no comma.
+// Unlike `number_of`, it writes 2140 as the tables do, with no comma.
 fn vehicle_count(count: Int) -> Text {
   if count == 1 { "1 vehicle" } else { "{count} vehicles" }
 }

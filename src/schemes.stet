@@ -52,9 +52,11 @@ pub type Refusal =
 
 // Every spot on the block can be driven to and from every destination, within this detour.
 pub spec fn is_served(town: Town, flows: [Flow], at: Size, detour: Detour) -> Bool {
-  (today, destinations) = (town.network.flows_today(), town.network.destinations())
-  all_grow_at_most(town.network, destinations, today, flows, :leaving, at, detour.leaving)
-    and all_grow_at_most(town.network, destinations, today, flows, :returning, at, detour.returning)
+  (flows_today, destinations) = (town.network.flows_today(), town.network.destinations())
+  all_grow_at_most(town.network, destinations, flows_today, flows, :leaving, at, detour.leaving)
+    and all_grow_at_most(
+      town.network, destinations, flows_today, flows, :returning, at, detour.returning,
+    )
 }
 
 pub spec fn serves_every_home(
@@ -93,7 +95,9 @@ pub spec fn are_well_placed(network: Network, barriers: [Barrier]) -> Bool {
   }
 }
 
-// The rules in NOTES.md that must always hold.
+// The scheme keeps the limits, and leaves every home reachable and every route open. Its shortcuts,
+// detours and traffic are the true ones. NOTES.md's rules about the files and the report's words
+// aren't here, since they're not about a scheme.
 pub spec fn Scheme.keeps_rules(self, town: Town, limits: Limits) -> Bool {
   opaque
   network = town.network

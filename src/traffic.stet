@@ -197,17 +197,17 @@ pub fn Change.gain(self) -> Int { @after - @today }
 // The list has each residential block with through traffic today or under these flows, in order,
 // and no other block.
 pub spec fn are_changes(town: Town, flows: [Flow], listed: [Change]) -> Bool {
-  today = town.network.flows_today()
+  flows_today = town.network.flows_today()
   (every at in 1..listed.size { listed[at - 1].block < listed[at].block })
     and (every change in listed {
       change.block < town.network.blocks.size
-        and change.today == through_traffic(town, today, change.block)
+        and change.today == through_traffic(town, flows_today, change.block)
         and change.after == through_traffic(town, flows, change.block)
     })
     and every at, block in town.network.blocks {
       (any change in listed { change.block == at })
         == (block.kind == :residential
-          and (through_traffic(town, today, at) > 0 or through_traffic(town, flows, at) > 0))
+          and (through_traffic(town, flows_today, at) > 0 or through_traffic(town, flows, at) > 0))
     }
 }
 
@@ -221,24 +221,24 @@ pub spec fn gains_at_most(town: Town, flows: [Flow], limit: Int) -> Bool {
   }
 }
 
-pub fn changes(network: Network, today: [Int], after: [Int]) -> List<Change> {
-  require today.size == network.blocks.size, after.size == network.blocks.size
+pub fn changes(network: Network, loads_today: [Int], loads_after: [Int]) -> List<Change> {
+  require loads_today.size == network.blocks.size, loads_after.size == network.blocks.size
   claim every at in 1..result.size { result[at - 1].block < result[at].block }
   claim every change in result {
-    change.block < today.size
-      and change.today == today[change.block]
-      and change.after == after[change.block]
+    change.block < loads_today.size
+      and change.today == loads_today[change.block]
+      and change.after == loads_after[change.block]
   }
 
   claim every at, block in network.blocks {
     (any change in result { change.block == at })
-      == (block.kind == :residential and (today[at] > 0 or after[at] > 0))
+      == (block.kind == :residential and (loads_today[at] > 0 or loads_after[at] > 0))
   }
 
   var listed = List<Change>()
   for at, block in network.blocks {
-    if block.kind == :residential and (today[at] > 0 or after[at] > 0) {
-      listed.push(Change { block: at, today: today[at], after: after[at] })
+    if block.kind == :residential and (loads_today[at] > 0 or loads_after[at] > 0) {
+      listed.push(Change { block: at, today: loads_today[at], after: loads_after[at] })
     }
   }
 

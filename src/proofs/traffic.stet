@@ -88,8 +88,8 @@ pub proof fn no_block_carries_more(
   flows: [Flow],
   listed: [Change],
   block: Size,
-  today: [Drivers],
-  after: [Drivers],
+  drivers_today: [Drivers],
+  drivers_after: [Drivers],
 ) {
   require are_changes(town, flows, listed)
   require block < town.network.blocks.size, town.network.blocks[block].kind == :residential
@@ -97,12 +97,12 @@ pub proof fn no_block_carries_more(
     town.network,
     town.network.flows_today(),
     tempted(town, town.network.flows_today()),
-    today,
+    drivers_today,
   )
-  require take_fastest_ways(town.network, flows, tempted(town, flows), after)
+  require take_fastest_ways(town.network, flows, tempted(town, flows), drivers_after)
 
-  spec carried_today = today.sum(each => each.along(block))
-  spec carried_after = after.sum(each => each.along(block))
+  spec carried_today = drivers_today.sum(each => each.along(block))
+  spec carried_after = drivers_after.sum(each => each.along(block))
   claim every change in listed {
     if change.block == block {
       carried_today <= change.today and carried_after <= change.after
@@ -114,8 +114,8 @@ pub proof fn no_block_carries_more(
 
   // Each figure is a load, so the same bound serves for both.
   flows_today = town.network.flows_today()
-  within_load(town.network, flows_today, tempted(town, flows_today), today, block)
+  within_load(town.network, flows_today, tempted(town, flows_today), drivers_today, block)
 
   // And for the figure under the scheme.
-  within_load(town.network, flows, tempted(town, flows), after, block)
+  within_load(town.network, flows, tempted(town, flows), drivers_after, block)
 }
