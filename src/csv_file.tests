@@ -1,6 +1,7 @@
 import random
-import ./input { complaint, read_counts, read_network, read_routes, street_header, two_junctions }
+import ./input { complaint, read_counts, read_network, read_routes, two_junctions }
 import ./network { Junction }
+import ./samples { street_header }
 
 test "a file needs its header" {
   expect complaint("A,0\n", "") == "junctions.csv: the first line has no column called name"

@@ -24,17 +24,10 @@ test "a sign moves the traffic in one direction to the next street" {
 
 test "turning a one-way street around can open a shortcut, but a tie moves nobody" {
   (oak_from_to, expected) = each(("East,West", Outcome.opened), ("West,East", Outcome.unchanged))
-  town = Town(
-    samples.from_rows(
-      "West,0\nLights,60\nEast,0",
-      """
-        High Road,West,Lights,main,200,20,0,no
-        High Road,Lights,East,main,200,20,0,no
-        Elm Street,East,West,residential,260,40,10,yes
-        Oak Street,{oak_from_to},residential,260,40,10,yes
-        """,
-    )
-  )
+  town = Town(samples.beside_high_road("""
+    Elm Street,East,West,residential,260,40,10,yes
+    Oak Street,{oak_from_to},residential,260,40,10,yes
+    """))
   effect = effect_of(town, [:two_way, :two_way, :backward, :forward])
   expect effect.ways[0].shortcut.from == 0 and effect.outcomes[0] == expected
 }

@@ -1,7 +1,7 @@
 import random
+import ./samples { street_header }
 
 pub const two_junctions = "name,delay_seconds\nA,0\nB,30\n"
-pub const street_header = "street,from,to,kind,meters,seconds,homes,one_way\n"
 
 pub fn complaint(junctions: Str, street_rows: Str) -> Text {
   _ = read_network(junctions, street_header + street_rows) catch bad { return bad.message }

@@ -45,14 +45,7 @@ test "with counts, a scheme that only cures an empty shortcut isn't proposed" {
 }
 
 test "with counts, a scheme may swap a shortcut for a quieter one, but not for one as busy" {
-  network = samples.from_rows(
-    "West,0\nLights,60\nEast,0",
-    """
-      High Road,West,Lights,main,200,20,0,no
-      High Road,Lights,East,main,200,20,0,no
-      Elm Street,West,East,residential,260,40,10,yes
-      """,
-  )
+  network = samples.one_way_elm()
   (westward, is_proposed) = each((u32(8), true), (u32(9), false))
   town = Town(network, counts: [
     Count { from: 0, to: 2, vehicles: 9 },
@@ -89,7 +82,7 @@ test "by the model, every proposal is lawful, leaves less traffic and needs all 
   gain: u8?,
   saving: u8,
 ) {
-  town = if each(false, true) { samples.counted_town(seed) } else { samples.tangled_town(seed) }
+  town = samples.tangled_town(seed, has_counts: each(false, true))
   network = town.network
   asked = Limits {
     barriers: budget % 5,
@@ -143,12 +136,7 @@ test "schemes are listed best first, and an outclassed one only makes up the num
   has_counts = each(false, true)
   asked = each(limits, Limits { ..limits, min_saving: 4 })
   for seed in 0..200 {
-    town = if has_counts {
-      samples.counted_town(u64(seed))
-    } else {
-      samples.tangled_town(u64(seed))
-    }
-
+    town = samples.tangled_town(u64(seed), has_counts)
     found = search.explore(town, asked)
     every_one =
       choose(town, asked, found, found.size).map(each => model_standing(town, asked, each))

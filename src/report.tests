@@ -5,16 +5,7 @@ import ./schemes { Device }
 import ./search
 
 test "a shortcut that a scheme opens is reported, and isn't set against its cures" {
-  town = Town(
-    samples.from_rows(
-      "West,0\nLights,60\nEast,0",
-      """
-        High Road,West,Lights,main,200,20,0,no
-        High Road,Lights,East,main,200,20,0,no
-        Elm Street,West,East,residential,260,40,10,yes
-        """,
-    )
-  )
+  town = Town(samples.one_way_elm())
   limits = Limits { barriers: 1, detour_meters: 9999 }
   turned_around = schemes.assess(town, limits, [Barrier { block: 2, device: :sign_backward }])
   text = write(town, limits, [turned_around])
@@ -24,17 +15,7 @@ test "a shortcut that a scheme opens is reported, and isn't set against its cure
 
 // Yew Lane saves 5 s, and Elm Street would save 60 s in either direction.
 test "a listed trip that's minor today is new, and the street that it leaves isn't named" {
-  town = Town(
-    samples.from_rows(
-      "West,0\nLights,60\nEast,0",
-      """
-        High Road,West,Lights,main,200,20,0,no
-        High Road,Lights,East,main,200,20,0,no
-        Elm Street,West,East,residential,260,40,10,yes
-        Yew Lane,East,West,residential,260,95,10,yes
-        """,
-    )
-  )
+  town = Town(samples.one_way_elm("Yew Lane,East,West,residential,260,95,10,yes"))
   limits = Limits { barriers: 1, detour_meters: 9999, min_saving: 20 }
   turned_around = schemes.assess(town, limits, [Barrier { block: 2, device: :sign_backward }])
   text = write(town, limits, [turned_around])

@@ -5,6 +5,19 @@ import ./model
 import ./network { Block, Count, Flow, Junction, Kind, Leg, Network, Route }
 import ./town { Town }
 
+pub const junction_header = "name,delay_seconds\n"
+pub const street_header = "street,from,to,kind,meters,seconds,homes,one_way\n"
+pub const route_header = "name,one_way,junctions\n"
+pub const count_header = "from,to,vehicles\n"
+
+// High Road takes 100 s from West (0) through Lights (1) to East (2), in blocks 0 and 1.
+pub const high_road_junctions = "West,0\nLights,60\nEast,0\n"
+pub const high_road = """
+  High Road,West,Lights,main,200,20,0,no
+  High Road,Lights,East,main,200,20,0,no
+
+  """
+
 // A ring of main road with a tangle of residential streets, which may be one-way, run side by side
 // or loop back. Its numbers are small, so that ties are common. Every junction can reach every
 // other.
@@ -61,28 +74,29 @@ pub fn shuffled_flows(network: Network, seed: u64) -> List<Flow> {
 }
 
 pub fn from_rows(junction_rows: Str, street_rows: Str) -> Network {
-  input.read_network(
-    "name,delay_seconds\n{junction_rows}",
-    "street,from,to,kind,meters,seconds,homes,one_way\n{street_rows}",
-  )
+  input.read_network(junction_header + junction_rows, street_header + street_rows)
 }
 
-// High Road takes 100 s from West (0) through Lights (1) to East (2). Elm Street (block 2) takes
-// 40 s, and Oak Street (block 3) takes `oak_seconds`.
-pub fn two_streets(oak_seconds: Int) -> Network {
-  from_rows(
-    "West,0\nLights,60\nEast,0",
-    """
-      High Road,West,Lights,main,200,20,0,no
-      High Road,Lights,East,main,200,20,0,no
-      Elm Street,West,East,residential,260,40,10,no
-      Oak Street,West,East,residential,300,{oak_seconds},6,no
-      """,
-  )
+// High Road, and then these streets, from block 2 on.
+pub fn beside_high_road(street_rows: Str) -> Network {
+  from_rows(high_road_junctions, high_road + street_rows)
+}
+
+// Beside High Road, Elm Street (block 2) takes 40 s, and Oak Street (block 3) takes `oak_seconds`.
+pub fn two_streets(oak_seconds: Int, oak_meters: Int = 300, oak_homes: Int = 6) -> Network {
+  beside_high_road("""
+    Elm Street,West,East,residential,260,40,10,no
+    Oak Street,West,East,residential,{oak_meters},{oak_seconds},{oak_homes},no
+    """)
+}
+
+// Beside High Road, Elm Street (block 2) takes 40 s, and only runs from West to East.
+pub fn one_way_elm(other_rows: Str = "") -> Network {
+  beside_high_road("Elm Street,West,East,residential,260,40,10,yes\n{other_rows}")
 }
 
 // A tangle in which a bus drives along about one block in eight.
-pub fn tangled_town(seed: u64) -> Town {
+pub fn tangled_town(seed: u64, has_counts: Bool = false) -> Town {
   network = tangle(seed)
   var rng = random.new(~seed), legs = List<Leg>()
   for at, block in network.blocks {
@@ -90,7 +104,8 @@ pub fn tangled_town(seed: u64) -> Town {
     legs.push(Leg { block: at, is_forward: block.flow == :forward or rng.below(2) == 0 })
   }
 
-  Town(network, [Route { name: "Bus", legs }])
+  counts: List<Count>? = if has_counts { random_counts(network, seed) } else { none }
+  Town(network, [Route { name: "Bus", legs }], counts)
 }
 
 // Small counts, some of them 0, for about two in three of the trips between entrances.
@@ -106,11 +121,6 @@ pub fn random_counts(network: Network, seed: u64) -> List<Count> {
 
   rng.shuffle(edit counts)
   counts
-}
-
-pub fn counted_town(seed: u64) -> Town {
-  town = tangled_town(seed)
-  Town(town.network, town.routes, random_counts(town.network, seed))
 }
 
 // A counted town with a quick one-way street of two to four more blocks, and their number. They

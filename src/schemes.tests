@@ -7,7 +7,7 @@ const generous = Limits { barriers: 9, detour_meters: 9999 }
 const planter_on_elm = Barrier { block: 2, device: :planter }
 
 test "accepts just the schemes that the model does" (seed: u64, choices: u64) {
-  town = if each(false, true) { samples.counted_town(seed) } else { samples.tangled_town(seed) }
+  town = samples.tangled_town(seed, has_counts: each(false, true))
   var rng = random.new(choices), barriers = List<Barrier>(), flows = town.network.flows_today()
   for at, block in town.network.blocks {
     if block.kind == :main or rng.below(4) > 0 { continue }
@@ -48,18 +48,10 @@ test "a detour may equal the limit, but not exceed it" {
 }
 
 test "a block with no homes may gain the limit, but no more" {
-  town = Town(
-    samples.from_rows(
-      "West,0\nLights,60\nEast,0",
-      """
-        High Road,West,Lights,main,200,20,0,no
-        High Road,Lights,East,main,200,20,0,no
-        Elm Street,West,East,residential,260,40,10,no
-        Oak Street,West,East,residential,300,50,0,no
-        """,
-    ),
-    counts: [Count { from: 0, to: 2, vehicles: 30 }, Count { from: 2, to: 0, vehicles: 5 }],
-  )
+  town = Town(samples.two_streets(oak_seconds: 50, oak_homes: 0), counts: [
+    Count { from: 0, to: 2, vehicles: 30 },
+    Count { from: 2, to: 0, vehicles: 5 },
+  ])
   expect assess(town, Limits { ..generous, gain_vehicles: 35 }, [planter_on_elm]).traffic_left == 35
   expect assess(town, Limits { ..generous, gain_vehicles: 34 }, [
     planter_on_elm,

@@ -22,67 +22,47 @@ fn fewest_found(town: Town, limits: Limits) -> Int {
 }
 
 test "it follows the traffic to the next street" {
-  town = Town(
-    samples.from_rows(
-      "West,0\nLights,60\nEast,0",
-      """
-        High Road,West,Lights,main,200,20,0,no
-        High Road,Lights,East,main,200,20,0,no
-        Elm Street,West,East,residential,260,40,10,no
-        Oak Street,West,East,residential,260,40,10,no
-        """,
-    )
-  )
+  town = Town(samples.two_streets(oak_seconds: 40, oak_meters: 260, oak_homes: 10))
   expect fewest_found(town, Limits { barriers: 0, detour_meters: 400 }) == 2
   expect fewest_found(town, Limits { barriers: 1, detour_meters: 400 }) == 2
   expect fewest_found(town, Limits { barriers: 2, detour_meters: 400 }) == 0
   expect fewest_found(town, Limits { barriers: 2, detour_meters: 399 }) == 2
 }
 
-// The search isn't exhaustive, so these are fixed towns. Town 287 needs the ranking by cures.
-test "in small towns it does as well as trying everything" {
-  set_time_limit(120s)
+// The search isn't exhaustive, so these are fixed towns.
+fn compare_with_trying_everything(
+  has_counts: Bool = false,
+  has_gain_limit: Bool = false,
+  has_min_saving: Bool = false,
+) {
   for seed in 0..1000 {
-    town = samples.tangled_town(u64(seed))
-    limits = Limits { barriers: 1 + seed % 3, detour_meters: 4 + seed % 17 }
-    expect (seed, fewest_found(town, limits)) == (seed, fewest_possible(town, limits))
-  }
-}
-
-test "with counts, it leaves as few vehicles in small towns as trying everything" {
-  set_time_limit(120s)
-  has_gain_limit = each(false, true)
-  for seed in 0..1000 {
-    town = samples.counted_town(u64(seed))
+    town = samples.tangled_town(u64(seed), has_counts)
     limits = Limits {
       barriers: 1 + seed % 3,
       detour_meters: 4 + seed % 17,
       gain_vehicles: if has_gain_limit { seed % 5 } else { none },
+      min_saving: if has_min_saving { 2 + seed % 7 } else { none },
     }
 
     expect (seed, fewest_found(town, limits)) == (seed, fewest_possible(town, limits))
   }
+}
+
+// Town 287 needs the ranking by cures.
+test "in small towns it does as well as trying everything" {
+  set_time_limit(120s)
+  compare_with_trying_everything()
+}
+
+test "with counts, it leaves as few vehicles in small towns as trying everything" {
+  set_time_limit(120s)
+  compare_with_trying_everything(has_counts: true, has_gain_limit: each(false, true))
 }
 
 test "with a minimum saving, it does as well in small towns as trying everything" {
   set_time_limit(120s)
   (has_counts, has_gain_limit) = each((false, false), (true, false), (true, true))
-  for seed in 0..1000 {
-    town = if has_counts {
-      samples.counted_town(u64(seed))
-    } else {
-      samples.tangled_town(u64(seed))
-    }
-
-    limits = Limits {
-      barriers: 1 + seed % 3,
-      detour_meters: 4 + seed % 17,
-      gain_vehicles: if has_gain_limit { seed % 5 } else { none },
-      min_saving: 2 + seed % 7,
-    }
-
-    expect (seed, fewest_found(town, limits)) == (seed, fewest_possible(town, limits))
-  }
+  compare_with_trying_everything(has_counts, has_gain_limit, has_min_saving: true)
 }
 
 test "it does at least as well as turning a one-way street around whole" {
@@ -102,7 +82,7 @@ test "it does at least as well as turning a one-way street around whole" {
 }
 
 test "with no listed shortcuts, or no vehicles on them, no barrier is tried" (seed: u64) {
-  town = if each(false, true) { samples.counted_town(seed) } else { samples.tangled_town(seed) }
+  town = samples.tangled_town(seed, has_counts: each(false, true))
   limits = Limits { barriers: 3, detour_meters: 99, min_saving: each(1, 4, 16, 64) }
   if schemes.assess(town, limits, []).traffic_left > 0 { return }
   expect explore(town, limits).map(scheme => scheme.barriers) == [[]]
