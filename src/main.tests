@@ -3,29 +3,33 @@ import random
 import server/scenarios { CommandResult, run_command, write_file }
 import ./audit
 import ./network { Count, Leg, Network, Route, Seconds }
-import ./samples
+import ./samples {
+  count_header, high_road, high_road_junctions, junction_header, route_header, street_header,
+}
 
-const junctions = "name,delay_seconds\nWest,0\nLights,60\nEast,0\nGreen,0\n"
+const junctions = high_road_junctions + "Green,0\n"
 
-const streets = """
-  street,from,to,kind,meters,seconds,homes,one_way
-  High Road,West,Lights,main,200,20,0,no
-  High Road,Lights,East,main,200,20,0,no
+const streets = high_road + """
   Elm Street,West,Green,residential,100,15,10,no
   Elm Street,Green,East,residential,160,25,4,no
   """
 
 const limits = "--barriers 2 --max-detour 900"
-const no_routes = "name,one_way,junctions\n"
 
 fn with_tool(scene: fn()) {
+  (junctions_csv, streets_csv) = (junction_header + junctions, street_header + streets)
   files = [
-    ("town/junctions.csv", junctions.bytes),
-    ("town/streets.csv", streets.bytes),
-    ("town/routes.csv", no_routes.bytes),
+    ("town/junctions.csv", junctions_csv.bytes),
+    ("town/streets.csv", streets_csv.bytes),
+    ("town/routes.csv", route_header.bytes),
   ]
   scenarios.run(main, autostart: false, files: files, scene)
 }
+
+fn write_junctions(rows: Str) { write_file("town/junctions.csv", junction_header + rows) }
+fn write_streets(rows: Str) { write_file("town/streets.csv", street_header + rows) }
+fn write_routes(rows: Str) { write_file("town/routes.csv", route_header + rows) }
+fn write_counts(rows: Str) { write_file("town/counts.csv", count_header + rows) }
 
 fn refusal(message: Str) -> CommandResult {
   CommandResult { exit_code: 2, stderr: "shortcuts: {message}\n" }
@@ -84,7 +88,7 @@ test "says so when the limits allow no cure" with scenarios {
 
 test "says so when there's nothing to cure" with scenarios {
   with_tool(() => {
-    write_file("town/junctions.csv", junctions.replace("Lights,60", "Lights,0"))
+    write_junctions(junctions.replace("Lights,60", "Lights,0"))
     stdout = "TODAY: no path between the neighborhood's 2 entrances beats the main road\n"
     expect run_command("town {limits}") == CommandResult { stdout }
   })
@@ -93,7 +97,7 @@ test "says so when there's nothing to cure" with scenarios {
 test "a bus keeps its direction open, and the report says why that shortcut remains"
     with scenarios {
   with_tool(() => {
-    write_file("town/routes.csv", no_routes + "Bus 4,yes,West > Green > East\n")
+    write_routes("Bus 4,yes,West > Green > East\n")
     stdout = run_command("town {limits}").stdout
     expect stdout.contains("SCHEME 1: cures 1 of 2 shortcuts with 1 barrier\n")
     expect stdout.contains("so that traffic only runs from West to Green\n")
@@ -106,8 +110,8 @@ test "a bus keeps its direction open, and the report says why that shortcut rema
 
 test "traffic that moves to the next street isn't counted as cured" with scenarios {
   with_tool(() => {
-    write_file("town/streets.csv", streets + "\nOak Street,East,West,residential,300,50,6,yes")
-    write_file("town/routes.csv", no_routes + "Ambulance,yes,East > West\n")
+    write_streets(streets + "\nOak Street,East,West,residential,300,50,6,yes")
+    write_routes("Ambulance,yes,East > West\n")
     stdout = run_command("town --barriers 1 --max-detour 900 --schemes 9").stdout
     expect stdout.contains("cures 1 of 2 shortcuts") and not stdout.contains("cures 2")
     expect stdout.contains(
@@ -120,17 +124,13 @@ test "traffic that moves to the next street isn't counted as cured" with scenari
 test "a planter on a divided road says which side, and that its halves become two-way"
     with scenarios {
   with_tool(() => {
-    write_file(
-      "town/streets.csv",
-      """
-        street,from,to,kind,meters,seconds,homes,one_way
-        High Road,West,Lights,main,200,20,0,no
-        High Road,Lights,East,main,200,20,0,no
+    write_streets(
+      high_road + """
         Elm Street,West,East,residential,260,40,10,yes
         Elm Street,East,West,residential,260,40,10,yes
-        """,
+        """
     )
-    write_file("town/routes.csv", no_routes + "Bus,yes,East > West\n")
+    write_routes("Bus,yes,East > West\n")
     stdout = run_command("town {limits}").stdout
     side = "on the block that's one-way from West to East today"
     expect stdout.contains("between West and East, {side}. Make both halves two-way\n")
@@ -139,12 +139,9 @@ test "a planter on a divided road says which side, and that its halves become tw
 }
 
 // Elm Street has two junctions that aren't entrances.
-const chapel_junctions = "name,delay_seconds\nWest,0\nLights,60\nEast,0\nChapel,0\nSchool,0\n"
+const chapel_junctions = high_road_junctions + "Chapel,0\nSchool,0\n"
 
-const chapel_streets = """
-  street,from,to,kind,meters,seconds,homes,one_way
-  High Road,West,Lights,main,200,20,0,no
-  High Road,Lights,East,main,200,20,0,no
+const chapel_streets = high_road + """
   Elm Street,West,Chapel,residential,100,15,10,no
   Elm Street,Chapel,School,residential,200,30,20,no
   Elm Street,School,East,residential,120,18,12,no
@@ -185,8 +182,8 @@ test "a trip to a junction inside the neighborhood may grow by the limit, and no
 
     """
   with_tool(() => {
-    write_file("town/junctions.csv", chapel_junctions)
-    write_file("town/streets.csv", chapel_streets)
+    write_junctions(chapel_junctions)
+    write_streets(chapel_streets)
     expect run_command("town --barriers 1 --max-detour 619 --schemes 1")
       == CommandResult { stdout: "{chapel_today}\n{verdict}\n" }
     expect run_command("town --barriers 1 --max-detour 620 --schemes 1")
@@ -214,9 +211,9 @@ test "a trip counts even if nobody lives beside the junction at its far end" wit
 
     """
   with_tool(() => {
-    write_file("town/junctions.csv", chapel_junctions)
-    write_file("town/streets.csv", chapel_streets.replace("30,20", "30,0").replace("18,12", "18,0"))
-    write_file("town/routes.csv", no_routes + "Ambulance,no,East > School\n")
+    write_junctions(chapel_junctions)
+    write_streets(chapel_streets.replace("30,20", "30,0").replace("18,12", "18,0"))
+    write_routes("Ambulance,no,East > School\n")
     expect run_command("town --barriers 1 --max-detour 500 --schemes 1")
       == CommandResult { stdout: chapel_today + schemes }
   })
@@ -267,11 +264,8 @@ test "a junction that no residential block touches isn't the far end of a trip" 
 
         """,
     )
-    write_file("town/streets.csv", chapel_streets + "Slip Road,Lights,Motorway,main,300,20,0,yes\n")
-    write_file(
-      "town/routes.csv",
-      no_routes + "Bus 4: West > East,yes,West > Chapel > School > East\n",
-    )
+    write_streets(chapel_streets + "Slip Road,Lights,Motorway,main,300,20,0,yes\n")
+    write_routes("Bus 4: West > East,yes,West > Chapel > School > East\n")
     expect run_command("town --barriers 1 --max-detour 900 --schemes 1") == CommandResult { stdout }
   })
 }
@@ -375,7 +369,7 @@ test "both limits have to be stated, and can't be negative" with scenarios {
 test "missing or mistaken input exits with 2" with scenarios {
   with_tool(() => {
     expect run_command("city {limits}") == refusal(`"city/junctions.csv": no such file or folder`)
-    write_file("town/junctions.csv", junctions + "West,1\n")
+    write_junctions(junctions + "West,1\n")
     expect run_command("town {limits}")
       == refusal(`junctions.csv: "West" is listed twice, on line 6`)
   })
@@ -384,24 +378,17 @@ test "missing or mistaken input exits with 2" with scenarios {
 // The bus takes Elm Street, but its route also reads as the three blocks of Oak Street.
 test "a junction with \">\" in its name is refused" with scenarios {
   with_tool(() => {
-    write_file(
-      "town/junctions.csv",
-      "name,delay_seconds\nWest,0\nLights,60\nEast,0\nNorth,0\nSouth,0\nNorth > South,0\n",
-    )
-    write_file(
-      "town/streets.csv",
-      """
-        street,from,to,kind,meters,seconds,homes,one_way
-        High Road,West,Lights,main,200,20,0,no
-        High Road,Lights,East,main,200,20,0,no
+    write_junctions(high_road_junctions + "North,0\nSouth,0\nNorth > South,0\n")
+    write_streets(
+      high_road + """
         Elm Street,West,North > South,residential,130,20,10,no
         Elm Street,North > South,East,residential,150,20,10,no
         Oak Street,West,North,residential,100,40,5,no
         Oak Street,North,South,residential,100,40,5,no
         Oak Street,South,East,residential,100,40,5,no
-        """,
+        """
     )
-    write_file("town/routes.csv", no_routes + "Bus 9,no,West > North > South > East\n")
+    write_routes("Bus 9,no,West > North > South > East\n")
     expect run_command("town --barriers 1 --max-detour 900 --schemes 1") == refusal(
       `junctions.csv: "North > South" can't hold ">", which separates a route's steps, on line 7`
     )
@@ -410,16 +397,8 @@ test "a junction with \">\" in its name is refused" with scenarios {
 
 test "a street with \">\" in its name is refused, even if no route uses it" with scenarios {
   with_tool(() => {
-    write_file("town/junctions.csv", "name,delay_seconds\nWest,0\nLights,60\nEast,0\n")
-    write_file(
-      "town/streets.csv",
-      """
-        street,from,to,kind,meters,seconds,homes,one_way
-        High Road,West,Lights,main,200,20,0,no
-        High Road,Lights,East,main,200,20,0,no
-        Elm>Oak Link,West,East,residential,260,40,10,no
-        """,
-    )
+    write_junctions(high_road_junctions)
+    write_streets(high_road + "Elm>Oak Link,West,East,residential,260,40,10,no")
     expect run_command("town --barriers 1 --max-detour 900 --schemes 1") == refusal(
       `streets.csv: "Elm>Oak Link" can't hold ">", which separates a route's steps, on line 4`
     )
@@ -439,15 +418,15 @@ test "a network that can't be planned for is refused, with the reason" with scen
     ),
   )
   with_tool(() => {
-    write_file("town/junctions.csv", junctions + "Yard,0\n")
-    write_file("town/streets.csv", rows)
+    write_junctions(junctions + "Yard,0\n")
+    write_streets(rows)
     expect run_command("town {limits}") == refusal(reason)
   })
 }
 
 test "where nobody lives, a scheme needs no detour at all" with scenarios {
   with_tool(() => {
-    write_file("town/streets.csv", streets.replace("15,10", "15,0").replace("25,4", "25,0"))
+    write_streets(streets.replace("15,10", "15,0").replace("25,4", "25,0"))
     stdout = run_command("town --barriers 1 --max-detour 0 --schemes 1").stdout
     expect stdout.contains("0            none            none\n")
     expect stdout.ends_with("No path through the neighborhood beats the main road.\n")
@@ -456,8 +435,8 @@ test "where nobody lives, a scheme needs no detour at all" with scenarios {
 
 test "a missing list of routes isn't taken for an empty one" with scenarios {
   with_tool(() => {
-    write_file("city/junctions.csv", junctions)
-    write_file("city/streets.csv", streets)
+    write_file("city/junctions.csv", junction_header + junctions)
+    write_file("city/streets.csv", street_header + streets)
     expect run_command("city {limits}") == refusal(`"city/routes.csv": no such file or folder`)
     write_file("city/routes.csv", "Bus 1,no,West > Green\n")
     expect run_command("city {limits}")
@@ -468,16 +447,12 @@ test "a missing list of routes isn't taken for an empty one" with scenarios {
 test "the largest numbers don't overflow" with scenarios {
   most = "4294967295"
   with_tool(() => {
-    write_file("town/junctions.csv", junctions.replace("60", most))
-    write_file(
-      "town/streets.csv",
-      """
-        street,from,to,kind,meters,seconds,homes,one_way
-        High Road,West,Lights,main,1,{most},{most},no
-        High Road,Lights,East,main,1,{most},{most},no
-        Elm Street,West,East,residential,{most},{most},{most},no
-        """,
-    )
+    write_junctions(junctions.replace("60", most))
+    write_streets("""
+      High Road,West,Lights,main,1,{most},{most},no
+      High Road,Lights,East,main,1,{most},{most},no
+      Elm Street,West,East,residential,{most},{most},{most},no
+      """)
     stdout = run_command("town --barriers {most} --max-detour {most} --schemes {most}").stdout
     expect stdout.contains("SCHEME 1: cures 2 of 2 shortcuts with 1 barrier\n")
   })
@@ -487,9 +462,9 @@ test "the largest numbers don't overflow" with scenarios {
 test "damaged input is either planned for or refused" (file: u8, position: u16, new_byte: u8?)
     with scenarios {
   (name, text) = [
-    ("junctions", junctions),
-    ("streets", streets),
-    ("routes", "name,one_way,junctions\nBus,yes,West > Green via Elm Street > East\n"),
+    ("junctions", junction_header + junctions),
+    ("streets", street_header + streets),
+    ("routes", route_header + "Bus,yes,West > Green via Elm Street > East\n"),
   ][file % 3]
   var damaged = copy text.bytes
   index = Int(position) % damaged.size
@@ -507,16 +482,16 @@ test "damaged input is either planned for or refused" (file: u8, position: u16, 
 fn write_network(network: Network) {
   names = network.junctions.map(junction => junction.name)
   junction_rows = network.junctions.map(junction => "{junction.name},{junction.delay}\n")
-  write_file("town/junctions.csv", "name,delay_seconds\n" + junction_rows.join(""))
+  write_junctions(junction_rows.join(""))
 
-  var text = "street,from,to,kind,meters,seconds,homes,one_way\n"
+  var text = ""
   for block in network.blocks {
     one_way = if block.flow == :forward { "yes" } else { "no" }
     text.add("{block.street},{names[block.from]},{names[block.to]},{block.kind.name},")
     text.add("{block.meters},{block.seconds},{block.homes},{one_way}\n")
   }
 
-  write_file("town/streets.csv", text)
+  write_streets(text)
 }
 
 // A route that wanders along up to three blocks, and its row in routes.csv.
@@ -557,7 +532,7 @@ fn audited_report(seed: u64, has_counts: Bool, has_min_saving: Bool = false) -> 
   network = Network { junctions: tangle.junctions, blocks }
   routes = List.filled_by(rng.below(3), _ => wandering_route(network, edit rng))
   write_network(network)
-  write_file("town/routes.csv", no_routes + routes.map(route => route.1).join(""))
+  write_routes(routes.map(route => route.1).join(""))
 
   (barriers, max_detour) = (rng.below(5), rng.below(25))
   var command = "town --barriers {barriers} --max-detour {max_detour}"
@@ -565,7 +540,7 @@ fn audited_report(seed: u64, has_counts: Bool, has_min_saving: Bool = false) -> 
   if has_counts {
     drawn = samples.random_counts(network, seed)
     rows = drawn.map(count => "J{count.from},J{count.to},{count.vehicles}\n")
-    write_file("town/counts.csv", no_counts + rows.join(""))
+    write_counts(rows.join(""))
     counts = drawn
     if rng.below(2) == 0 { max_gain = rng.below(6) }
   }
@@ -652,22 +627,16 @@ test "reports with a minimum saving, and every kind of line, agree with the mode
   })
 }
 
-const no_counts = "from,to,vehicles\n"
-
 // Elm Street passes the first of two slow junctions, and Oak Street passes both.
 fn write_two_lights() {
-  write_file("town/junctions.csv", two_lights_junctions)
-  write_file(
-    "town/streets.csv",
-    two_lights_streets + "Oak Street,West,East,residential,900,180,30,no\n",
-  )
-  write_file("town/counts.csv", two_lights_counts)
+  write_junctions(two_lights_junctions)
+  write_streets(two_lights_streets + "Oak Street,West,East,residential,900,180,30,no\n")
+  write_counts(two_lights_counts)
 }
 
-const two_lights_junctions = "name,delay_seconds\nWest,0\nLights,60\nMiddle,0\nCross,60\nEast,0\n"
+const two_lights_junctions = "West,0\nLights,60\nMiddle,0\nCross,60\nEast,0\n"
 
 const two_lights_streets = """
-  street,from,to,kind,meters,seconds,homes,one_way
   High Road,West,Lights,main,200,20,0,no
   High Road,Lights,Middle,main,200,20,0,no
   High Road,Middle,Cross,main,200,20,0,no
@@ -676,15 +645,14 @@ const two_lights_streets = """
 
   """
 
-const two_lights_counts =
-  no_counts + "West,Middle,500\nMiddle,West,300\nWest,East,80\nEast,West,40\n"
+const two_lights_counts = "West,Middle,500\nMiddle,West,300\nWest,East,80\nEast,West,40\n"
 
 const one_barrier = "town --barriers 1 --max-detour 1500 --schemes 1"
 
 test "a count to a junction that isn't an entrance is refused" with scenarios {
   with_tool(() => {
     write_two_lights()
-    write_file("town/counts.csv", two_lights_counts + "West,Lights,25\n")
+    write_counts(two_lights_counts + "West,Lights,25\n")
     expect run_command(one_barrier) == refusal(
       `counts.csv: "Lights" isn't an entrance, where a residential street meets a main road, on line 6`
     )
@@ -711,15 +679,15 @@ test "the busiest shortcut comes first, and one with no vehicles is still listed
 
     """
   with_tool(() => {
-    write_file("town/counts.csv", no_counts + "East,West,1\n")
+    write_counts("East,West,1\n")
     expect run_command("town {limits}").stdout.starts_with(stdout)
   })
 }
 
 test "with nothing to cure, counts don't change the report" with scenarios {
   with_tool(() => {
-    write_file("town/junctions.csv", junctions.replace("Lights,60", "Lights,0"))
-    write_file("town/counts.csv", no_counts + "East,West,500\n")
+    write_junctions(junctions.replace("Lights,60", "Lights,0"))
+    write_counts("East,West,500\n")
     stdout = "TODAY: no path between the neighborhood's 2 entrances beats the main road\n"
     expect run_command("town {limits}") == CommandResult { stdout }
   })
@@ -727,7 +695,7 @@ test "with nothing to cure, counts don't change the report" with scenarios {
 
 test "where no vehicles cut through, there's nothing for a scheme to gain" with scenarios {
   with_tool(() => {
-    write_file("town/counts.csv", no_counts)
+    write_counts("")
     stdout = run_command(one_barrier).stdout
     expect stdout.contains("2 entrances, taken by 0 vehicles a day\n")
     expect stdout.ends_with(
@@ -785,16 +753,15 @@ test "where ways tie, a trip counts once on every block of any of them" with sce
     """
   with_tool(() => {
     write_two_lights()
-    write_file("town/junctions.csv", two_lights_junctions + "Fork,0\nNorth,0\nSouth,0\n")
-    write_file(
-      "town/streets.csv",
+    write_junctions(two_lights_junctions + "Fork,0\nNorth,0\nSouth,0\n")
+    write_streets(
       two_lights_streets + """
         Oak Crescent,West,Fork,residential,300,60,10,no
         Oak Crescent,Fork,North,residential,300,50,8,no
         Oak Crescent,North,East,residential,300,70,0,no
         Oak Crescent,Fork,South,residential,320,65,6,no
         Oak Crescent,South,East,residential,290,55,4,no
-        """,
+        """
     )
     expect run_command(one_barrier) == CommandResult { stdout: two_lights_today + schemes }
   })
@@ -1027,12 +994,9 @@ test "a scheme is judged whole, and a shortcut with no vehicles gets no barrier"
 
     """
   with_tool(() => {
-    write_file("town/junctions.csv", two_lights_junctions + "Yard,0\n")
-    write_file("town/streets.csv", two_lights_streets + rows)
-    write_file(
-      "town/counts.csv",
-      no_counts + "West,Lights,5000\nWest,Middle,400\nMiddle,West,1\nMiddle,East,0\n",
-    )
+    write_junctions(two_lights_junctions + "Yard,0\n")
+    write_streets(two_lights_streets + rows)
+    write_counts("West,Lights,5000\nWest,Middle,400\nMiddle,West,1\nMiddle,East,0\n")
     expect run_command("town --barriers 3 --max-detour 1500 --schemes 1 --max-gain 0")
       == CommandResult { stdout }
   })
@@ -1051,13 +1015,8 @@ test "a gain limit needs counts, and can't be negative" with scenarios {
 test "the largest counts add up to more than one count can hold" with scenarios {
   with_tool(() => {
     write_two_lights()
-    write_file(
-      "town/counts.csv",
-      no_counts
-        + ["West,Middle", "Middle,West", "West,East", "East,West"]
-          .map(trip => "{trip},4294967295\n")
-          .join(""),
-    )
+    trips = ["West,Middle", "Middle,West", "West,East", "East,West"]
+    write_counts(trips.map(trip => "{trip},4294967295\n").join(""))
     stdout = run_command("{one_barrier} --max-gain 8589934590").stdout
     expect stdout.contains("taken by 17179869180 vehicles a day\n")
     expect stdout.contains("  Oak Street (West - East)              0  8589934590   +8589934590\n")
@@ -1065,7 +1024,6 @@ test "the largest counts add up to more than one count can hold" with scenarios 
 }
 
 const market_junctions = """
-  name,delay_seconds
   Market Cross,60
   Mill Lights,10
   High/Ash,0
@@ -1080,7 +1038,6 @@ const market_junctions = """
   """
 
 const market_streets = """
-  street,from,to,kind,meters,seconds,homes,one_way
   High Road,High/Ash,Market Cross,main,200,15,0,no
   Station Road,Market Cross,Station/Ash,main,200,15,0,no
   West Road,West/Elm,Market Cross,main,240,20,0,no
@@ -1097,7 +1054,6 @@ const market_streets = """
   """
 
 const market_counts = """
-  from,to,vehicles
   High/Ash,Station/Ash,120
   West/Elm,South/Elm,400
   South/Elm,West/Elm,350
@@ -1106,8 +1062,8 @@ const market_counts = """
 
 // Ash Street saves 60 s, Elm Street 30 s and Yew Lane 5 s.
 fn write_market() {
-  write_file("town/junctions.csv", market_junctions)
-  write_file("town/streets.csv", market_streets)
+  write_junctions(market_junctions)
+  write_streets(market_streets)
 }
 
 test "the only planter doesn't go to a lane that saves 5 seconds" with scenarios {
@@ -1233,7 +1189,7 @@ test "with counts and a gain limit, minor shortcuts aren't listed either" with s
     """
   with_tool(() => {
     write_market()
-    write_file("town/counts.csv", market_counts)
+    write_counts(market_counts)
     expect run_command(
       "town --barriers 1 --max-detour 900 --schemes 1 --max-gain 0 --min-saving 20"
     ) == CommandResult { stdout }
@@ -1255,7 +1211,7 @@ test "a minor shortcut's vehicles aren't in today's figure" with scenarios {
     """
   with_tool(() => {
     write_market()
-    write_file("town/counts.csv", market_counts + "Mill/Yew,Quay/Yew,900\n")
+    write_counts(market_counts + "Mill/Yew,Quay/Yew,900\n")
     expect run_command("town --barriers 1 --max-detour 100 --schemes 1 --min-saving 20")
       == CommandResult { stdout }
   })
@@ -1265,14 +1221,13 @@ test "if every shortcut is minor, one line says so" with scenarios {
   stdout = "TODAY: 0 shortcuts saving at least 61 s between the neighborhood's 7 entrances\n"
   with_tool(() => {
     write_market()
-    write_file("town/counts.csv", market_counts)
+    write_counts(market_counts)
     expect run_command("town --barriers 2 --max-detour 900 --schemes 1 --min-saving 61")
       == CommandResult { stdout }
   })
 }
 
 const fork_junctions = """
-  name,delay_seconds
   High/Ash,0
   Market Cross,60
   Station/Ash,0
@@ -1282,7 +1237,6 @@ const fork_junctions = """
   """
 
 const fork_streets = """
-  street,from,to,kind,meters,seconds,homes,one_way
   High Road,High/Ash,Market Cross,main,200,15,0,no
   Station Road,Market Cross,Station/Yew,main,130,10,0,no
   Station Road,Station/Yew,Station/Ash,main,130,10,0,no
@@ -1294,9 +1248,9 @@ const fork_streets = """
 
 // Ash Street saves 25 s, and Yew Lane, which forks from it, saves 8 s.
 fn write_fork() {
-  write_file("town/junctions.csv", fork_junctions)
-  write_file("town/streets.csv", fork_streets)
-  write_file("town/routes.csv", no_routes + "Ambulance,no,Station/Ash > Ash/Yew via Ash Street\n")
+  write_junctions(fork_junctions)
+  write_streets(fork_streets)
+  write_routes("Ambulance,no,Station/Ash > Ash/Yew via Ash Street\n")
 }
 
 test "a minor shortcut that a scheme ends isn't among its cures" with scenarios {
@@ -1336,7 +1290,7 @@ test "with nothing to cure, a minimum saving doesn't change the report" with sce
   stdout = "TODAY: no path between the neighborhood's 3 entrances beats the main road\n"
   with_tool(() => {
     write_fork()
-    write_file("town/junctions.csv", fork_junctions.replace("Cross,60", "Cross,0"))
+    write_junctions(fork_junctions.replace("Cross,60", "Cross,0"))
     expect run_command("town --barriers 1 --max-detour 900 --schemes 1 --min-saving 20")
       == CommandResult { stdout }
   })
@@ -1363,7 +1317,7 @@ const with_slow_oak = streets + "\nOak Street,West,East,residential,300,90,6,no"
 
 test "a shortcut that only becomes minor isn't called cured" with scenarios {
   with_tool(() => {
-    write_file("town/streets.csv", with_slow_oak)
+    write_streets(with_slow_oak)
     stdout = run_command("{one_barrier} --min-saving 20").stdout
     expect stdout.contains("SCHEME 1: cures 0 of 2 shortcuts with 1 barrier\n")
     expect stdout.contains("\n\n  Only shortcuts that save less than 20 s remain.\n\n")
@@ -1374,8 +1328,8 @@ test "a shortcut that only becomes minor isn't called cured" with scenarios {
 
 test "a minor shortcut's drivers count on my block, and against the gain limit" with scenarios {
   with_tool(() => {
-    write_file("town/streets.csv", with_slow_oak)
-    write_file("town/counts.csv", no_counts + "West,East,70\n")
+    write_streets(with_slow_oak)
+    write_counts("West,East,70\n")
     expect run_command("{one_barrier} --min-saving 20 --max-gain 70").stdout
       .contains("  Oak Street (West - East)       0     70     +70\n")
     expect run_command("{one_barrier} --min-saving 20 --max-gain 69").stdout.contains("NO SCHEME")
@@ -1442,24 +1396,17 @@ test "a block that takes two trips is named, though it loses four" with scenario
 
     """
   with_tool(() => {
-    write_file(
-      "town/junctions.csv",
-      "name,delay_seconds\nWest,0\nEast,0\nQuay,0\nDock,0\nGreen,0\n",
-    )
-    write_file(
-      "town/streets.csv",
-      """
-        street,from,to,kind,meters,seconds,homes,one_way
-        High,West,East,main,700,180,0,no
-        Mill,East,Quay,main,100,12,0,no
-        Mill,Quay,Dock,main,300,40,0,no
-        Alder,West,East,residential,400,70,20,no
-        Birch,West,Green,residential,200,30,15,no
-        Birch,Green,Quay,residential,220,35,10,no
-        Cedar,Green,Dock,residential,30,3,4,no
-        """,
-    )
-    write_file("town/routes.csv", "name,one_way,junctions\nBus 4,no,West > East via Alder\n")
+    write_junctions("West,0\nEast,0\nQuay,0\nDock,0\nGreen,0\n")
+    write_streets("""
+      High,West,East,main,700,180,0,no
+      Mill,East,Quay,main,100,12,0,no
+      Mill,Quay,Dock,main,300,40,0,no
+      Alder,West,East,residential,400,70,20,no
+      Birch,West,Green,residential,200,30,15,no
+      Birch,Green,Quay,residential,220,35,10,no
+      Cedar,Green,Dock,residential,30,3,4,no
+      """)
+    write_routes("Bus 4,no,West > East via Alder\n")
     expect run_command("town --barriers 1 --max-detour 1500 --schemes 1")
       == CommandResult { stdout }
   })
@@ -1494,16 +1441,12 @@ test "a block is named when only minor shortcuts move to it" with scenarios {
 
     """
   with_tool(() => {
-    write_file("town/junctions.csv", "name,delay_seconds\nA,0\nB,0\n")
-    write_file(
-      "town/streets.csv",
-      """
-        street,from,to,kind,meters,seconds,homes,one_way
-        High,A,B,main,500,100,0,no
-        Elm,A,B,residential,200,40,10,no
-        Oak,A,B,residential,300,81,10,no
-        """,
-    )
+    write_junctions("A,0\nB,0\n")
+    write_streets("""
+      High,A,B,main,500,100,0,no
+      Elm,A,B,residential,200,40,10,no
+      Oak,A,B,residential,300,81,10,no
+      """)
     expect run_command("town --barriers 1 --max-detour 1000 --schemes 1 --min-saving 20")
       == CommandResult { stdout }
   })
@@ -1537,17 +1480,13 @@ test "a block isn't named for a trip that uses it today, and only becomes minor"
 
     """
   with_tool(() => {
-    write_file("town/junctions.csv", "name,delay_seconds\nA,0\nB,0\nC,0\n")
-    write_file(
-      "town/streets.csv",
-      """
-        street,from,to,kind,meters,seconds,homes,one_way
-        High,A,B,main,500,100,0,no
-        Mill,B,C,main,300,50,0,no
-        Elm,A,B,residential,200,40,10,no
-        Pine,B,C,residential,250,45,8,no
-        """,
-    )
+    write_junctions("A,0\nB,0\nC,0\n")
+    write_streets("""
+      High,A,B,main,500,100,0,no
+      Mill,B,C,main,300,50,0,no
+      Elm,A,B,residential,200,40,10,no
+      Pine,B,C,residential,250,45,8,no
+      """)
     expect run_command("town --barriers 1 --max-detour 1000 --schemes 1 --min-saving 20")
       == CommandResult { stdout }
   })
@@ -1555,15 +1494,11 @@ test "a block isn't named for a trip that uses it today, and only becomes minor"
 
 // Buses 1 and 2 take High, and Bus 3 takes Elm. Buses 2 and 3 have the same note.
 fn write_buses(first_note: Str, other_notes: Str) {
-  write_file("town/junctions.csv", "name,delay_seconds\nA,0\nB,0\n")
-  write_file(
-    "town/streets.csv",
-    """
-      street,from,to,kind,meters,seconds,homes,one_way
-      High,A,B,main,500,100,0,no
-      Elm,A,B,residential,200,40,10,no
-      """,
-  )
+  write_junctions("A,0\nB,0\n")
+  write_streets("""
+    High,A,B,main,500,100,0,no
+    Elm,A,B,residential,200,40,10,no
+    """)
   write_file(
     "town/routes.csv",
     """
@@ -1628,9 +1563,9 @@ fn run_with(name: Str, value: Str) -> CommandResult {
   }
 
   cells = ["meters", "seconds", "homes"].map(column => numbers[column]).join(",")
-  write_file("town/junctions.csv", junctions.replace("60", numbers["delay_seconds"]))
-  write_file("town/streets.csv", streets.replace("100,15,10", cells))
-  write_file("town/counts.csv", no_counts + "West,East,{numbers["vehicles"]}\n")
+  write_junctions(junctions.replace("60", numbers["delay_seconds"]))
+  write_streets(streets.replace("100,15,10", cells))
+  write_counts("West,East,{numbers["vehicles"]}\n")
   options = number_names.filter(each => each.starts_with("--"))
   run_command("town " + options.map(option => "{option} {numbers[option]}").join(" "))
 }
@@ -1689,17 +1624,13 @@ test "a one-way street of two blocks is turned around whole" with scenarios {
 
     """
   with_tool(() => {
-    write_file("town/counts.csv", "from,to,vehicles\nA,B,900\nB,A,50\n")
-    write_file("town/junctions.csv", "name,delay_seconds\nA,0\nB,0\nX,0\n")
-    write_file(
-      "town/streets.csv",
-      """
-        street,from,to,kind,meters,seconds,homes,one_way
-        High,A,B,main,500,100,0,no
-        Elm,A,X,residential,100,20,10,yes
-        Elm,X,B,residential,100,20,10,yes
-        """,
-    )
+    write_counts("A,B,900\nB,A,50\n")
+    write_junctions("A,0\nB,0\nX,0\n")
+    write_streets("""
+      High,A,B,main,500,100,0,no
+      Elm,A,X,residential,100,20,10,yes
+      Elm,X,B,residential,100,20,10,yes
+      """)
     expect run_command("town --barriers 10 --max-detour 1000 --schemes 1")
       == CommandResult { stdout }
   })
@@ -1743,19 +1674,15 @@ test "a one-way street of three blocks, with a side road, is turned around for t
 
     """
   with_tool(() => {
-    write_file("town/counts.csv", "from,to,vehicles\nA,B,400\nB,A,30\n")
-    write_file("town/junctions.csv", "name,delay_seconds\nA,0\nB,0\nX,0\nY,0\nEnd,0\n")
-    write_file(
-      "town/streets.csv",
-      """
-        street,from,to,kind,meters,seconds,homes,one_way
-        High,A,B,main,500,100,0,no
-        Elm,A,X,residential,100,15,10,yes
-        Elm,X,Y,residential,80,12,6,yes
-        Elm,Y,B,residential,120,18,12,yes
-        Yew Close,X,End,residential,60,10,5,no
-        """,
-    )
+    write_counts("A,B,400\nB,A,30\n")
+    write_junctions("A,0\nB,0\nX,0\nY,0\nEnd,0\n")
+    write_streets("""
+      High,A,B,main,500,100,0,no
+      Elm,A,X,residential,100,15,10,yes
+      Elm,X,Y,residential,80,12,6,yes
+      Elm,Y,B,residential,120,18,12,yes
+      Yew Close,X,End,residential,60,10,5,no
+      """)
     expect run_command("town --barriers 3 --max-detour 1000 --schemes 1")
       == CommandResult { stdout }
   })
