@@ -1,4 +1,5 @@
-// These tests run the real main on a simulated machine.
+// The tests in command/ run the real main on a simulated machine, and are in a file for each rule
+// or option. This is what they share.
 import random
 import server/scenarios { CommandResult, run_command, write_file }
 import ./audit
@@ -6,18 +7,25 @@ import ./network { Count, Leg, Network, Route, Seconds }
 import ./samples {
   count_header, high_road, high_road_junctions, junction_header, route_header, street_header,
 }
+import ./command/towns {
+  two_lights_junctions, two_lights_streets, two_lights_today, write_buses, write_linden_park,
+  write_linden_park_counted, write_market, write_two_lights,
+}
 
-const junctions = high_road_junctions + "Green,0\n"
+pub const one_barrier = "town --barriers 1 --max-detour 1500 --schemes 1"
 
-const streets = high_road + """
+pub const two_barriers = "town --barriers 2 --max-detour 900"
+
+// The town that every test starts with. Elm Street takes 40 s from West through Green to East.
+pub const elm_junctions = high_road_junctions + "Green,0\n"
+
+pub const elm_streets = high_road + """
   Elm Street,West,Green,residential,100,15,10,no
   Elm Street,Green,East,residential,160,25,4,no
   """
 
-const limits = "--barriers 2 --max-detour 900"
-
-fn with_tool(scene: fn()) {
-  (junctions_csv, streets_csv) = (junction_header + junctions, street_header + streets)
+pub fn with_tool(scene: fn()) {
+  (junctions_csv, streets_csv) = (junction_header + elm_junctions, street_header + elm_streets)
   files = [
     ("town/junctions.csv", junctions_csv.bytes),
     ("town/streets.csv", streets_csv.bytes),
@@ -26,16 +34,19 @@ fn with_tool(scene: fn()) {
   scenarios.run(main, autostart: false, files: files, scene)
 }
 
-fn write_junctions(rows: Str) { write_file("town/junctions.csv", junction_header + rows) }
-fn write_streets(rows: Str) { write_file("town/streets.csv", street_header + rows) }
-fn write_routes(rows: Str) { write_file("town/routes.csv", route_header + rows) }
-fn write_counts(rows: Str) { write_file("town/counts.csv", count_header + rows) }
+pub fn write_junctions(rows: Str) { write_file("town/junctions.csv", junction_header + rows) }
 
-fn refusal(message: Str) -> CommandResult {
+pub fn write_streets(rows: Str) { write_file("town/streets.csv", street_header + rows) }
+
+pub fn write_routes(rows: Str) { write_file("town/routes.csv", route_header + rows) }
+
+pub fn write_counts(rows: Str) { write_file("town/counts.csv", count_header + rows) }
+
+pub fn refusal(message: Str) -> CommandResult {
   CommandResult { exit_code: 2, stderr: "shortcuts: {message}\n" }
 }
 
-const today = """
+const elm_today = """
   TODAY: 2 shortcuts between the neighborhood's 2 entrances
 
     From  To    Shortcut  Main road  Saves  Through
@@ -67,14 +78,14 @@ test "proposes a scheme, with each block's detour" with scenarios {
     """
   with_tool(() => {
     expect run_command("town --barriers 1 --max-detour 500 --schemes 1")
-      == CommandResult { stdout: today + schemes }
+      == CommandResult { stdout: elm_today + schemes }
   })
 }
 
 test "it proposes three schemes unless it's asked for another number" with scenarios {
   (option, count) = each(("", 3), (" --schemes 2", 2), (" --schemes 4", 4))
   with_tool(() => {
-    expect run_command("town {limits}{option}").stdout.count("\nSCHEME ") == count
+    expect run_command("{two_barriers}{option}").stdout.count("\nSCHEME ") == count
   })
 }
 
@@ -82,15 +93,15 @@ test "says so when the limits allow no cure" with scenarios {
   with_tool(() => {
     verdict = "NO SCHEME was found that leaves fewer shortcuts with at most 1 barrier and no detour over 499 m"
     expect run_command("town --barriers 1 --max-detour 499")
-      == CommandResult { stdout: "{today}\n{verdict}\n" }
+      == CommandResult { stdout: "{elm_today}\n{verdict}\n" }
   })
 }
 
 test "says so when there's nothing to cure" with scenarios {
   with_tool(() => {
-    write_junctions(junctions.replace("Lights,60", "Lights,0"))
+    write_junctions(elm_junctions.replace("Lights,60", "Lights,0"))
     stdout = "TODAY: no path between the neighborhood's 2 entrances beats the main road\n"
-    expect run_command("town {limits}") == CommandResult { stdout }
+    expect run_command(two_barriers) == CommandResult { stdout }
   })
 }
 
@@ -98,7 +109,7 @@ test "a bus keeps its direction open, and the report says why that shortcut rema
     with scenarios {
   with_tool(() => {
     write_routes("Bus 4,yes,West > Green > East\n")
-    stdout = run_command("town {limits}").stdout
+    stdout = run_command(two_barriers).stdout
     expect stdout.contains("SCHEME 1: cures 1 of 2 shortcuts with 1 barrier\n")
     expect stdout.contains("so that traffic only runs from West to Green\n")
       and not stdout.contains("Planter on")
@@ -110,7 +121,7 @@ test "a bus keeps its direction open, and the report says why that shortcut rema
 
 test "traffic that moves to the next street isn't counted as cured" with scenarios {
   with_tool(() => {
-    write_streets(streets + "\nOak Street,East,West,residential,300,50,6,yes")
+    write_streets(elm_streets + "\nOak Street,East,West,residential,300,50,6,yes")
     write_routes("Ambulance,yes,East > West\n")
     stdout = run_command("town --barriers 1 --max-detour 900 --schemes 9").stdout
     expect stdout.contains("cures 1 of 2 shortcuts") and not stdout.contains("cures 2")
@@ -131,7 +142,7 @@ test "a planter on a divided road says which side, and that its halves become tw
         """
     )
     write_routes("Bus,yes,East > West\n")
-    stdout = run_command("town {limits}").stdout
+    stdout = run_command(two_barriers).stdout
     side = "on the block that's one-way from West to East today"
     expect stdout.contains("between West and East, {side}. Make both halves two-way\n")
     expect stdout.contains("so that traffic only runs from East to West, {side}\n")
@@ -270,8 +281,6 @@ test "a junction that no residential block touches isn't the far end of a trip" 
   })
 }
 
-const linden_park = embed "../examples/linden-park/"
-
 // A planter between Birch/Orchard and Birch/School would add 890 m to a trip along that block.
 test "Linden Park gets no scheme that breaks the limit inside the neighborhood" with scenarios {
   stdout = """
@@ -352,102 +361,24 @@ test "Linden Park gets no scheme that breaks the limit inside the neighborhood" 
 
     """
   with_tool(() => {
-    for (name, text) in linden_park { write_file("town/{name}", text) }
+    write_linden_park()
     expect run_command("town --barriers 3 --max-detour 600 --schemes 1") == CommandResult { stdout }
-  })
-}
-
-test "both limits have to be stated, and can't be negative" with scenarios {
-  with_tool(() => {
-    arguments =
-      each("--barriers 1", "--max-detour 1", "--barriers -1 --max-detour 1", "{limits} --schemes 0")
-    result = run_command("town {arguments}")
-    expect result.exit_code == 2 and result.stdout == ""
-  })
-}
-
-test "missing or mistaken input exits with 2" with scenarios {
-  with_tool(() => {
-    expect run_command("city {limits}") == refusal(`"city/junctions.csv": no such file or folder`)
-    write_junctions(junctions + "West,1\n")
-    expect run_command("town {limits}")
-      == refusal(`junctions.csv: "West" is listed twice, on line 6`)
-  })
-}
-
-// The bus takes Elm Street, but its route also reads as the three blocks of Oak Street.
-test "a junction with \">\" in its name is refused" with scenarios {
-  with_tool(() => {
-    write_junctions(high_road_junctions + "North,0\nSouth,0\nNorth > South,0\n")
-    write_streets(
-      high_road + """
-        Elm Street,West,North > South,residential,130,20,10,no
-        Elm Street,North > South,East,residential,150,20,10,no
-        Oak Street,West,North,residential,100,40,5,no
-        Oak Street,North,South,residential,100,40,5,no
-        Oak Street,South,East,residential,100,40,5,no
-        """
-    )
-    write_routes("Bus 9,no,West > North > South > East\n")
-    expect run_command("town --barriers 1 --max-detour 900 --schemes 1") == refusal(
-      `junctions.csv: "North > South" can't hold ">", which separates a route's steps, on line 7`
-    )
-  })
-}
-
-test "a street with \">\" in its name is refused, even if no route uses it" with scenarios {
-  with_tool(() => {
-    write_junctions(high_road_junctions)
-    write_streets(high_road + "Elm>Oak Link,West,East,residential,260,40,10,no")
-    expect run_command("town --barriers 1 --max-detour 900 --schemes 1") == refusal(
-      `streets.csv: "Elm>Oak Link" can't hold ">", which separates a route's steps, on line 4`
-    )
-  })
-}
-
-test "a network that can't be planned for is refused, with the reason" with scenarios {
-  (rows, reason) = each(
-    (streets.replace("residential", "main"), "no residential street meets a main road"),
-    (
-      streets.replace("200,20,0,no", "200,20,0,yes"),
-      "the main roads don't lead from East to West, so a shortcut has nothing to be compared with",
-    ),
-    (
-      streets + "\nStub,Green,Yard,residential,9,9,1,yes",
-      "Stub (Green - Yard) can't be driven to and from, even with no barriers",
-    ),
-  )
-  with_tool(() => {
-    write_junctions(junctions + "Yard,0\n")
-    write_streets(rows)
-    expect run_command("town {limits}") == refusal(reason)
   })
 }
 
 test "where nobody lives, a scheme needs no detour at all" with scenarios {
   with_tool(() => {
-    write_streets(streets.replace("15,10", "15,0").replace("25,4", "25,0"))
+    write_streets(elm_streets.replace("15,10", "15,0").replace("25,4", "25,0"))
     stdout = run_command("town --barriers 1 --max-detour 0 --schemes 1").stdout
     expect stdout.contains("0            none            none\n")
     expect stdout.ends_with("No path through the neighborhood beats the main road.\n")
   })
 }
 
-test "a missing list of routes isn't taken for an empty one" with scenarios {
-  with_tool(() => {
-    write_file("city/junctions.csv", junction_header + junctions)
-    write_file("city/streets.csv", street_header + streets)
-    expect run_command("city {limits}") == refusal(`"city/routes.csv": no such file or folder`)
-    write_file("city/routes.csv", "Bus 1,no,West > Green\n")
-    expect run_command("city {limits}")
-      == refusal("routes.csv: the first line has no column called name")
-  })
-}
-
 test "the largest numbers don't overflow" with scenarios {
   most = "4294967295"
   with_tool(() => {
-    write_junctions(junctions.replace("60", most))
+    write_junctions(elm_junctions.replace("60", most))
     write_streets("""
       High Road,West,Lights,main,1,{most},{most},no
       High Road,Lights,East,main,1,{most},{most},no
@@ -455,27 +386,6 @@ test "the largest numbers don't overflow" with scenarios {
       """)
     stdout = run_command("town --barriers {most} --max-detour {most} --schemes {most}").stdout
     expect stdout.contains("SCHEME 1: cures 2 of 2 shortcuts with 1 barrier\n")
-  })
-}
-
-// Changes one byte of a valid file, or cuts the file short there.
-test "damaged input is either planned for or refused" (file: u8, position: u16, new_byte: u8?)
-    with scenarios {
-  (name, text) = [
-    ("junctions", junction_header + junctions),
-    ("streets", street_header + streets),
-    ("routes", route_header + "Bus,yes,West > Green via Elm Street > East\n"),
-  ][file % 3]
-  var damaged = copy text.bytes
-  index = Int(position) % damaged.size
-  if new_byte is some(byte) { damaged[index] = byte } else { damaged.truncate(index) }
-  with_tool(() => {
-    write_file("town/{name}.csv", damaged)
-    result = run_command("town {limits}")
-    expect (result.exit_code == 0 and result.stdout.starts_with("TODAY"))
-      or (result.exit_code == 2
-        and result.stdout == ""
-        and result.stderr.starts_with("shortcuts: "))
   })
 }
 
@@ -627,48 +537,6 @@ test "reports with a minimum saving, and every kind of line, agree with the mode
   })
 }
 
-// Elm Street passes the first of two slow junctions, and Oak Street passes both.
-fn write_two_lights() {
-  write_junctions(two_lights_junctions)
-  write_streets(two_lights_streets + "Oak Street,West,East,residential,900,180,30,no\n")
-  write_counts(two_lights_counts)
-}
-
-const two_lights_junctions = "West,0\nLights,60\nMiddle,0\nCross,60\nEast,0\n"
-
-const two_lights_streets = """
-  High Road,West,Lights,main,200,20,0,no
-  High Road,Lights,Middle,main,200,20,0,no
-  High Road,Middle,Cross,main,200,20,0,no
-  High Road,Cross,East,main,200,20,0,no
-  Elm Street,West,Middle,residential,300,30,20,no
-
-  """
-
-const two_lights_counts = "West,Middle,500\nMiddle,West,300\nWest,East,80\nEast,West,40\n"
-
-const one_barrier = "town --barriers 1 --max-detour 1500 --schemes 1"
-
-test "a count to a junction that isn't an entrance is refused" with scenarios {
-  with_tool(() => {
-    write_two_lights()
-    write_counts(two_lights_counts + "West,Lights,25\n")
-    expect run_command(one_barrier) == refusal(
-      `counts.csv: "Lights" isn't an entrance, where a residential street meets a main road, on line 6`
-    )
-  })
-}
-
-test "counts that are empty, or aren't text, aren't taken as absent" with scenarios {
-  with_tool(() => {
-    write_file("town/counts.csv", "")
-    expect run_command("town {limits}")
-      == refusal("counts.csv: the first line has no column called from")
-    write_file("town/counts.csv", [u8(0xff)])
-    expect run_command("town {limits}") == refusal(`"town/counts.csv": it isn't UTF-8 text`)
-  })
-}
-
 test "the busiest shortcut comes first, and one with no vehicles is still listed" with scenarios {
   stdout = """
     TODAY: 2 shortcuts between the neighborhood's 2 entrances, taken by 1 vehicle a day
@@ -680,16 +548,16 @@ test "the busiest shortcut comes first, and one with no vehicles is still listed
     """
   with_tool(() => {
     write_counts("East,West,1\n")
-    expect run_command("town {limits}").stdout.starts_with(stdout)
+    expect run_command(two_barriers).stdout.starts_with(stdout)
   })
 }
 
 test "with nothing to cure, counts don't change the report" with scenarios {
   with_tool(() => {
-    write_junctions(junctions.replace("Lights,60", "Lights,0"))
+    write_junctions(elm_junctions.replace("Lights,60", "Lights,0"))
     write_counts("East,West,500\n")
     stdout = "TODAY: no path between the neighborhood's 2 entrances beats the main road\n"
-    expect run_command("town {limits}") == CommandResult { stdout }
+    expect run_command(two_barriers) == CommandResult { stdout }
   })
 }
 
@@ -703,17 +571,6 @@ test "where no vehicles cut through, there's nothing for a scheme to gain" with 
     )
   })
 }
-
-const two_lights_today = """
-  TODAY: 4 shortcuts between the neighborhood's 3 entrances, taken by 920 vehicles a day
-
-    From    To      Shortcut  Main road  Saves  Vehicles  Through
-    West    Middle      30 s      100 s   70 s       500  Elm Street
-    Middle  West        30 s      100 s   70 s       300  Elm Street
-    West    East       130 s      200 s   70 s        80  Elm Street
-    East    West       130 s      200 s   70 s        40  Elm Street
-
-  """
 
 // Oak Crescent divides at Fork, and its two arms take the same time.
 test "where ways tie, a trip counts once on every block of any of them" with scenarios {
@@ -766,8 +623,6 @@ test "where ways tie, a trip counts once on every block of any of them" with sce
     expect run_command(one_barrier) == CommandResult { stdout: two_lights_today + schemes }
   })
 }
-
-const linden_park_counted = embed "../examples/linden-park-counted/"
 
 test "with counts, Linden Park gets one planter where three would remove no more vehicles"
     with scenarios {
@@ -856,7 +711,7 @@ test "with counts, Linden Park gets one planter where three would remove no more
 
     """
   with_tool(() => {
-    for (name, text) in linden_park_counted { write_file("town/{name}", text) }
+    write_linden_park_counted()
     expect run_command("town --barriers 3 --max-detour 600 --schemes 1") == CommandResult { stdout }
   })
 }
@@ -1002,16 +857,6 @@ test "a scheme is judged whole, and a shortcut with no vehicles gets no barrier"
   })
 }
 
-test "a gain limit needs counts, and can't be negative" with scenarios {
-  with_tool(() => {
-    expect run_command("{one_barrier} --max-gain {each(0, 50)}")
-      == refusal("--max-gain needs counts.csv, and the folder has none")
-    write_two_lights()
-    result = run_command("{one_barrier} --max-gain -1")
-    expect result.exit_code == 2 and result.stdout == ""
-  })
-}
-
 test "the largest counts add up to more than one count can hold" with scenarios {
   with_tool(() => {
     write_two_lights()
@@ -1023,48 +868,12 @@ test "the largest counts add up to more than one count can hold" with scenarios 
   })
 }
 
-const market_junctions = """
-  Market Cross,60
-  Mill Lights,10
-  High/Ash,0
-  Station/Ash,0
-  West/Elm,0
-  South/Elm,0
-  Mill/Yew,0
-  Quay/Yew,0
-  Quay/Dock,0
-  Dock End,0
-
-  """
-
-const market_streets = """
-  High Road,High/Ash,Market Cross,main,200,15,0,no
-  Station Road,Market Cross,Station/Ash,main,200,15,0,no
-  West Road,West/Elm,Market Cross,main,240,20,0,no
-  Mill Road,Market Cross,Mill Lights,main,400,30,0,no
-  Mill Road,Mill Lights,Mill/Yew,main,180,15,0,no
-  Quay Road,Mill Lights,Quay/Yew,main,180,15,0,no
-  Quay Road,Quay/Yew,Quay/Dock,main,120,10,0,no
-  South Road,Market Cross,South/Elm,main,240,20,0,no
-  Ash Street,High/Ash,Station/Ash,residential,260,30,20,no
-  Elm Street,West/Elm,South/Elm,residential,420,70,30,no
-  Yew Lane,Mill/Yew,Quay/Yew,residential,250,35,12,no
-  Dock Close,Quay/Dock,Dock End,residential,80,15,6,no
-
-  """
-
 const market_counts = """
   High/Ash,Station/Ash,120
   West/Elm,South/Elm,400
   South/Elm,West/Elm,350
 
   """
-
-// Ash Street saves 60 s, Elm Street 30 s and Yew Lane 5 s.
-fn write_market() {
-  write_junctions(market_junctions)
-  write_streets(market_streets)
-}
 
 test "the only planter doesn't go to a lane that saves 5 seconds" with scenarios {
   stdout = """
@@ -1296,24 +1105,8 @@ test "with nothing to cure, a minimum saving doesn't change the report" with sce
   })
 }
 
-test "the minimum saving is a whole number from 1 to the largest detour limit" with scenarios {
-  with_tool(() => {
-    write_market()
-    result = run_command(
-      "town --barriers 1 --max-detour 900 --schemes 1 --min-saving {each("0", "-1", "1.5", "20s", "4294967296", "")}"
-    )
-    expect result.exit_code == 2 and result.stdout == "" and result.stderr.contains("--min-saving")
-    expect run_command("town {limits} --min-saving 1").stdout
-      .starts_with("TODAY: 8 shortcuts saving at least 1 s between")
-    stdout =
-      "TODAY: 0 shortcuts saving at least 4294967295 s between the neighborhood's 7 entrances\n"
-    expect run_command("town --barriers 1 --max-detour 4294967295 --min-saving 4294967295")
-      == CommandResult { stdout }
-  })
-}
-
 // Oak Street saves 10 s, where Elm Street saves 60 s.
-const with_slow_oak = streets + "\nOak Street,West,East,residential,300,90,6,no"
+const with_slow_oak = elm_streets + "\nOak Street,West,East,residential,300,90,6,no"
 
 test "a shortcut that only becomes minor isn't called cured" with scenarios {
   with_tool(() => {
@@ -1345,7 +1138,7 @@ test "a street that takes more trips is named, though it has shortcuts today" wi
 
     """
   with_tool(() => {
-    for (name, text) in linden_park { write_file("town/{name}", text) }
+    write_linden_park()
     expect run_command(one_barrier).stdout.contains("\n\n{moved_to}\n")
   })
 }
@@ -1407,8 +1200,7 @@ test "a block that takes two trips is named, though it loses four" with scenario
       Cedar,Green,Dock,residential,30,3,4,no
       """)
     write_routes("Bus 4,no,West > East via Alder\n")
-    expect run_command("town --barriers 1 --max-detour 1500 --schemes 1")
-      == CommandResult { stdout }
+    expect run_command(one_barrier) == CommandResult { stdout }
   })
 }
 
@@ -1492,38 +1284,6 @@ test "a block isn't named for a trip that uses it today, and only becomes minor"
   })
 }
 
-// Buses 1 and 2 take High, and Bus 3 takes Elm. Buses 2 and 3 have the same note.
-fn write_buses(first_note: Str, other_notes: Str) {
-  write_junctions("A,0\nB,0\n")
-  write_streets("""
-    High,A,B,main,500,100,0,no
-    Elm,A,B,residential,200,40,10,no
-    """)
-  write_file(
-    "town/routes.csv",
-    """
-      name,one_way,junctions,notes
-      Bus 1,no,A > B via High,{first_note}
-      Bus 2,no,A > B via High,{other_notes}
-      Bus 3,no,A > B via Elm,{other_notes}
-
-      """,
-  )
-}
-
-test "ditto marks, which would hide a bus route or a count, are refused" with scenarios {
-  reason = "a quoted cell runs over a line's end, where it could hide a row"
-  command = "town --barriers 1 --max-detour 1000 --schemes 1"
-  with_tool(() => {
-    write_buses("hourly", `"`)
-    expect run_command(command) == refusal("routes.csv: {reason}, on line 3")
-
-    write_buses("hourly", "")
-    write_file("town/counts.csv", "from,to,vehicles,notes\nB,A,50,\"\nA,B,900,\"\n")
-    expect run_command(command) == refusal("counts.csv: {reason}, on line 2")
-  })
-}
-
 test "quoted cells within one line are read, even quoted ditto marks" with scenarios {
   stdout = """
     TODAY: 2 shortcuts between the neighborhood's 2 entrances
@@ -1539,55 +1299,6 @@ test "quoted cells within one line are read, even quoted ditto marks" with scena
     write_buses(`"hourly, until 11"`, `""""`)
     expect run_command("town --barriers 1 --max-detour 1000 --schemes 1")
       == CommandResult { stdout }
-  })
-}
-
-test "a refusal of --min-saving or --schemes doesn't offer 0" with scenarios {
-  option = each("--min-saving", "--schemes")
-  (value, reason) = each(
-    ("-1", "must be at least 1"),
-    ("0", "must be at least 1"),
-    ("4294967296", "must be at most 4294967295"),
-  )
-  with_tool(() => {
-    expect run_command("town {limits} {option} {value}")
-      == refusal("{option}: {reason} (see --help)")
-  })
-}
-
-// Runs the command with this value for one option, or for one column of numbers.
-fn run_with(name: Str, value: Str) -> CommandResult {
-  var numbers = Map<Text, Text>()
-  for each in number_names {
-    numbers[each] = if each == name { value } else { "7" }
-  }
-
-  cells = ["meters", "seconds", "homes"].map(column => numbers[column]).join(",")
-  write_junctions(junctions.replace("60", numbers["delay_seconds"]))
-  write_streets(streets.replace("100,15,10", cells))
-  write_counts("West,East,{numbers["vehicles"]}\n")
-  options = number_names.filter(each => each.starts_with("--"))
-  run_command("town " + options.map(option => "{option} {numbers[option]}").join(" "))
-}
-
-const number_names: List<Text> = [
-  "--barriers", "--max-detour", "--max-gain", "--min-saving", "--schemes",
-  "delay_seconds", "meters", "seconds", "homes", "vehicles",
-]
-
-test "every number that a refusal offers is accepted, for each option and column" with scenarios {
-  (name, value) = (each(number_names), each("-1", "0", "4294967296"))
-  with_tool(() => {
-    result = run_with(name, value)
-    if result.exit_code == 0 { return }
-    expect result.exit_code == 2 and result.stderr.contains(name)
-
-    words = result.stderr.cut_text(", on line").0.words().map(word => "{word.trim_chars(",")}")
-    offered = words.filter(word => word.to_int() is not none)
-    expect not offered.is_empty()
-    for number in offered {
-      expect (number, run_with(name, number).stderr) == (number, "")
-    }
   })
 }
 
