@@ -3,9 +3,82 @@ import server/scenarios { CommandResult, run_command }
 import ../main {
   elm_junctions, one_barrier, two_barriers, with_tool, write_counts, write_junctions, write_streets,
 }
+import ../samples { high_road, high_road_junctions }
 import ./towns {
   two_lights_junctions, two_lights_streets, two_lights_today, write_linden_park_counted,
   write_two_lights,
+}
+
+test "with counts, schemes are listed by vehicles left, and then by detour" with scenarios {
+  stdout = """
+    TODAY: 2 shortcuts between the neighborhood's 2 entrances, taken by 750 vehicles a day
+
+      From  To    Shortcut  Main road  Saves  Vehicles  Through
+      West  East      40 s      100 s   60 s       600  Elm Street
+      East  West      40 s      100 s   60 s       150  Elm Street
+
+    SCHEMES with at most 1 barrier and no detour over 700 m
+
+      Scheme  Planters  Signs  Shortcuts left  Vehicles left  Largest gain  Longest detour  Average detour
+      1              1      0               0              0          none           500 m           386 m
+      2              1      0               0              0          none           560 m           532 m
+      3              0      1               1            150          none           660 m           310 m
+
+    SCHEME 1: cures 2 of 2 shortcuts with 1 barrier
+
+      Planter on Elm Street, halfway between Green and East
+
+      No path through the neighborhood beats the main road.
+
+      Through traffic, in vehicles a day:
+      Block                      Today  After  Change
+      Elm Street (West - Green)    750      0    -750
+      Elm Street (Green - East)    750      0    -750
+
+      The most extra distance on one trip:
+      Block                      Homes  Leaving  Returning
+      Elm Street (West - Green)     10    340 m      340 m
+      Elm Street (Green - East)      4    500 m      500 m
+
+    SCHEME 2: cures 2 of 2 shortcuts with 1 barrier
+
+      Planter on Elm Street, halfway between West and Green
+
+      No path through the neighborhood beats the main road.
+
+      Through traffic, in vehicles a day:
+      Block                      Today  After  Change
+      Elm Street (West - Green)    750      0    -750
+      Elm Street (Green - East)    750      0    -750
+
+      The most extra distance on one trip:
+      Block                      Homes  Leaving  Returning
+      Elm Street (West - Green)     10    560 m      560 m
+      Elm Street (Green - East)      4    460 m      460 m
+
+    SCHEME 3: cures 1 of 2 shortcuts with 1 barrier
+
+      One-way sign on Elm Street, so that traffic only runs from East to Green
+
+      Shortcuts that remain:
+      From  To    Shortcut  Main road  Saves  Vehicles  Through
+      East  West      40 s      100 s   60 s       150  Elm Street
+
+      Through traffic, in vehicles a day:
+      Block                      Today  After  Change
+      Elm Street (West - Green)    750    150    -600
+      Elm Street (Green - East)    750    150    -600
+
+      The most extra distance on one trip:
+      Block                      Homes  Leaving  Returning
+      Elm Street (West - Green)     10    340 m       none
+      Elm Street (Green - East)      4    660 m      660 m
+
+    """
+  with_tool(() => {
+    write_counts("West,East,600\nEast,West,150\n")
+    expect run_command("town --barriers 1 --max-detour 700") == CommandResult { stdout }
+  })
 }
 
 test "the busiest shortcut comes first, and one with no vehicles is still listed" with scenarios {
@@ -40,6 +113,26 @@ test "where no vehicles cut through, there's nothing for a scheme to gain" with 
     expect stdout.ends_with(
       "NO SCHEME was found that leaves less through traffic with at most 1 barrier and no detour over 1500 m\n"
     )
+  })
+}
+
+test "counts with just a header give each shortcut 0 vehicles" with scenarios {
+  stdout = """
+    TODAY: 2 shortcuts between the neighborhood's 2 entrances, taken by 0 vehicles a day
+
+      From  To    Shortcut  Main road  Saves  Vehicles  Through
+      West  East      40 s      100 s   60 s         0  Elm Street
+      East  West      40 s      100 s   60 s         0  Elm Street
+
+    NO SCHEME was found that leaves less through traffic with at most 3 barriers and no detour over 1000 m
+
+    """
+  with_tool(() => {
+    write_junctions(high_road_junctions)
+    write_streets(high_road + "Elm Street,West,East,residential,260,40,10,no\n")
+    write_counts("")
+    expect run_command("town --barriers 3 --max-detour 1000 --schemes 1")
+      == CommandResult { stdout }
   })
 }
 

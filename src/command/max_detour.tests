@@ -136,6 +136,44 @@ test "a junction that no residential block touches isn't the far end of a trip" 
   })
 }
 
+test "homes on a main road have detours too, and half of an odd length is rounded down"
+    with scenarios {
+  stdout = """
+    TODAY: 2 shortcuts between the neighborhood's 2 entrances
+
+      From  To    Shortcut  Main road  Saves  Through
+      West  East      30 s       95 s   65 s  Elm Street
+      East  West      30 s       95 s   65 s  Elm Street
+
+    SCHEMES with at most 1 barrier and no detour over 500 m
+
+      Scheme  Planters  Signs  Shortcuts left  Longest detour  Average detour
+      1              1      0               0           401 m           306 m
+
+    SCHEME 1: cures 2 of 2 shortcuts with 1 barrier
+
+      Planter on Elm Street, halfway between West and East
+
+      No path through the neighborhood beats the main road.
+
+      The most extra distance on one trip:
+      Block                      Homes  Leaving  Returning
+      High Road (West - Lights)     12    249 m      249 m
+      High Road (Lights - East)      5    249 m      249 m
+      Elm Street (West - East)      10    401 m      401 m
+
+    """
+  with_tool(() => {
+    write_junctions(high_road_junctions)
+    write_streets("""
+      High Road,West,Lights,main,300,25,12,no
+      High Road,Lights,East,main,100,10,5,no
+      Elm Street,West,East,residential,151,30,10,no
+      """)
+    expect run_command("town --barriers 1 --max-detour 500 --schemes 1") == CommandResult { stdout }
+  })
+}
+
 test "where nobody lives, a scheme needs no detour at all" with scenarios {
   with_tool(() => {
     write_streets(elm_streets.replace("15,10", "15,0").replace("25,4", "25,0"))

@@ -3,6 +3,7 @@ import server/scenarios { CommandResult, run_command }
 import ../main {
   elm_streets, one_barrier, with_tool, write_counts, write_junctions, write_routes, write_streets,
 }
+import ../samples { high_road, high_road_junctions }
 import ./towns { write_market }
 
 const market_counts = """
@@ -263,5 +264,50 @@ test "a minor shortcut's drivers count on my block, and against the gain limit" 
     expect run_command("{one_barrier} --min-saving 20 --max-gain 70").stdout
       .contains("  Oak Street (West - East)       0     70     +70\n")
     expect run_command("{one_barrier} --min-saving 20 --max-gain 69").stdout.contains("NO SCHEME")
+  })
+}
+
+test "a minor shortcut gets a barrier when the gain limit needs one" with scenarios {
+  stdout = """
+    TODAY: 2 shortcuts saving at least 20 s between the neighborhood's 2 entrances, taken by 100 vehicles a day
+
+      From  To    Shortcut  Main road  Saves  Vehicles  Through
+      West  East      40 s      100 s   60 s        70  Elm Street
+      East  West      40 s      100 s   60 s        30  Elm Street
+
+    SCHEMES with at most 3 barriers, no detour over 1000 m and no block gaining over 29 vehicles
+
+      Scheme  Planters  Signs  Shortcuts left  Vehicles left  Largest gain  Longest detour  Average detour
+      1              2      0               0              0          none           400 m           400 m
+
+    SCHEME 1: cures 2 of 2 shortcuts with 2 barriers
+
+      Planter on Elm Street, halfway between West and East
+      Planter on Oak Street, halfway between West and East
+
+      No path through the neighborhood beats the main road.
+
+      Through traffic, in vehicles a day:
+      Block                     Today  After  Change
+      Elm Street (West - East)    100      0    -100
+
+      The most extra distance on one trip:
+      Block                     Homes  Leaving  Returning
+      Elm Street (West - East)     10    400 m      400 m
+      Oak Street (West - East)      6    400 m      400 m
+
+    """
+  with_tool(() => {
+    write_junctions(high_road_junctions)
+    write_streets(
+      high_road + """
+        Elm Street,West,East,residential,260,40,10,no
+        Oak Street,West,East,residential,300,90,6,no
+        """
+    )
+    write_counts("West,East,70\nEast,West,30\n")
+    expect run_command(
+      "town --barriers 3 --max-detour 1000 --schemes 1 --max-gain 29 --min-saving 20"
+    ) == CommandResult { stdout }
   })
 }

@@ -3,7 +3,7 @@ import server/scenarios { CommandResult, run_command }
 import ../main {
   two_barriers, with_tool, write_counts, write_junctions, write_routes, write_streets,
 }
-import ../samples { high_road }
+import ../samples { high_road, high_road_junctions }
 
 test "a planter on a divided road says which side, and that its halves become two-way"
     with scenarios {
@@ -19,6 +19,46 @@ test "a planter on a divided road says which side, and that its halves become tw
     side = "on the block that's one-way from West to East today"
     expect stdout.contains("between West and East, {side}. Make both halves two-way\n")
     expect stdout.contains("so that traffic only runs from East to West, {side}\n")
+  })
+}
+
+test "only the side of a divided road that the bus doesn't drive is closed" with scenarios {
+  stdout = """
+    TODAY: 2 shortcuts between the neighborhood's 2 entrances
+
+      From  To    Shortcut  Main road  Saves  Through
+      West  East      40 s      100 s   60 s  Elm Street
+      East  West      40 s      100 s   60 s  Elm Street (kept open for Bus 4)
+
+    SCHEMES with at most 1 barrier and no detour over 500 m
+
+      Scheme  Planters  Signs  Shortcuts left  Longest detour  Average detour
+      1              1      0               1           400 m           285 m
+
+    SCHEME 1: cures 1 of 2 shortcuts with 1 barrier
+
+      Planter on Elm Street, halfway between West and East, on the block that's one-way from West to East today. Make both halves two-way
+
+      Shortcuts that remain:
+      From  To    Shortcut  Main road  Saves  Through
+      East  West      40 s      100 s   60 s  Elm Street (kept open for Bus 4)
+
+      The most extra distance on one trip:
+      Block                     Homes  Leaving  Returning
+      Elm Street (West - East)     10    400 m      400 m
+      Elm Street (East - West)      8    140 m      140 m
+
+    """
+  with_tool(() => {
+    write_junctions(high_road_junctions)
+    write_streets(
+      high_road + """
+        Elm Street,West,East,residential,260,40,10,yes
+        Elm Street,East,West,residential,260,40,8,yes
+        """
+    )
+    write_routes("Bus 4,yes,East > West via Elm Street\n")
+    expect run_command("town --barriers 1 --max-detour 500 --schemes 1") == CommandResult { stdout }
   })
 }
 
@@ -115,6 +155,54 @@ test "a one-way street of three blocks, with a side road, is turned around for t
       Yew Close,X,End,residential,60,10,5,no
       """)
     expect run_command("town --barriers 3 --max-detour 1000 --schemes 1")
+      == CommandResult { stdout }
+  })
+}
+
+test "a one-way run that changes its name is turned around, and opens a minor trip" with scenarios {
+  stdout = """
+    TODAY: 1 shortcut saving at least 20 s between the neighborhood's 2 entrances, taken by 500 vehicles a day
+
+      From  To    Shortcut  Main road  Saves  Vehicles  Through
+      West  East      40 s      100 s   60 s       500  Elm Street, Elm Parade
+
+    SCHEMES with at most 2 barriers and no detour over 1500 m
+
+      Scheme  Planters  Signs  Shortcuts left  Vehicles left  Largest gain  Longest detour  Average detour
+      1              0      2               1             40          none           660 m           574 m
+
+    SCHEME 1: cures 1 of 1 shortcut, and opens 1, with 2 barriers
+
+      One-way sign on Elm Street, so that traffic only runs from Green to West, on the block that's one-way from West to Green today
+      One-way sign on Elm Parade, so that traffic only runs from East to Green, on the block that's one-way from Green to East today
+
+      Shortcuts that remain:
+      From  To    Shortcut  Main road  Saves  Vehicles  Through
+      East  West      40 s      100 s   60 s        40  Elm Parade, Elm Street (new)
+
+      Through traffic, in vehicles a day:
+      Block                      Today  After  Change
+      Elm Street (West - Green)    500     40    -460
+      Elm Parade (Green - East)    500     40    -460
+      Yew Lane (East - West)        40      0     -40
+
+      The most extra distance on one trip:
+      Block                      Homes  Leaving  Returning
+      Elm Street (West - Green)     10    660 m      660 m
+      Elm Parade (Green - East)      4    660 m      660 m
+      Yew Lane (East - West)         7    460 m      340 m
+
+    """
+  with_tool(() => {
+    write_streets(
+      high_road + """
+        Elm Street,West,Green,residential,100,15,10,yes
+        Elm Parade,Green,East,residential,160,25,4,yes
+        Yew Lane,East,West,residential,320,95,7,yes
+        """
+    )
+    write_counts("West,East,500\nEast,West,40\n")
+    expect run_command("town --barriers 2 --max-detour 1500 --schemes 1 --min-saving 20")
       == CommandResult { stdout }
   })
 }

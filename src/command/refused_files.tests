@@ -71,6 +71,24 @@ test "ditto marks, which would hide a bus route or a count, are refused" with sc
   })
 }
 
+test "a quote that's never closed is refused, and doesn't hide the next route" with scenarios {
+  with_tool(() => {
+    write_junctions(high_road_junctions)
+    write_streets(high_road + "Elm Street,West,East,residential,260,40,10,no\n")
+    write_file(
+      "town/routes.csv",
+      """
+        name,one_way,junctions,notes
+        Bus 1,no,West > Lights,"hourly
+        Bus 2,no,West > East,daily
+
+        """,
+    )
+    expect run_command("town --barriers 1 --max-detour 1000 --schemes 1")
+      == refusal("routes.csv: a quote isn't closed, on line 2")
+  })
+}
+
 test "a network that can't be planned for is refused, with the reason" with scenarios {
   (rows, reason) = each(
     (elm_streets.replace("residential", "main"), "no residential street meets a main road"),
