@@ -1,6 +1,6 @@
 #!/usr/bin/env python3
-# Runs the built program on the grids that REVIEWS.md describes, to check what the search finds and
-# how long it takes. An argument sets the size of the grid that's timed.
+# Runs the built program on square grids of streets, to check what the search finds and how long it
+# takes. An argument sets the size of the grid that's timed.
 import os
 import re
 import subprocess
@@ -8,7 +8,9 @@ import sys
 import tempfile
 
 
-# Main roads run round the edge, and two of their corners are slow. Returns the folder.
+# A grid with `size` blocks along each side, so 6 has 84 blocks in all and 9 has 180. Its junctions
+# are named ROW/COLUMN. Main roads run round the edge, and two of their corners are slow. Returns the
+# folder.
 def make_grid(size, counts=None, routes=()):
     folder = tempfile.mkdtemp(dir=".")
     lines = range(size + 1)
@@ -55,40 +57,78 @@ def timed(folder, *options):
     return os.times().children_user - before, text
 
 
-# With nothing to gain, the answer comes at once.
-assert report(make_grid(9), 40, "--min-saving", "300", timeout=10) == (
-    "TODAY: 0 shortcuts saving at least 300 s between the neighborhood's 32 entrances\n"
-)
-assert report(make_grid(9, counts=[]), 40, timeout=10).endswith(
-    "\nNO SCHEME was found that leaves less through traffic with at most 40 barriers and no detour over 1500 m\n"
-)
+def trip_across(size):
+    return f"0/{size // 2 + 1}", f"{size}/{size // 2 + 1}"
 
-assert first_scheme(report(make_grid(9, both_ways("0/5", "9/5")), 12)) == (0, 12)
+
+# The time that the other timed runs are held to.
+def time_plain_run(size):
+    seconds, text = timed(make_grid(size))
+    assert first_scheme(text)[0] == 0
+    return seconds
+
+
+def check_about_as_quick(plain_seconds, folder, *options, left):
+    seconds, text = timed(folder, *options)
+    assert first_scheme(text)[0] == left, (os.listdir(folder), options)
+    assert seconds <= 1.5 * plain_seconds, (os.listdir(folder), options, seconds, plain_seconds)
+
+
+def test_answers_at_once_if_every_shortcut_is_minor():
+    assert report(make_grid(9), 40, "--min-saving", "300", timeout=10) == (
+        "TODAY: 0 shortcuts saving at least 300 s between the neighborhood's 32 entrances\n"
+    )
+
+
+def test_answers_at_once_if_no_vehicles_cut_through():
+    assert report(make_grid(9, counts=[]), 40, timeout=10).endswith(
+        "\nNO SCHEME was found that leaves less through traffic with at most 40 barriers and no detour over 1500 m\n"
+    )
+
+
+# The search only finds this scheme in its second pass, with one barrier too many.
+def test_finds_a_scheme_that_needs_the_whole_budget():
+    assert first_scheme(report(make_grid(9, both_ways("0/5", "9/5")), 12)) == (0, 12)
+
 
 # A council that can afford just the barriers of a richer one's scheme 1 gets a scheme that's as good.
-for start in range(1, 5):
-    for end in range(1, 5):
-        grid = make_grid(5, both_ways(f"0/{start}", f"5/{end}"))
-        left, barriers = first_scheme(report(grid, 9))
-        found = first_scheme(report(grid, barriers))
-        assert found and found[0] <= left, (start, end, barriers, found)
+def test_needs_no_barriers_to_spare():
+    for start in range(1, 5):
+        for end in range(1, 5):
+            grid = make_grid(5, both_ways(f"0/{start}", f"5/{end}"))
+            left, barriers = first_scheme(report(grid, 9))
+            found = first_scheme(report(grid, barriers))
+            assert found and found[0] <= left, (start, end, barriers, found)
+
 
 # With barriers to spare, a run that has less to cure takes about as long as the plain one, or less.
-size = int(sys.argv[1]) if len(sys.argv) > 1 else 6
-across = both_ways(f"0/{size // 2 + 1}", f"{size}/{size // 2 + 1}")
-plain_seconds, text = timed(make_grid(size))
-assert first_scheme(text)[0] == 0
-for counts in [None, across]:
-    for options in [[], *(["--min-saving", seconds] for seconds in ("10", "30", "60"))]:
-        if counts or options:
-            seconds, text = timed(make_grid(size, counts), *options)
-            assert first_scheme(text)[0] == 0
-            assert seconds <= 1.5 * plain_seconds, (counts, options, seconds, plain_seconds)
+def test_counts_and_minimum_savings_cost_little_time(size, plain_seconds):
+    plain, counted = make_grid(size), make_grid(size, both_ways(*trip_across(size)))
+    check_about_as_quick(plain_seconds, counted, left=0)
+    for folder in [plain, counted]:
+        for saving in ["10", "30", "60"]:
+            check_about_as_quick(plain_seconds, folder, "--min-saving", saving, left=0)
+
 
 # No scheme can stop the 50 vehicles that follow this bus round a corner. It runs against the other
 # counted trip, which could otherwise follow it too.
-stops = [f"1/{size}", f"1/{size - 1}", f"0/{size - 1}"]
-grid = make_grid(size, [across[0], f"{stops[0]},{stops[2]},50"], [f"Bus,yes,{' > '.join(stops)}"])
-seconds, text = timed(grid)
-assert first_scheme(text)[0] == 50
-assert seconds <= 1.5 * plain_seconds, (seconds, plain_seconds)
+def test_traffic_that_a_bus_keeps_costs_little_time(size, plain_seconds):
+    start, end = trip_across(size)
+    stops = [f"1/{size}", f"1/{size - 1}", f"0/{size - 1}"]
+    grid = make_grid(size, [f"{start},{end},900", f"{stops[0]},{stops[2]},50"], [f"Bus,yes,{' > '.join(stops)}"])
+    check_about_as_quick(plain_seconds, grid, left=50)
+
+
+def main(timed_size):
+    test_answers_at_once_if_every_shortcut_is_minor()
+    test_answers_at_once_if_no_vehicles_cut_through()
+    test_finds_a_scheme_that_needs_the_whole_budget()
+    test_needs_no_barriers_to_spare()
+
+    plain_seconds = time_plain_run(timed_size)
+    test_counts_and_minimum_savings_cost_little_time(timed_size, plain_seconds)
+    test_traffic_that_a_bus_keeps_costs_little_time(timed_size, plain_seconds)
+
+
+if __name__ == "__main__":
+    main(int(sys.argv[1]) if len(sys.argv) > 1 else 6)
