@@ -230,8 +230,7 @@ def check_shortcuts(scheme, listed_today, found, request):
         assert vehicles_on(left, request.vehicles) < vehicles_on(listed_today, request.vehicles)
 
 
-def check_traffic(scheme, found_today, found, request):
-    before = through_traffic(LEGS_TODAY, found_today, request.vehicles)
+def check_traffic(scheme, before, found, request):
     after = through_traffic(legs_under(scheme), found, request.vehicles)
     gains = {ends: after[ends] - before[ends] for ends in BLOCKS}
     rows = [
@@ -263,10 +262,11 @@ def check_report(report, request):
     listed_today = listed(found_today, request)
     assert printed_shortcuts(opening) == listed_today
 
-    count_columns = []
+    count_columns, traffic_today = [], None
     if request.vehicles is not None:
         assert f", taken by {vehicles_on(listed_today, request.vehicles)} vehicles a day\n" in opening
         count_columns = ["Vehicles left", "Largest gain"]
+        traffic_today = through_traffic(LEGS_TODAY, found_today, request.vehicles)
     columns = ["Scheme", "Planters", "Signs", "Shortcuts left", *count_columns, "Longest detour", "Average detour"]
 
     for number, scheme in enumerate(schemes, 1):
@@ -275,7 +275,7 @@ def check_report(report, request):
         check_barriers(scheme)
         check_shortcuts(scheme, listed_today, found, request)
         if request.vehicles is not None:
-            check_traffic(scheme, found_today, found, request)
+            check_traffic(scheme, traffic_today, found, request)
     return schemes
 
 
