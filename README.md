@@ -81,7 +81,7 @@ four cores:
 | 840 | about a minute for 8 barriers | not timed |
 
 A tight detour limit, or ending in NO SCHEME, makes a run longer. Counts or `--min-saving` usually
-cost no time, but a few counts can double it, and `--min-saving` can triple it. `--max-gain` makes it
+add no time, but a few counts can double it, and `--min-saving` can triple it. `--max-gain` makes it
 about 3 to 20 times as long.
 
 **Where ways tie for fastest, a trip counts in full, once, on every block of any of them,** though the

@@ -154,6 +154,8 @@ pub fn find_from(town: Town, flows: [Flow], starts: [Size]) -> List<Shortcut> {
     }
   }
 
+  // A trip that's left out has no drive under the main road's best time, so none beats the main
+  // road.
   proof lists_just_the_shortcuts(town, flows, starts, found)
   found
 }
