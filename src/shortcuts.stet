@@ -171,7 +171,10 @@ pub fn listed_from(
   starts: [Size],
   threshold: Seconds,
 ) -> List<Shortcut> {
-  without_minor(find_from(town, flows, starts), threshold)
+  found = find_from(town, flows, starts)
+
+  // Every shortcut saves at least 1, so a run without a minimum saving needn't spend time on this.
+  if threshold == 1 { found } else { without_minor(found, threshold) }
 }
 
 // The shortcuts under one set of flows, today's or a scheme's. Cures and through traffic go by
